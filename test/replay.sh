@@ -1,0 +1,34 @@
+#!/bin/sh
+# Replays traces with the built program: a large one, a huge empty one, and one from a pipe.
+set -eu
+
+expect_exit() {
+  expected=$1
+  shift
+  code=0
+  "$@" 2> log || code=$?
+  [ "$code" = "$expected" ] || { echo "$*: exited with $code: $(tail -n 3 log)" >&2; exit 1; }
+}
+
+# Two million events on 1,000 lines. Each group of five delivers two edges and loses one.
+awk 'BEGIN {
+  split("mask edge edge unmask edge", actions)
+  for (t = 0; t < 2000000; t++) print t, actions[t % 5 + 1], int(t / 5) % 1000
+}' > large
+expect_exit 1 "$PROGRAM" replay large > first
+expect_exit 1 "$PROGRAM" replay large > second
+cmp first second
+[ "$(grep -c 'lost edge on line' first)" = 400000 ]
+[ "$(tail -n 1 first)" = '  total: edges 1200000, delivered 800000, pending 0, lost 400000' ]
+
+# A report that can't be written mustn't look like a result.
+expect_exit 2 "$PROGRAM" replay large > /dev/full
+
+# This takes no room on the disk, and wouldn't fit in memory.
+truncate -s 100G reserved
+expect_exit 2 "$PROGRAM" replay reserved > report
+rm reserved
+grep -q 'not replayed: row 1: it has a NUL' report
+
+echo '1 edge 1' | expect_exit 0 "$PROGRAM" replay /dev/stdin > report
+grep -q 'total: edges 1, delivered 1' report
