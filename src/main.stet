@@ -1,6 +1,7 @@
 // edge-auditor replay FILE
 import cli
 import io
+import logging
 import ./output
 import ./traces
 
@@ -31,12 +32,20 @@ fn run(command: Command) -> u8 {
   }
 }
 
+fn give_up(message: LogLine, cause: io.Error) -> u8 {
+  logging.error(message, [("reason", "{cause.unquoted()}")])
+  exit_trouble
+}
+
 fn main() -> u8 {
   options = cli.read<Options>("edge-auditor") catch e { return cli.report(e) }
-  run(options.command) catch e {
-    match e {
-      io.Error(cause) => io.report(exit_trouble, "{cause}")
-      output.OutputLost(lost) => io.report(exit_trouble, "{lost.cause}")
+  level = logging.level_setting("LOG_LEVEL")
+  with Log = logging.JsonLogger.new(min_level: level else :info) {
+    run(options.command) catch e {
+      match e {
+        io.Error(cause) => give_up("can't read", cause)
+        output.OutputLost(lost) => give_up("can't write the report", lost.cause)
+      }
     }
   }
 }

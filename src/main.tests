@@ -34,7 +34,24 @@ test "a report lists the losses in time's order, and then the lines in number's 
       total: edges 5, delivered 2, pending 1, lost 2
 
     """
-  with_tool(() => expect replay_text(two_lines) == CommandResult { exit_code: 1, stdout: expected })
+  with_tool(() => {
+    replayed = replay_text(two_lines)
+    expect replayed.exit_code == 1 and replayed.stdout == expected
+  })
+}
+
+// Returns each line of a log without its first field, which is the time of day.
+fn log_entries(log: Str) -> List<Text> { log.lines().map(line => copy (line.cut(',').1 else line)) }
+
+test "each loss is logged with its line, its time and the masking behind it" with scenarios {
+  start = `"level":"warn","msg":"edge lost","trace":"t",`
+  with_tool(() => {
+    expect log_entries(replay_text(two_lines).stderr) == [
+      start + `"line":"10","at":"120","masked_since":"100","pending_since":"110"}`,
+      start + `"line":"2","at":"150","masked_since":"140","pending_since":"150"}`,
+    ]
+    expect replay_text("1 mask 1\n2 edge 1\n").stderr == ""
+  })
 }
 
 fn model_counts(fates: [model.Fate]) -> Text {
@@ -87,6 +104,8 @@ test "a bad row refuses the whole trace" with scenarios {
   with_tool(() => {
     refused = replay_text("{two_lines}\n149 edge 2\n")
     expect refused.exit_code == 2
+    expect refused.stderr.contains("trace not replayed")
+      and not refused.stderr.contains("edge lost")
     expect refused.stdout
       == "trace t\n  not replayed: row 12: the time is earlier than the previous event's\n"
   })

@@ -16,7 +16,10 @@ awk 'BEGIN {
   for (t = 0; t < 2000000; t++) print t, actions[t % 5 + 1], int(t / 5) % 1000
 }' > large
 expect_exit 1 "$PROGRAM" replay large > first
+[ "$(grep -c '"msg":"edge lost"' log)" = 400000 ]
+export LOG_LEVEL=error
 expect_exit 1 "$PROGRAM" replay large > second
+[ ! -s log ]
 cmp first second
 [ "$(grep -c 'lost edge on line' first)" = 400000 ]
 [ "$(tail -n 1 first)" = '  total: edges 1200000, delivered 800000, pending 0, lost 400000' ]
