@@ -1,0 +1,80 @@
+// Remembers which files still need a look, and which version of each has had its report.
+import system { FsError, Stat }
+import ./landing { Sign }
+
+// A rewrite within one tick of the disk's clock can leave the Stat as it was, so it takes the
+// digest too to tell a new trace from a second announcement of the old one.
+pub data Version { stat: Stat, digest: u64 }
+
+// A file that may be a new trace.
+pub data Arrival {
+  sign: Sign,
+  look_at: MonotonicTime,
+  last_seen: Sighting? = none,
+  // These keep a file that's looked at many times from filling the log.
+  last_failure: FsError? = none,
+  was_wait_logged: Bool = false,
+}
+
+pub data Sighting { stat: Stat, since: MonotonicTime }
+
+// Notes how the file is now, and returns how long it has been that way.
+pub fn Arrival.observe(edit self, stat: Stat, now: MonotonicTime) -> Duration {
+  if @last_seen is some(seen) and seen.stat == stat { return now - seen.since }
+  @last_seen = Sighting { stat, since: now }
+  0s
+}
+
+// What came of a look at a file.
+pub type Outcome = reported(Version) | nothing_new | no_file | look_again(Arrival)
+
+pub type Inbox { waiting: Map<Text, Arrival>, reported: Map<Text, Version> }
+
+pub fn Inbox.new() -> Inbox { Inbox { waiting: Map(), reported: Map() } }
+
+pub fn Inbox.note(edit self, name: Str, sign: Sign, now: MonotonicTime) {
+  edit arrival = @waiting.get_or_insert(name, Arrival { sign, look_at: now })
+  match sign {
+    :finished => arrival = Arrival { sign, look_at: now }
+    :growing => arrival.sign = sign  // A busy rig would otherwise cause a look at every write.
+    :found => {}                     // This says less than what's already known.
+  }
+}
+
+// Asks for a look at each reported file whose path begins so, to forget those that are gone.
+pub fn Inbox.doubt(edit self, prefix: Str, now: MonotonicTime) {
+  for name in @reported.keys() {
+    if name.starts_with(prefix) { @note(name, :found, now) }
+  }
+}
+
+// Returns none if no file is waiting.
+pub fn Inbox.next_look(self) -> MonotonicTime? {
+  @waiting.map((_, arrival) => arrival.look_at).min()
+}
+
+// Calls `look` for each file that's due, in the order that they came, with its reported version.
+pub fn Inbox.look_at_due<E>(
+  edit self,
+  now: MonotonicTime,
+  look: fn(Str, Arrival, Version?) -> Outcome fails E,
+) {
+  var settled = Set<Text>()
+  for name in @waiting.filter_map((name, arrival) => if arrival.look_at <= now {
+    copy name
+  } else {
+    none
+  }) {
+    outcome = look(name, @waiting[name], @reported.get(name))
+    match outcome {
+      :reported(version) => @reported[name] = version
+      :no_file => _ = @reported.swap_remove(name)
+      :look_again(arrival) => @waiting[name] = arrival
+      :nothing_new => {}
+    }
+
+    if outcome is not :look_again(_) { settled.add(name) }
+  }
+
+  @waiting.retain((name, _) => not settled.has(name))
+}

@@ -1,0 +1,54 @@
+fn stat_of_size(size: Int) -> Stat {
+  Stat { kind: :file, size, modified: system.FileTime.from_seconds(0), device: 1, inode: 1 }
+}
+
+// Gives every file that's due the same outcome, and returns their names and signs.
+fn Inbox.settle(edit self, outcome: Outcome) -> Text {
+  var seen = List<Text>()
+  @look_at_due(Clock.monotonic(), (name, arrival, _) => {
+    seen.push("{name} {arrival.sign.name}")
+    outcome
+  })
+
+  seen.join(", ")
+}
+
+test "files are looked at once each, in the order that they came" {
+  var inbox = Inbox.new()
+  now = Clock.monotonic()
+  for name in ["c", "a", "b"] { inbox.note(name, :growing, now) }
+  inbox.note("a", :finished, now)
+  inbox.note("a", :found, now)
+  expect inbox.settle(:nothing_new) == "c growing, a finished, b growing"
+  expect inbox.next_look() is none
+}
+
+test "a close brings the next look forward, and a write doesn't" {
+  var inbox = Inbox.new()
+  now = Clock.monotonic()
+  inbox.note("a", :found, now)
+  _ = inbox.settle(:look_again(Arrival { sign: :found, look_at: now + 1h }))
+  inbox.note("a", :growing, now)
+  expect inbox.settle(:nothing_new) == "" and inbox.next_look() == now + 1h
+  inbox.note("a", :finished, now)
+  expect inbox.settle(:nothing_new) == "a finished"
+}
+
+test "a file that's gone is forgotten" {
+  var inbox = Inbox.new()
+  now = Clock.monotonic()
+  for name in ["run/a", "run2/a"] { inbox.note(name, :finished, now) }
+  _ = inbox.settle(:reported(Version { stat: stat_of_size(1), digest: 0 }))
+  inbox.doubt("run/", now)
+  expect inbox.settle(:no_file) == "run/a found"
+  expect inbox.reported.keys() == ["run2/a"]
+}
+
+test "a file's quiet time starts again when it changes" {
+  now = Clock.monotonic()
+  var arrival = Arrival { sign: :found, look_at: now }
+  expect arrival.observe(stat_of_size(1), now) == 0s
+  expect arrival.observe(stat_of_size(1), now + 3s) == 3s
+  expect arrival.observe(stat_of_size(2), now + 4s) == 0s
+  expect arrival.observe(stat_of_size(2), now + 5s) == 1s
+}
