@@ -26,7 +26,7 @@ pub fn Arrival.observe(edit self, stat: Stat, now: MonotonicTime) -> Duration {
 }
 
 // What came of a look at a file.
-pub type Outcome = reported(Version) | nothing_new | no_file | look_again(Arrival)
+pub type Outcome = reported(Version) | nothing_new | no_file | look_again(at: MonotonicTime)
 
 pub type Inbox { waiting: Map<Text, Arrival>, reported: Map<Text, Version> }
 
@@ -57,7 +57,7 @@ pub fn Inbox.next_look(self) -> MonotonicTime? {
 pub fn Inbox.look_at_due<E>(
   edit self,
   now: MonotonicTime,
-  look: fn(Str, Arrival, Version?) -> Outcome fails E,
+  look: fn(Str, edit Arrival, Version?) -> Outcome fails E,
 ) {
   var settled = Set<Text>()
   for name in @waiting.filter_map((name, arrival) => if arrival.look_at <= now {
@@ -65,11 +65,11 @@ pub fn Inbox.look_at_due<E>(
   } else {
     none
   }) {
-    outcome = look(name, @waiting[name], @reported.get(name))
+    outcome = look(name, edit @waiting[name], @reported.get(name))
     match outcome {
       :reported(version) => @reported[name] = version
       :no_file => _ = @reported.swap_remove(name)
-      :look_again(arrival) => @waiting[name] = arrival
+      :look_again(at) => @waiting[name].look_at = at
       :nothing_new => {}
     }
 

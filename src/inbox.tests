@@ -5,7 +5,7 @@ fn stat_of_size(size: Int) -> Stat {
 // Gives every file that's due the same outcome, and returns their names and signs.
 fn Inbox.settle(edit self, outcome: Outcome) -> Text {
   var seen = List<Text>()
-  @look_at_due(Clock.monotonic(), (name, arrival, _) => {
+  @look_at_due(Clock.monotonic(), (name, edit arrival, _) => {
     seen.push("{name} {arrival.sign.name}")
     outcome
   })
@@ -27,7 +27,7 @@ test "a close brings the next look forward, and a write doesn't" {
   var inbox = Inbox.new()
   now = Clock.monotonic()
   inbox.note("a", :found, now)
-  _ = inbox.settle(:look_again(Arrival { sign: :found, look_at: now + 1h }))
+  _ = inbox.settle(:look_again(now + 1h))
   inbox.note("a", :growing, now)
   expect inbox.settle(:nothing_new) == "" and inbox.next_look() == now + 1h
   inbox.note("a", :finished, now)

@@ -1,15 +1,18 @@
+// edge-auditor watch FOLDER
 // edge-auditor replay FILE
 import cli
 import io
 import logging
 import ./output
 import ./traces
+import ./watcher
 
 // Replays interrupt traces, and reports the edges that were lost.
 data Options { command: Command }
 
 type Command =
-  | replay(file: cli.File)  // replay one trace, and exit with 1 if it lost an edge
+  | watch(folder: cli.File)  // replay each trace that lands in a folder
+  | replay(file: cli.File)   // replay one trace, and exit with 1 if it lost an edge
 
 Options is cli.Cli { command as "COMMAND" }
 
@@ -18,7 +21,7 @@ const exit_edges_lost: u8 = 1
 const exit_trouble: u8 = 2
 
 fn replay(file: cli.File) -> u8 {
-  verdict = traces.replay(io.open(file.path()))
+  verdict = traces.replay(io.open(file.path())).verdict
   output.publish(file.text(), verdict)
   match verdict {
     :audited(audit) => if audit.losses.is_empty() { exit_clean } else { exit_edges_lost }
@@ -28,6 +31,10 @@ fn replay(file: cli.File) -> u8 {
 
 fn run(command: Command) -> u8 {
   match command {
+    :watch(folder) => {
+      watcher.watch(folder.path())
+      exit_clean
+    }
     :replay(file) => replay(file)
   }
 }

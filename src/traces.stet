@@ -2,14 +2,24 @@
 import io
 import streams
 import system
+import xxh
 import ./audit { Audit }
 import ./rows
 
 // One bad row refuses the whole trace, since every later event might depend on it.
 pub type Verdict = audited(Audit) | refused(reason: Text)
 
-pub fn replay(file: io.File) -> Verdict {
-  var reader = streams.LineReader.new(system.no_limit), source = Source {}
+// The digest is of the bytes that the verdict was made from.
+pub data Replayed { verdict: Verdict, digest: u64 }
+
+pub fn replay(file: io.File) -> Replayed {
+  var source = Source { hash: xxh.Xxh64.new() }
+  verdict = replay_rows(edit source, file)
+  Replayed { verdict, digest: source.hash.digest() }
+}
+
+fn replay_rows(edit source: Source, file: io.File) -> Verdict {
+  var reader = streams.LineReader.new(system.no_limit)
   var parser = rows.Parser.new(), audit = Audit.new()
   while next_row(edit reader, edit source, file) {
     row = if reader.number == 1 { without_byte_order_mark(reader.line()) } else { reader.line() }
@@ -31,13 +41,14 @@ fn next_row(edit reader: streams.LineReader, edit source: Source, file: io.File)
   }
 }
 
-type Source { at: Size = 0, has_met_nul: Bool = false }
+type Source { hash: xxh.Xxh64, at: Size = 0, has_met_nul: Bool = false }
 
 // Stops after a chunk that has a NUL, which the parser will refuse. A file that a rig reserved and
 // never filled would otherwise be read into memory as one huge row.
 fn Source.next_chunk(edit self, file: io.File) -> List<u8>? {
   if @has_met_nul { return none }
   chunk = try file.next_at(edit @at)
+  @hash.add(chunk)
   @has_met_nul = chunk.has(0)
   chunk
 }

@@ -1,0 +1,147 @@
+// The loop that waits for the capture folder to change, and replays what lands there.
+import file_watch
+import io
+import logging
+import system { Stat }
+import tasks
+import unix
+import ./inbox { Arrival, Inbox, Outcome, Version }
+import ./landing { Look }
+import ./output
+import ./traces
+
+// An unfinished file is polled, because Linux announces a close just before it stops counting the
+// file as open, and announces a hard link's close under the other name only.
+const poll_interval = 100ms
+const retry_interval = 2s
+const log_wait_after = 5s
+
+// Runs until the task is canceled. Fails if the folder goes away, or a report can't be written.
+pub fn watch(top: Path) {
+  // The watch begins before the first listing, so that no trace can land unseen between the two.
+  var tree = file_watch.watch_tree_filtered(top, [], (path, _) => landing.is_temporary(path))
+  var inbox = Inbox.new()
+  note_whole_folder(edit inbox, top)
+  logging.info("watching", [("folder", "{top.display()}")])
+
+  while not tasks.is_canceled() {
+    look_at_due_files(edit inbox, top)
+
+    // A limit of zero wouldn't even collect the changes that are already there.
+    patience = if inbox.next_look() is some(at) {
+      max(at - Clock.monotonic(), 1ms)
+    } else {
+      forever
+    }
+
+    changes = tasks.limit_waits(patience, () => {
+      tree.next_skipping((path, _) => landing.is_temporary(path))
+    })
+
+    for change in changes else [] { note_change(edit inbox, top, change) }
+  }
+}
+
+fn note_whole_folder(edit inbox: Inbox, top: Path) {
+  entries = io.Folder.open_to_read(top).walk(
+    enter: path => not landing.is_temporary(path),
+    on_failure: (path, _) => log_unreadable_folder(path),
+  )
+  now = Clock.monotonic()
+  for entry in entries {
+    if not landing.is_temporary(entry.name) { inbox.note(entry.name, :found, now) }
+  }
+
+  inbox.doubt("", now)
+}
+
+fn log_unreadable_folder(path: Str) {
+  logging.error("can't read a subfolder", [("folder", "{path}")])
+}
+
+fn note_change(edit inbox: Inbox, top: Path, change: unix.Change) {
+  name = system.decode_file_name(change.name)
+  now = Clock.monotonic()
+  match change.kind {
+    :watch_ended => fail io.error(top, :missing)
+    :events_lost => {
+      logging.warn("the system dropped some changes, so listing the folder again")
+      note_whole_folder(edit inbox, top)
+    }
+    :unreadable => log_unreadable_folder(name)
+    :metadata_changed => {}
+    :removed | :moved_away if change.is_folder => inbox.doubt("{name}/", now)
+    // The watch makes up a write and a close for each file in a new subfolder, finished or not.
+    _ if change.was_listed => inbox.note(name, :found, now)
+    :closed_after_write | :moved_here => inbox.note(name, :finished, now)
+    :written => inbox.note(name, :growing, now)
+    :created | :removed | :moved_away => inbox.note(name, :found, now)
+  }
+}
+
+fn look_at_due_files(edit inbox: Inbox, top: Path) {
+  // Holding the folder open between rounds would keep Linux from announcing its removal.
+  folder = io.Folder.open_to_read(top)
+  inbox.look_at_due(Clock.monotonic(), (name, edit arrival, reported) => {
+    look_at(folder, name, edit arrival, reported) catch io.Error(e) {
+      handle_failure(name, edit arrival, e)
+    }
+  })
+}
+
+fn look_at(folder: io.Folder, name: Str, edit arrival: Arrival, reported: Version?) -> Outcome {
+  stat = folder.stat(name) else fail folder.error(name, :missing)
+  if stat.kind is :folder { return :no_file }
+  if arrival.sign is not :finished and reported?.stat == stat { return :nothing_new }
+
+  file = folder.open(name)
+  unchanged_for = arrival.observe(stat, Clock.monotonic())
+  is_open_for_writing = folder.is_open_for_writing(name)
+  look = Look { is_open_for_writing, is_empty: stat.size == 0, unchanged_for }
+  if not landing.has_landed(arrival.sign, look) {
+    if unchanged_for >= log_wait_after and not replace(edit arrival.was_wait_logged, true) {
+      logging.info("waiting for a trace to be closed", [("trace", "{name}")])
+    }
+
+    return look_again(poll_interval)
+  }
+
+  replayed = traces.replay(file)
+  if file.stat() != stat { fail file.error(:changed) }
+
+  version = Version { stat, digest: replayed.digest }
+  if reported == version { return :nothing_new }
+  output.publish(name, replayed.verdict)
+  :reported(version)
+}
+
+// One file's trouble never stops the watch.
+fn handle_failure(name: Str, edit arrival: Arrival, failure: io.Error) -> Outcome {
+  match failure.reason {
+    :missing => {
+      if arrival.sign is :finished {
+        logging.warn("a trace was gone before it could be replayed", [("trace", "{name}")])
+      }
+
+      :no_file
+    }
+    :link | :not_file => {
+      logging.warn("ignoring what isn't a regular file", [("name", "{name}")])
+      :no_file
+    }
+    // It changed as it was read, so the close that was seen no longer counts.
+    :changed => {
+      arrival.sign = :found
+      look_again(poll_interval)
+    }
+    reason => {
+      if replace(edit arrival.last_failure, reason) != reason {
+        output.publish(name, :refused("{reason}"))
+      }
+
+      look_again(retry_interval)
+    }
+  }
+}
+
+fn look_again(after: Duration) -> Outcome { :look_again(Clock.monotonic() + after) }

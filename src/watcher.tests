@@ -1,0 +1,148 @@
+// These tests run the watch on a fake disk, while other tasks play the rigs.
+import file_details
+import system { Disks, FakeDisk, FakeLog, FakeStdout }
+import unix { FakeWatch }
+
+fn disk_with_folder() -> FakeDisk {
+  var disk = FakeDisk.new()
+  disk.folders["in"] = true
+  disk
+}
+
+with Fs, Disk, Disks, FileInfo, FileControl = disk_with_folder(),
+  Watch = FakeWatch.new(),
+  Stdout = FakeStdout.new(),
+  Log = FakeLog.new()
+
+fn pause(time: Duration) { _ = tasks.sleep(time) }
+
+// Watches until the rigs are done.
+fn watch_while(rigs: concurrent fn()) {
+  tasks.cancel_when(
+    () => watch("in"),
+    () => {
+      pause(1s)
+      rigs()
+      pause(1s)
+    },
+  )
+}
+
+fn must<R>(step: fn() -> R fails io.Error) -> R {
+  step() catch e { panic("a rig failed: {e}") }
+}
+
+fn edges(count: Int) -> Text { "1 edge 1\n".repeat(count) }
+
+// Writes a trace in place, and closes it.
+fn land(name: Str, trace: Str) {
+  must(() => {
+    file = io.Folder.open_to_edit("in").open_to_write(name)
+    file.resize(0)
+    file.add(trace)
+  })
+}
+
+// Returns each report's name, and its number of edges or why it has none.
+fn reports() -> Text {
+  var found = List<Text>(), name = ""
+  for line in Stdout.out.utf8_lossy().lines() {
+    if line.strip_prefix("trace ") is some(rest) { name = copy rest }
+    if line.strip_prefix("  total: edges ") is some(rest) { found.push("{name}={rest.cut(',').0}") }
+    if line.strip_prefix("  not replayed: ") is some(why) { found.push("{name}={why.cut(':').0}") }
+  }
+
+  found.join(" ")
+}
+
+fn times_logged(text: Str) -> Int { Log.lines.count(line => line.contains(text)) }
+
+test "the traces that are there at the start come first, and a new one is replayed at once" {
+  for name in ["b", "a", "run/c", ".hidden/d", "e.part"] { Fs.files["in/{name}"] = edges(1).bytes }
+  watch_while(() => {
+    land("new", edges(2))
+    pause(10ms)
+    expect reports() == "a=1 b=1 run/c=1 new=2"
+    pause(5m)
+  })
+
+  expect reports() == "a=1 b=1 run/c=1 new=2"
+}
+
+test "a trace waits for its close, however long its rig pauses" {
+  watch_while(() => must(() => {
+    file = io.open_to_write("in/slow")
+    file.add(edges(1))
+    pause(5m)
+    file.add(edges(1))
+    file.close()
+  }))
+
+  expect reports() == "slow=2" and times_logged("waiting for a trace to be closed") == 1
+}
+
+test "a temporary file is replayed once it's renamed" {
+  watch_while(() => {
+    land("a.part", edges(1))
+    pause(1s)
+    must(() => io.rename("in/a.part", "in/a"))
+  })
+
+  expect reports() == "a=1"
+}
+
+test "a rewritten trace is replayed again, even if its size and time are the same" {
+  watch_while(() => {
+    for trace in ["1 edge 1\n", "1 mask 1\n", "1 mask 1\n"] {
+      land("a", trace)
+      time = system.FileTime.from_seconds(5)
+      must(() => file_details.set_times("in/a", time, time))
+      pause(1s)
+    }
+  })
+
+  expect reports() == "a=1 a=0"
+}
+
+test "a bad trace doesn't stop the next, and an unreadable one is tried until it can be read" {
+  Fs.files["in/locked"] = edges(3).bytes
+  file_details.chmod("in/locked", 0)
+  watch_while(() => {
+    land("bad", "1 edge 1\nnonsense\n")
+    land("good", edges(1))
+    pause(1m)
+    must(() => file_details.chmod("in/locked", 0o644))
+    pause(2s)
+  })
+
+  expect reports() == "locked=access is denied bad=row 2 good=1 locked=3"
+}
+
+test "after the system drops changes, only the traces that were missed are replayed" {
+  watch_while(() => {
+    land("seen", edges(1))
+    pause(1s)
+    Fs.files["in/missed"] = edges(2).bytes  // No change is announced for this.
+    Watch.emit(-1, :events_lost, false, 0, [])
+  })
+
+  expect reports() == "seen=1 missed=2"
+}
+
+test "rigs that write at the same time each get one whole report" (gaps: [u8; 3]) {
+  watch_while(() => {
+    _ = tasks.map([0, 1, 2], rig => must(() => {
+      file = io.open_to_write("in/rig{rig}")
+      for _ in 0..4 {
+        file.add(edges(1))
+        pause(10ms * Int(gaps[rig]))
+      }
+    }))
+  })
+
+  expect reports().split(' ').list().sorted() == ["rig0=4", "rig1=4", "rig2=4"]
+}
+
+test "the watch fails if its folder is removed" {
+  expect watch_while(() => must(() => io.remove_tree("in"))) fails io.Error { reason: :missing, .. }
+}
