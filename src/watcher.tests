@@ -146,3 +146,59 @@ test "rigs that write at the same time each get one whole report" (gaps: [u8; 3]
 test "the watch fails if its folder is removed" {
   expect watch_while(() => must(() => io.remove_tree("in"))) fails io.Error { reason: :missing, .. }
 }
+
+test "when Linux can't say who has a file open, a trace that's being written waits for its close" {
+  Fs.files["in/old"] = edges(1).bytes
+  Fs.files["in/slow"] = []
+  for name in ["old", "slow"] { file_details.chown("in/{name}", 1000, none) }
+  file_details.chmod("in/slow", 0o666)
+  Fs.user = 1001
+  expect io.is_open_for_writing("in/old") is none
+  watch_while(() => must(() => {
+    expect reports() == ""
+    file = io.open_to_write("in/slow")
+    for _ in 0..3 {
+      pause(50s)
+      file.add(edges(1))
+    }
+
+    expect reports() == "old=1"
+    file.close()
+  }))
+
+  expect reports() == "old=1 slow=3"
+}
+
+test "a hard link is replayed, and a symbolic link isn't followed" {
+  Fs.files["elsewhere"] = edges(1).bytes
+  watch_while(() => must(() => {
+    file_details.make_hard_link("elsewhere", "in/hard")
+    file_details.make_symlink("hard", "in/soft")
+  }))
+
+  expect reports() == "hard=1" and times_logged("isn't a regular file") == 1
+}
+
+test "a subfolder that's moved in is replayed, and again if it leaves and comes back" {
+  for name in ["a", ".b"] { Fs.files["run/{name}"] = edges(1).bytes }
+  watch_while(() => must(() => {
+    for _ in 0..2 {
+      io.rename("run", "in/run")
+      pause(1s)
+      io.rename("in/run", "run")
+      pause(1s)
+    }
+  }))
+
+  expect reports() == "run/a=1 run/a=1"
+}
+
+test "a trace that's removed before its turn is logged" {
+  watch_while(() => Watch.after(0s, :closed_after_write, "in/brief"))
+  expect reports() == "" and times_logged("gone before it could be replayed") == 1
+}
+
+test "a name can't forge a line of the report" {
+  watch_while(() => land("a\n  total: edges 9,", edges(1)))
+  expect reports() == "a\u{fffd}  total: edges 9,=1"
+}

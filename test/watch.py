@@ -1,0 +1,105 @@
+#!/usr/bin/env python3
+"""Runs the built program's watch against the real kernel."""
+import collections, contextlib, os, re, signal, subprocess, threading, time
+
+EDGE = "1 edge 1\n"
+
+
+def wait_until(is_done, what):
+    deadline = time.monotonic() + 90
+    while not is_done():
+        assert time.monotonic() < deadline, f"gave up waiting for {what}"
+        time.sleep(0.02)
+
+
+def read(path):
+    with open(path, errors="replace") as file:
+        return file.read()
+
+
+def write(path, text):
+    with open(path, "w") as file:
+        file.write(text)
+
+
+@contextlib.contextmanager
+def watching(folder):
+    os.mkdir(folder)
+    with open(f"{folder}.out", "w") as out, open(f"{folder}.log", "w") as log:
+        auditor = subprocess.Popen([os.environ["PROGRAM"], "watch", folder], stdout=out, stderr=log)
+    try:
+        wait_until(lambda: "watching" in read(f"{folder}.log"), "the watch to begin")
+        yield auditor
+    finally:
+        auditor.kill()
+        auditor.wait()
+
+
+def reports(folder):
+    """Returns each whole report's name and number of edges."""
+    found = re.findall(r"^trace (.*)\n(?:  l.*\n)*  total: edges (\d+)", read(f"{folder}.out"), re.M)
+    return [(name, int(edges)) for name, edges in found]
+
+
+def expect_reports(folder, expected):
+    wait_until(lambda: len(reports(folder)) >= len(expected), f"{len(expected)} reports")
+    time.sleep(0.5)  # Time for a report too many to show up.
+    found, wanted = collections.Counter(reports(folder)), collections.Counter(expected)
+    assert found == wanted, f"extra: {found - wanted}, missing: {wanted - found}"
+
+
+def each_way_of_landing():
+    with watching("ways"):
+        with open("ways/slow", "w", buffering=1) as slow:
+            slow.write(EDGE)
+            write("ways/direct", EDGE)
+            write("ways/renamed.tmp", EDGE)
+            os.rename("ways/renamed.tmp", "ways/renamed")
+            write("outside", EDGE)
+            os.link("outside", "ways/linked")
+            os.makedirs("ways/run/1")
+            write("ways/run/1/nested", EDGE)
+            write(b"ways/caf\xe9", EDGE)
+            os.mkfifo("ways/pipe")
+            names = ["direct", "renamed", "linked", "run/1/nested", "caf\ufffd"]
+            expected = [(name, 1) for name in names]
+            expect_reports("ways", expected)
+            slow.write(EDGE)
+        expect_reports("ways", expected + [("slow", 2)])
+
+
+def rigs_at_once():
+    def rig(number):
+        for count in range(1, 251):
+            with open(f"busy/{number}-{count}", "w", buffering=1) as file:
+                for _ in range(count):
+                    file.write(EDGE)
+
+    with watching("busy"):
+        rigs = [threading.Thread(target=rig, args=[number]) for number in range(4)]
+        for thread in rigs:
+            thread.start()
+        for thread in rigs:
+            thread.join()
+        expect_reports("busy", [(f"{n}-{count}", count) for n in range(4) for count in range(1, 251)])
+
+
+def kernel_queue_overflows():
+    with watching("flood") as auditor:
+        auditor.send_signal(signal.SIGSTOP)
+        for number in range(8000):  # Each makes three changes, and the usual queue holds 16,384.
+            write(f"flood/{number}", EDGE)
+        auditor.send_signal(signal.SIGCONT)
+        expect_reports("flood", [(str(number), 1) for number in range(8000)])
+
+
+def folder_is_removed():
+    with watching("gone") as auditor:
+        os.rmdir("gone")
+        assert auditor.wait(60) == 2
+
+
+each_way_of_landing()
+rigs_at_once()
+kernel_queue_overflows()
+folder_is_removed()
