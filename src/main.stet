@@ -3,6 +3,7 @@
 import cli
 import io
 import logging
+import sockets
 import ./output
 import ./traces
 import ./watcher
@@ -20,6 +21,15 @@ const exit_clean: u8 = 0
 const exit_edges_lost: u8 = 1
 const exit_trouble: u8 = 2
 
+// How long a report that's being printed has to finish after a signal.
+const grace = 10s
+
+fn watch(folder: cli.File) -> u8 {
+  (_, received) = sockets.until_signal([:int, :term], grace, () => watcher.watch(folder.path()))
+  if received is some(signal) { Signals.exit_with_signal(signal) }
+  exit_clean
+}
+
 fn replay(file: cli.File) -> u8 {
   verdict = traces.replay(io.open(file.path())).verdict
   output.publish(file.text(), verdict)
@@ -31,10 +41,7 @@ fn replay(file: cli.File) -> u8 {
 
 fn run(command: Command) -> u8 {
   match command {
-    :watch(folder) => {
-      watcher.watch(folder.path())
-      exit_clean
-    }
+    :watch(folder) => watch(folder)
     :replay(file) => replay(file)
   }
 }

@@ -1,5 +1,5 @@
 // These tests run the real main on a simulated machine.
-import server/scenarios { CommandResult, run_command, write_file }
+import server/scenarios { CommandResult, run_command, start_command, write_file }
 import ./model
 
 fn with_tool(scene: fn()) { scenarios.run(main, autostart: false, scene) }
@@ -122,6 +122,29 @@ test "a missing file or a wrong command exits with 2" with scenarios {
   with_tool(() => {
     missing = run_command("replay nowhere")
     expect missing.exit_code == 2 and missing.stderr.contains("no such file or folder")
+    expect run_command("watch nowhere").exit_code == 2
     expect run_command("rewind t").exit_code == 2
+  })
+}
+
+test "watch prints the same report as replay, and runs until a signal" with scenarios {
+  with_tool(() => {
+    auditor = start_command("watch .")
+    scenarios.wait(1s)
+    replayed = replay_text(two_lines)
+    scenarios.wait(1m)
+    expect auditor.stdout() == replayed.stdout and auditor.exit_code() is none
+    auditor.signal(:term)
+    expect auditor.wait_for_exit(1s) == 143
+  })
+}
+
+test "watch stops when nobody can read its reports" with scenarios {
+  with_tool(() => {
+    auditor = start_command("watch .")
+    auditor.close_output()
+    write_file("t", two_lines)
+    expect auditor.wait_for_exit(1m) == 2
+    expect auditor.stderr().contains("can't write the report")
   })
 }

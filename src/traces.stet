@@ -2,6 +2,7 @@
 import io
 import streams
 import system
+import tasks
 import xxh
 import ./audit { Audit }
 import ./rows
@@ -47,6 +48,7 @@ type Source { hash: xxh.Xxh64, at: Size = 0, has_met_nul: Bool = false }
 // never filled would otherwise be read into memory as one huge row.
 fn Source.next_chunk(edit self, file: io.File) -> List<u8>? {
   if @has_met_nul { return none }
+  if not tasks.yield_now() { fail file.error(:canceled) }
   chunk = try file.next_at(edit @at)
   @hash.add(chunk)
   @has_met_nul = chunk.has(0)

@@ -18,6 +18,13 @@ const log_wait_after = 5s
 
 // Runs until the task is canceled. Fails if the folder goes away, or a report can't be written.
 pub fn watch(top: Path) {
+  follow_changes(top) catch e {
+    // Canceling the task also makes its file calls fail, which isn't worth reporting.
+    if not tasks.is_canceled() { fail e }
+  }
+}
+
+fn follow_changes(top: Path) {
   // The watch begins before the first listing, so that no trace can land unseen between the two.
   var tree = file_watch.watch_tree_filtered(top, [], (path, _) => landing.is_temporary(path))
   var inbox = Inbox.new()
@@ -83,6 +90,7 @@ fn look_at_due_files(edit inbox: Inbox, top: Path) {
   // Holding the folder open between rounds would keep Linux from announcing its removal.
   folder = io.Folder.open_to_read(top)
   inbox.look_at_due(Clock.monotonic(), (name, edit arrival, reported) => {
+    if not tasks.yield_now() { fail folder.error(name, :canceled) }
     look_at(folder, name, edit arrival, reported) catch io.Error(e) {
       handle_failure(name, edit arrival, e)
     }
@@ -111,7 +119,9 @@ fn look_at(folder: io.Folder, name: Str, edit arrival: Arrival, reported: Versio
 
   version = Version { stat, digest: replayed.digest }
   if reported == version { return :nothing_new }
-  output.publish(name, replayed.verdict)
+
+  // A signal doesn't cut a report short.
+  tasks.uncanceled(forever, () => output.publish(name, replayed.verdict))
   :reported(version)
 }
 
@@ -134,6 +144,7 @@ fn handle_failure(name: Str, edit arrival: Arrival, failure: io.Error) -> Outcom
       arrival.sign = :found
       look_again(poll_interval)
     }
+    :canceled => fail failure
     reason => {
       if replace(edit arrival.last_failure, reason) != reason {
         output.publish(name, :refused("{reason}"))

@@ -93,6 +93,19 @@ def kernel_queue_overflows():
         expect_reports("flood", [(str(number), 1) for number in range(8000)])
 
 
+def signal_during_a_report():
+    os.mkdir("stop")
+    write("stop/long", "1 mask 1\n" + EDGE * 50000)
+    write("stop/next", EDGE)
+    command = [os.environ["PROGRAM"], "watch", "stop"]
+    with subprocess.Popen(command, stdout=subprocess.PIPE, stderr=subprocess.DEVNULL) as auditor:
+        auditor.stdout.readline()  # The rest of the report doesn't fit in the pipe.
+        auditor.terminate()
+        rest = auditor.stdout.read()
+    assert auditor.returncode == -signal.SIGTERM
+    assert rest.endswith(b"total: edges 50000, delivered 0, pending 1, lost 49999\n")
+
+
 def folder_is_removed():
     with watching("gone") as auditor:
         os.rmdir("gone")
@@ -102,4 +115,5 @@ def folder_is_removed():
 each_way_of_landing()
 rigs_at_once()
 kernel_queue_overflows()
+signal_during_a_report()
 folder_is_removed()
