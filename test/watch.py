@@ -46,6 +46,7 @@ def expect_reports(folder, expected):
     time.sleep(0.5)  # Time for a report too many to show up.
     found, wanted = collections.Counter(reports(folder)), collections.Counter(expected)
     assert found == wanted, f"extra: {found - wanted}, missing: {wanted - found}"
+    assert "not replayed" not in read(f"{folder}.out")
 
 
 def each_way_of_landing():
@@ -93,6 +94,25 @@ def kernel_queue_overflows():
         expect_reports("flood", [(str(number), 1) for number in range(8000)])
 
 
+def rewrite_during_a_replay(folder):
+    """Returns false if the replay was too quick to be caught partway."""
+    with watching(folder) as auditor:
+        def bytes_read():
+            return int(read(f"/proc/{auditor.pid}/io").split()[1])
+
+        at_start = bytes_read()
+        write(f"{folder}/trace", EDGE * 4_000_000)
+        wait_until(lambda: bytes_read() > at_start + 1_000_000, "the replay to begin")
+        auditor.send_signal(signal.SIGSTOP)
+        os.waitpid(auditor.pid, os.WUNTRACED)
+        if bytes_read() > at_start + 30_000_000:
+            return False
+        write(f"{folder}/trace", EDGE * 3)
+        auditor.send_signal(signal.SIGCONT)
+        expect_reports(folder, [("trace", 3)])
+        return True
+
+
 def signal_during_a_report():
     os.mkdir("stop")
     write("stop/long", "1 mask 1\n" + EDGE * 50000)
@@ -115,5 +135,6 @@ def folder_is_removed():
 each_way_of_landing()
 rigs_at_once()
 kernel_queue_overflows()
+assert any(rewrite_during_a_replay(f"torn{attempt}") for attempt in range(10))
 signal_during_a_report()
 folder_is_removed()
