@@ -20,3 +20,25 @@
 5. Replaying the same trace twice gives the same report.
 6. No trace that lands is passed over in silence, and a bad one doesn't stop the others.
 7. A damaged trace is refused whole. It never gets a report that looks complete.
+
+## Other rules
+- Events that have the same time happen in the file's order.
+- Masking a masked line changes nothing, and nor does unmasking an unmasked one. Masks don't nest.
+- The summary has each line that the trace names, in the order of their numbers.
+- An empty trace gets a report of zeros. The last row needs no newline, so a trace that a crashed rig
+  left short is replayed as far as it goes, if its last row still reads as an event.
+- CR LF and a byte-order mark are accepted. A NUL or any other CR refuses the trace, even in a comment.
+- Nothing is remembered between runs, so a restart replays the whole folder.
+- A trace that's renamed is replayed again, under its new name. One that's closed again with the same
+  bytes and modification time isn't.
+- A trace that changes while it's read gets no report until it has landed again.
+- A trace that's removed before its turn is logged. If one is overwritten before its turn, only the
+  later one is replayed.
+- A file isn't replayed while Linux says that it's open for writing, and a wait of 5 s is logged.
+- Linux only says that of the user's own files, or to root. Any other file whose close wasn't seen is
+  replayed once it's been unchanged for 2 s, or for a minute if it's empty or was seen being written.
+  If it changes after that, it's replayed again.
+- A file that can't be read gets one `not replayed`, and is tried again every 2 s.
+- Symbolic links, pipes and devices in the folder are logged and ignored.
+- After SIGINT or SIGTERM, a report that's being printed has 10 s to finish. A whole report always
+  ends with its `total` line.
