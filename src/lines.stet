@@ -17,7 +17,11 @@ pub type Line {
   // Every edge is counted once.
   claim @edges == @delivered + @lost + if @state is :holding(_) { 1 } else { 0 }
 
-pub fn Line.new() -> Line { Line {} }
+pub fn Line.new() -> Line {
+  claim result.state is :unmasked and result.edges == 0
+
+  Line {}
+}
 
 pub fn Line.is_masked(self) -> Bool { @state is not :unmasked }
 

@@ -2,7 +2,7 @@
 import file_watch
 import io
 import logging
-import system { Stat }
+import system
 import tasks
 import unix
 import ./inbox { Arrival, Inbox, Outcome, Version }

@@ -94,6 +94,17 @@ def kernel_queue_overflows():
         expect_reports("flood", [(str(number), 1) for number in range(8000)])
 
 
+def large_tree_arrives_while_polling():
+    """Watching the tree takes longer than the time between two looks at the open file."""
+    for number in range(3000):
+        os.makedirs(f"staged/{number}")
+        write(f"staged/{number}/t", EDGE)
+    with watching("tree"), open("tree/open", "w"):
+        time.sleep(0.09)
+        os.rename("staged", "tree/runs")
+        expect_reports("tree", [(f"runs/{number}/t", 1) for number in range(3000)])
+
+
 def rewrite_during_a_replay(folder):
     """Returns false if the replay was too quick to be caught partway."""
     with watching(folder) as auditor:
@@ -135,6 +146,7 @@ def folder_is_removed():
 each_way_of_landing()
 rigs_at_once()
 kernel_queue_overflows()
+large_tree_arrives_while_polling()
 assert any(rewrite_during_a_replay(f"torn{attempt}") for attempt in range(10))
 signal_during_a_report()
 folder_is_removed()
