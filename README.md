@@ -29,7 +29,7 @@ Its report goes to standard output:
       total: edges 3, delivered 1, pending 1, lost 1
 
 Lines start unmasked, and an edge on an unmasked line is delivered at once. Servicing a masked line
-delivers its pending edge, as unmasking does. **Check those against your controller** (NOTES.md).
+delivers its pending edge, as unmasking does.
 
 A trace with a bad row gets `not replayed: row N: …` in place of a report. Each loss and each problem
 is also logged to standard error, as a line of JSON. `LOG_LEVEL=error` logs only the errors.
