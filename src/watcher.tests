@@ -43,6 +43,12 @@ fn land(name: Str, trace: Str) {
   })
 }
 
+// Sets a trace's modification time, which a rig's clock or `cp -p` can leave as it was.
+fn set_time(name: Str, seconds: Int) {
+  time = system.FileTime.from_seconds(seconds)
+  must(() => file_details.set_times("in/{name}", time, time))
+}
+
 // Returns each report's name, and its number of edges or why it has none.
 fn reports() -> Text {
   var found = List<Text>(), name = ""
@@ -95,13 +101,80 @@ test "a rewritten trace is replayed again, even if its size and time are the sam
   watch_while(() => {
     for trace in ["1 edge 1\n", "1 mask 1\n", "1 mask 1\n"] {
       land("a", trace)
-      time = system.FileTime.from_seconds(5)
-      must(() => file_details.set_times("in/a", time, time))
+      set_time("a", 5)
       pause(1s)
     }
   })
 
   expect reports() == "a=1 a=0"
+}
+
+// Enough rows to take several reads.
+const many = 20_000
+
+test "a long trace is replayed again if a rewrite changes only one row, wherever that is" {
+  row = each(0, many / 2, many - 1)
+  watch_while(() => {
+    for trace in [edges(many), edges(row) + "1 mask 2\n" + edges(many - 1 - row)] {
+      land("a", trace)
+      set_time("a", 5)
+      pause(1s)
+    }
+  })
+
+  expect reports() == "a={many} a={many - 1}"
+}
+
+fn reads() -> Int { Disk.read_at.calls.size + Disk.read_at_yielding.calls.size }
+
+// Lands a long trace, and returns when the watch has read its start and not its end.
+fn land_and_interrupt(name: Str) {
+  land(name, edges(many))
+  set_time(name, 5)
+  before = reads()
+  while reads() == before { _ = tasks.yield_now() }
+  expect reads() == before + 1
+}
+
+test "a trace that's rewritten to the same length as it's read gets no report made of both" {
+  watch_while(() => {
+    land_and_interrupt("a")
+    land("a", "1 mask 1\n".repeat(many))
+  })
+
+  expect reports() == "a=0"
+}
+
+test "a subfolder that can't be read is logged, and its traces are replayed once it can be" {
+  Fs.files["in/early/a"] = edges(1).bytes
+  file_details.chmod("in/early", 0)
+  watch_while(() => must(() => {
+    expect times_logged("can't read a subfolder") == 1 and times_logged("early") == 1
+    file_details.make_folder("in/late", 0)
+    Fs.files["in/late/b"] = edges(2).bytes
+    pause(1s)
+    expect times_logged("can't read a subfolder") == 2 and times_logged("late") == 1
+    expect reports() == ""
+    for name in ["early", "late"] { file_details.chmod("in/{name}", 0o755) }
+  }))
+
+  expect reports() == "early/a=1 late/b=2"
+}
+
+test "a trace in a subfolder that has stopped being readable is tried until it can be read" {
+  Fs.folders["in/run"] = true
+  watch_while(() => must(() => {
+    file = io.open_to_write("in/run/a")
+    file_details.chmod("in/run", 0)
+    file.add(edges(1))
+    file.close()
+    pause(1m)
+    expect reports() == "run/a=access is denied"
+    file_details.chmod("in/run", 0o755)
+    pause(2s)
+  }))
+
+  expect reports() == "run/a=access is denied run/a=1"
 }
 
 test "a bad trace doesn't stop the next, and an unreadable one is tried until it can be read" {
