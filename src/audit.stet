@@ -1,6 +1,6 @@
 // Replays a trace's events on all of its lines. It uses no ports, so nothing but the events can
 // affect what it finds.
-import ./events { Event, LineNumber, Time }
+import ./events { Action, Event, LineNumber, Time }
 import ./lines { FullLatch, Line }
 
 pub data Loss { line: LineNumber, time: Time, cause: FullLatch }
@@ -27,6 +27,18 @@ pub type Audit {
       and @line(number).pending() == min(edges_held_back(@history, number), 1)
   }
 
+  // The times that a line remembers are the trace's.
+  claim every number: LineNumber {
+    match @line(number).state {
+      :unmasked => true
+      :masked(since) => masked_since(@history, number) == since
+      :holding(latch) => full_latch(@history, number) == latch
+    }
+  }
+
+  // The list has each of the trace's losses, with its cause, once and in order.
+  claim @losses == losses_in(@history)
+
 // Whether a line's last mask or unmask event is a mask.
 spec fn is_masked_after(trace: [Event], number: LineNumber) -> Bool {
   last = trace.last() else return false
@@ -43,6 +55,72 @@ spec fn edges_held_back(trace: [Event], number: LineNumber) -> Int {
   if last.line == number and last.action is :unmask | :service { return 0 }
   is_held_back = last.line == number and last.action is :edge and is_masked_after(before, number)
   edges_held_back(before, number) + if is_held_back { 1 } else { 0 }
+}
+
+// The time of the mask event that found a line unmasked, if the line has stayed masked since.
+spec fn masked_since(trace: [Event], number: LineNumber) -> Time? {
+  claim (result is not none) == is_masked_after(trace, number)
+
+  last = trace.last() else return none
+  earlier = masked_since(trace[..trace.size - 1], number)
+  if is_on(last, :unmask, number) { return none }
+  if is_on(last, :mask, number) and earlier is none { last.time } else { earlier }
+}
+
+// The time of the first of the edges that a line is holding back, and of the mask behind it.
+spec fn full_latch(trace: [Event], number: LineNumber) -> FullLatch? {
+  claim (result is not none) == (edges_held_back(trace, number) >= 1)
+  claim if result is some(latch) { masked_since(trace, number) == latch.masked_since }
+
+  last = trace.last() else return none
+  before = trace[..trace.size - 1]
+  if is_on(last, :unmask, number) or is_on(last, :service, number) { return none }
+  if full_latch(before, number) is some(latch) { return latch }
+  if not is_on(last, :edge, number) { return none }
+  FullLatch { masked_since: try masked_since(before, number), pending_since: last.time }
+}
+
+pub spec fn losses_in(trace: [Event]) -> [Loss] {
+  last = trace.last() else return []
+  before = trace[..trace.size - 1]
+  if last.action is :edge and full_latch(before, last.line) is some(cause) {
+    losses_in(before) + [Loss { line: last.line, time: last.time, cause }]
+  } else {
+    losses_in(before)
+  }
+}
+
+spec fn is_on(event: Event, action: Action, number: LineNumber) -> Bool {
+  event.action == action and event.line == number
+}
+
+// Whether none of the events from that position on is this action on this line.
+spec fn has_none_from(trace: [Event], from: Int, action: Action, number: LineNumber) -> Bool {
+  every at in max(from, 0)..trace.size { not is_on(trace[at], action, number) }
+}
+
+// A loss never sends an engineer to the wrong place. Its times are those of a mask and a later edge
+// on its own line, with no unmask since the mask and no service since the edge.
+pub proof fn cause_is_in_the_trace(trace: [Event], number: LineNumber) {
+  claim if masked_since(trace, number) is some(time) {
+    any mask_at in 0..trace.size {
+      trace[mask_at] == Event { time, action: :mask, line: number }
+        and has_none_from(trace, mask_at, :unmask, number)
+    }
+  }
+
+  claim if full_latch(trace, number) is some(cause) {
+    any edge_at in 0..trace.size {
+      trace[edge_at] == Event { time: cause.pending_since, action: :edge, line: number }
+        and has_none_from(trace, edge_at, :service, number)
+        and any mask_at in 0..edge_at {
+          trace[mask_at] == Event { time: cause.masked_since, action: :mask, line: number }
+            and has_none_from(trace, mask_at, :unmask, number)
+        }
+    }
+  }
+
+  if trace.size > 0 { cause_is_in_the_trace(trace[..trace.size - 1], number) }
 }
 
 pub fn Audit.new() -> Audit {
