@@ -5,6 +5,8 @@ import ./lines { FullLatch, Line }
 
 pub data Loss { line: LineNumber, time: Time, cause: FullLatch }
 
+pub data Counts { edges: Int, delivered: Int, pending: Int, lost: Int }
+
 pub type Audit {
   pub readonly lines: Map<LineNumber, Line>,
   pub readonly losses: List<Loss>,  // in the trace's order
@@ -38,6 +40,17 @@ pub type Audit {
 
   // The list has each of the trace's losses, with its cause, once and in order.
   claim @losses == losses_in(@history)
+
+  // The lines are the ones that the trace names, and each has the trace's edges and services.
+  claim every number: LineNumber {
+    @lines.has(number) == @history.any(event => event.line == number)
+      and @line(number).edges == @history.count(event => is_on(event, :edge, number))
+      and @line(number).services == @history.count(event => is_on(event, :service, number))
+  }
+
+  // Between them, the lines have all of the trace's edges and all of the listed losses.
+  claim @lines.values().sum(line => line.edges) == @history.count(event => event.action is :edge)
+  claim @lines.values().sum(line => line.lost) == @losses.size
 
 // Whether a line's last mask or unmask event is a mask.
 spec fn is_masked_after(trace: [Event], number: LineNumber) -> Bool {
@@ -154,4 +167,27 @@ pub fn Audit.replay(edit self, event: Event) uses nothing {
   }
 
   @history = proof_only(@history + [event])
+}
+
+pub fn Audit.totals(self) -> Counts {
+  // Each total is the sum of the lines.
+  claim result.edges == @lines.values().sum(line => line.edges)
+  claim result.delivered == @lines.values().sum(line => line.delivered)
+  claim result.pending == @lines.values().sum(line => line.pending())
+  claim result.lost == @lines.values().sum(line => line.lost)
+
+  // The totals account for every edge in the trace once, and for every loss that's listed.
+  claim result.edges == @history.count(event => event.action is :edge)
+  claim result.edges == result.delivered + result.pending + result.lost
+  claim result.lost == @losses.size
+
+  var totals = Counts { edges: 0, delivered: 0, pending: 0, lost: 0 }
+  for _, line in @lines {
+    totals.edges += line.edges
+    totals.delivered += line.delivered
+    totals.pending += line.pending()
+    totals.lost += line.lost
+  }
+
+  totals
 }

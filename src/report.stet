@@ -1,24 +1,15 @@
 // Words the report on one trace.
 import printf
-import ./audit { Audit, Loss }
+import ./audit { Audit, Counts, Loss }
+import ./events { LineNumber }
 import ./lines { Line }
 
 // Passes the report to `add` in pieces, since it may list millions of losses.
 pub fn write<E>(name: Str, audit: Audit, add: fn(Str) fails E) uses nothing {
   add(heading(name))
   for loss in audit.losses { add(describe_loss(loss)) }
-
-  var edges = 0, delivered = 0, pending = 0, lost = 0
-  for number in audit.lines.keys().sorted() {
-    line = audit.lines[number]
-    add("  line {number}: {describe_line(line)}\n")
-    edges += line.edges
-    delivered += line.delivered
-    pending += line.pending()
-    lost += line.lost
-  }
-
-  add("  total: {describe_counts(edges, delivered, pending, lost)}\n")
+  for number in audit.lines.keys().sorted() { add(describe_line(number, audit.lines[number])) }
+  add(describe_totals(audit.totals()))
 }
 
 // What's printed in place of a report, for a trace that couldn't be replayed.
@@ -32,10 +23,14 @@ fn describe_loss(loss: Loss) -> Text {
   "  lost edge on line {loss.line} at {loss.time}: {why}\n"
 }
 
-fn describe_line(line: Line) -> Text {
+fn describe_line(number: LineNumber, line: Line) -> Text {
   counts = describe_counts(line.edges, line.delivered, line.pending(), line.lost)
   ending = if line.is_masked() { "masked" } else { "unmasked" }
-  "{counts}; services {line.services}, ends {ending}"
+  "  line {number}: {counts}; services {line.services}, ends {ending}\n"
+}
+
+fn describe_totals(totals: Counts) -> Text {
+  "  total: {describe_counts(totals.edges, totals.delivered, totals.pending, totals.lost)}\n"
 }
 
 fn describe_counts(edges: Int, delivered: Int, pending: Int, lost: Int) -> Text {
