@@ -10,7 +10,7 @@ pub data Counts { edges: Int, delivered: Int, pending: Int, lost: Int }
 pub type Audit {
   pub readonly lines: Map<LineNumber, Line>,
   pub readonly losses: List<Loss>,  // in the trace's order
-  history: ProofOnly<List<Event>>,
+  pub readonly history: ProofOnly<List<Event>>,
 }
   // Each edge in the trace is counted as delivered, pending or lost, and as only one of them.
   claim every number: LineNumber {
@@ -143,7 +143,7 @@ pub fn Audit.new() -> Audit {
 }
 
 // A line that the trace hasn't named is still as it started.
-spec fn Audit.line(self, number: LineNumber) -> Line { @lines.get(number) else Line.new() }
+pub spec fn Audit.line(self, number: LineNumber) -> Line { @lines.get(number) else Line.new() }
 
 pub fn Audit.replay(edit self, event: Event) uses nothing {
   claim @history == old @history + [event]

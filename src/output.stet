@@ -10,6 +10,14 @@ const batch_bytes = 64 * 1024
 pub data OutputLost { cause: io.Error }
 
 pub fn publish(name: Str, verdict: Verdict) {
+  // What's printed is the whole report, or the refusal with no part of a report.
+  claim if succeeds {
+    match verdict {
+      :audited(audit) => io.printed() == report.text_of(name, audit)
+      :refused(reason) => io.printed() == report.refusal(name, reason).bytes
+    }
+  }
+
   match verdict {
     :audited(audit) => {
       if Log.is_enabled(:warn) {
@@ -36,14 +44,40 @@ fn log_loss(name: Str, loss: Loss) {
   ])
 }
 
+// Prints in batches, since a report may list millions of losses.
 fn print_report(name: Str, audit: Audit) {
-  var batch = ""
-  report.write(name, audit, piece => {
-    batch.add(piece)
-    if batch.size >= batch_bytes { print(replace(edit batch, "")) }
-  })
+  claim if succeeds { io.printed() == report.text_of(name, audit) }
 
-  print(batch)
+  var batch = report.heading(name)
+  for at, loss in audit.losses {
+    invariant io.printed() is some(out)
+      and out + batch.bytes
+        == report.heading(name).bytes + audit.losses[..at].flat_map(each => report.loss_text(each))
+
+    add(edit batch, report.describe_loss(loss))
+  }
+
+  numbers = audit.lines.keys().sorted()
+  for at, number in numbers {
+    invariant io.printed() is some(out)
+      and out + batch.bytes
+        == report.heading(name).bytes
+          + audit.losses.flat_map(each => report.loss_text(each))
+          + numbers[..at].flat_map(each => report.line_text(each, audit.line(each)))
+
+    add(edit batch, report.describe_line(number, audit.lines[number]))
+  }
+
+  print(batch + report.describe_totals(audit))
+}
+
+fn add(edit batch: Text, piece: Str) {
+  claim if succeeds {
+    io.printed() is some(out) and out + batch.bytes == (old batch).bytes + piece.bytes
+  }
+
+  batch.add(piece)
+  if batch.size >= batch_bytes { print(replace(edit batch, "")) }
 }
 
 fn print(text: Str) {
