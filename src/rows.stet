@@ -10,13 +10,47 @@ pub table Problem | message: Str {
   out_of_order    | "the time is earlier than the previous event's"
 }
 
+// The words of a row that come before its comment.
+spec fn words_in(row: [u8]) -> [[u8]] { row.cut('#').0.word_list() }
+
+// The number that a word spells in decimal digits, if it fits in 64 bits.
+spec fn number_in(word: [u8]) -> u64? {
+  if word.is_empty() or not word.all(byte => '0' <= byte <= '9') { return none }
+  number = value_of_digits(word, 10)
+  if number < 1 << 64 { u64(number) } else { none }
+}
+
+spec fn action_in(word: [u8]) -> Action? {
+  if word == "edge" { return :edge }
+  if word == "mask" { return :mask }
+  if word == "unmask" { return :unmask }
+  if word == "service" { return :service }
+  none
+}
+
+pub spec fn event_in(row: [u8]) -> Event? {
+  [time, action, line] = words_in(row) else return none
+  Event { time: try number_in(time), action: try action_in(action), line: try number_in(line) }
+}
+
+// Whether a row may come after an event at that time.
+pub spec fn can_follow(latest: Time, row: [u8]) -> Bool {
+  if row.has(0) or row.has('\r') { return false }
+  words_in(row).is_empty() or (event_in(row) is some(event) and event.time >= latest)
+}
+
 // Reads the rows of one trace, in order.
-pub type Parser { latest: Time }
+pub type Parser { pub readonly latest: Time }
 
 pub fn Parser.new() -> Parser { Parser { latest: 0 } }
 
 // Returns none for a row that's blank, or has only a comment.
 pub fn Parser.parse(edit self, row: [u8]) -> Event? {
+  claim succeeds == can_follow(old @latest, row)
+  claim if succeeds {
+    result == event_in(row) and @latest == (result?.time else old @latest)
+  }
+
   // This covers comments too, where either byte could hide the events that follow it.
   if row.has(0) or row.has('\r') { fail Problem.not_text }
 
@@ -35,4 +69,8 @@ pub fn Parser.parse(edit self, row: [u8]) -> Event? {
   Event { time, action, line }
 }
 
-fn parse_action(word: [u8]) -> Action? { Action.from_name(try word.utf8()) }
+fn parse_action(word: [u8]) -> Action? {
+  claim result == action_in(word)
+
+  Action.from_name(try word.utf8())
+}
