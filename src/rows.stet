@@ -47,6 +47,7 @@ pub fn Parser.new() -> Parser { Parser { latest: 0 } }
 // Returns none for a row that's blank, or has only a comment.
 pub fn Parser.parse(edit self, row: [u8]) -> Event? {
   claim succeeds == can_follow(old @latest, row)
+  claim if fails { @latest == old @latest }
   claim if succeeds {
     result == event_in(row) and @latest == (result?.time else old @latest)
   }

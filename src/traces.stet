@@ -1,11 +1,11 @@
 // Reads a trace file, and replays it.
 import io
-import streams
-import system
 import tasks
 import xxh
 import ./audit { Audit }
-import ./rows
+import ./replayer { BadRow, Replayer }
+
+const chunk_bytes = 64 * 1024
 
 // One bad row refuses the whole trace, since every later event might depend on it.
 pub type Verdict = audited(Audit) | refused(reason: Text)
@@ -13,44 +13,83 @@ pub type Verdict = audited(Audit) | refused(reason: Text)
 // The digest is of the bytes that the verdict was made from.
 pub data Replayed { verdict: Verdict, digest: u64 }
 
+// A valid trace has each row's event replayed, once and in order, and any other is refused.
+pub spec fn is_verdict_on(contents: [u8], verdict: Verdict) -> Bool {
+  rows = replayer.rows_in(contents)
+  match verdict {
+    :audited(audit) => replayer.are_valid(rows) and audit.history == replayer.events_in(rows)
+    :refused(_) => not replayer.are_valid(rows)
+  }
+}
+
 pub fn replay(file: io.File) -> Replayed {
+  claim never uses files except [files.read]
+  claim every contents: List<u8> {
+    if succeeds and io.holds(file.name, contents) { is_verdict_on(contents, result.verdict) }
+  }
+
   var source = Source { hash: xxh.Xxh64.new() }
-  verdict = replay_rows(edit source, file)
+  verdict: Verdict = :audited(replay_rows(edit source, file)) catch BadRow(bad) {
+    :refused("row {bad.number}: {bad.problem.message}")
+  }
+
   Replayed { verdict, digest: source.hash.digest() }
 }
 
-fn replay_rows(edit source: Source, file: io.File) -> Verdict {
-  var reader = streams.LineReader.new(system.no_limit)
-  var parser = rows.Parser.new(), audit = Audit.new()
-  while next_row(edit reader, edit source, file) {
-    row = if reader.number == 1 { without_byte_order_mark(reader.line()) } else { reader.line() }
-    event = parser.parse(row) catch problem {
-      return :refused("row {reader.number}: {problem.message}")
+fn replay_rows(edit source: Source, file: io.File) -> Audit {
+  require source.at == 0
+  claim every contents: List<u8> {
+    if io.holds(file.name, contents) {
+      if succeeds {
+        is_verdict_on(contents, :audited(result))
+      } else if fails BadRow(_) {
+        not replayer.are_valid(replayer.rows_in(contents))
+      }
+    }
+  }
+
+  var replay = Replayer.new()
+  while source.next_chunk(file) is some(chunk) {
+    invariant every contents: List<u8> {
+      if io.holds(file.name, contents) {
+        source.at <= contents.size and replay.fed == contents[..source.at]
+      }
     }
 
-    if event is some(found) { audit.replay(found) }
+    prove every contents: List<u8> {
+      if io.holds(file.name, contents) { contents == replay.fed + chunk + contents[source.at..] }
+    }
+
+    replay = replay.feed(chunk)
+
+    // A NUL refuses the trace, so stop there. A file that a rig reserved and never filled would
+    // otherwise be read into memory as one huge row.
+    if chunk.has(0) {
+      proof replayer.nul_is_never_valid(replay.fed)
+      prove every contents: List<u8> {
+        if io.holds(file.name, contents) { not replayer.are_valid(replayer.rows_in(contents)) }
+      } by {
+        replayer.nul_is_never_valid(contents)
+      }
+
+      break
+    }
   }
 
-  :audited(audit)
+  replay.finish()
 }
 
-fn without_byte_order_mark(row: [u8]) -> [u8] { row.strip_prefix("\u{feff}") else row }
+type Source { hash: xxh.Xxh64, at: Size = 0 }
 
-fn next_row(edit reader: streams.LineReader, edit source: Source, file: io.File) -> Bool {
-  reader.next(() => source.next_chunk(file)) catch streams.LineTooLong(_) {
-    panic("rows have no limit")
-  }
-}
-
-type Source { hash: xxh.Xxh64, at: Size = 0, has_met_nul: Bool = false }
-
-// Stops after a chunk that has a NUL, which the parser will refuse. A file that a rig reserved and
-// never filled would otherwise be read into memory as one huge row.
+// Returns none at the end of the file.
 fn Source.next_chunk(edit self, file: io.File) -> List<u8>? {
-  if @has_met_nul { return none }
   if not tasks.yield_now() { fail file.error(:canceled) }
-  chunk = try file.next_at(edit @at)
+  var chunk = List.filled(chunk_bytes, u8(0))
+  size = file.read_at(@at, edit chunk)
+  if size == 0 { return none }
+
+  chunk.truncate(size)
+  @at += size
   @hash.add(chunk)
-  @has_met_nul = chunk.has(0)
   chunk
 }

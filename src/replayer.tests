@@ -1,0 +1,27 @@
+// Feeds the trace in pieces of that size, and returns its number of edges or its bad row.
+fn outcome(trace: [u8], piece_bytes: Size) -> Text {
+  {
+    var replayer = Replayer.new()
+    for piece in trace.chunks(piece_bytes) { replayer = replayer.feed(piece) }
+    "{replayer.finish().totals().edges} edges"
+  } catch bad {
+    "row {bad.number} {bad.problem.name}"
+  }
+}
+
+test "rows are found and numbered alike wherever the reads end" {
+  cases = [
+    ("", "0 edges"),
+    ("\u{feff}", "0 edges"),
+    ("\u{feff}1 edge 1\r\n\r\n# note\n2 edge 1", "2 edges"),
+    ("1 edge 1\n\u{feff}2 edge 1\n", "row 2 bad_time"),
+    ("\u{feff}\u{feff}1 edge 1\n", "row 1 bad_time"),
+    ("1 edge 1\r\r\n", "row 1 not_text"),
+    ("1 edge 1\r", "row 1 not_text"),
+    ("\n# note\n1 edge 1\n2 ed", "row 4 wrong_shape"),
+    ("2 edge 1\n\n1 edge 1\nnonsense\n", "row 3 out_of_order"),
+  ]
+  for (trace, expected) in cases {
+    for piece_bytes in 1..=40 { expect outcome(trace, piece_bytes) == expected }
+  }
+}
