@@ -11,7 +11,7 @@ const chunk_bytes = 64 * 1024
 pub type Verdict = audited(Audit) | refused(reason: Text)
 
 // The digest is of the bytes that the verdict was made from.
-pub data Replayed { verdict: Verdict, digest: u64 }
+pub data Replayed { verdict: Verdict, digest: u64, reads: Size }
 
 // A valid trace has each row's event replayed, once and in order, and any other is refused.
 pub spec fn is_verdict_on(contents: [u8], verdict: Verdict) -> Bool {
@@ -33,7 +33,14 @@ pub fn replay(file: io.File) -> Replayed {
     :refused("row {bad.number}: {bad.problem.message}")
   }
 
-  Replayed { verdict, digest: source.hash.digest() }
+  Replayed { verdict, digest: source.hash.digest(), reads: source.reads }
+}
+
+// Whether making the replay's reads again gives the same bytes.
+pub fn reads_the_same(file: io.File, replayed: Replayed) -> Bool {
+  var source = Source { hash: xxh.Xxh64.new() }
+  for _ in 0..replayed.reads { _ = source.next_chunk(file) }
+  source.hash.digest() == replayed.digest
 }
 
 fn replay_rows(edit source: Source, file: io.File) -> Audit {
@@ -79,13 +86,14 @@ fn replay_rows(edit source: Source, file: io.File) -> Audit {
   replay.finish()
 }
 
-type Source { hash: xxh.Xxh64, at: Size = 0 }
+type Source { hash: xxh.Xxh64, at: Size = 0, reads: Size = 0 }
 
 // Returns none at the end of the file.
 fn Source.next_chunk(edit self, file: io.File) -> List<u8>? {
   if not tasks.yield_now() { fail file.error(:canceled) }
   var chunk = List.filled(chunk_bytes, u8(0))
   size = file.read_at(@at, edit chunk)
+  @reads += 1
   if size == 0 { return none }
 
   chunk.truncate(size)

@@ -115,7 +115,10 @@ fn look_at(folder: io.Folder, name: Str, edit arrival: Arrival, reported: Versio
   }
 
   replayed = traces.replay(file)
-  if file.stat() != stat { fail file.error(:changed) }
+
+  // The Stat shows a rewrite that's under way. A finished one can leave it as it was, by `cp -p` or
+  // within one tick of the disk's clock, and it takes a second reading to show that.
+  if file.stat() != stat or not traces.reads_the_same(file, replayed) { fail file.error(:changed) }
 
   version = Version { stat, digest: replayed.digest }
   if reported == version { return :nothing_new }

@@ -1,5 +1,6 @@
 // These tests run the watch on a fake disk, while other tasks play the rigs.
 import file_details
+import sim
 import system { Disks, FakeDisk, FakeLog, FakeStdout }
 import unix { FakeWatch }
 
@@ -64,6 +65,7 @@ fn reports() -> Text {
 fn times_logged(text: Str) -> Int { Log.lines.count(line => line.contains(text)) }
 
 test "the traces that are there at the start come first, and a new one is replayed at once" {
+  sim.set_max_delay(0ms)  // So that the 10 ms below are the watch's own, and not the fake disk's.
   for name in ["b", "a", "run/c", ".hidden/d", "e.part"] { Fs.files["in/{name}"] = edges(1).bytes }
   watch_while(() => {
     land("new", edges(2))
@@ -129,11 +131,13 @@ fn reads() -> Int { Disk.read_at.calls.size + Disk.read_at_yielding.calls.size }
 
 // Lands a long trace, and returns when the watch has read its start and not its end.
 fn land_and_interrupt(name: Str) {
-  land(name, edges(many))
-  set_time(name, 5)
+  land("long.part", edges(many))
+  set_time("long.part", 5)
   before = reads()
-  while reads() == before { _ = tasks.yield_now() }
-  expect reads() == before + 1
+  must(() => io.rename("in/long.part", "in/{name}", durable: false))
+
+  // A read counts from when it begins, so it takes a second one to show that the first is done.
+  while reads() < before + 2 { _ = tasks.yield_now() }
 }
 
 test "a trace that's rewritten to the same length as it's read gets no report made of both" {
@@ -143,6 +147,46 @@ test "a trace that's rewritten to the same length as it's read gets no report ma
   })
 
   expect reports() == "a=0"
+}
+
+test "a rewrite that keeps the size and the time gets no report made of both traces either" {
+  watch_while(() => {
+    land_and_interrupt("a")
+    land("a", "1 mask 1\n".repeat(many))
+    set_time("a", 5)
+  })
+
+  expect reports() == "a=0"
+}
+
+test "a rewrite that the replay overtakes gets no report until it's finished" {
+  watch_while(() => must(() => {
+    land_and_interrupt("a")
+    file = io.Folder.open_to_edit("in").open_to_write("a")
+    file.write_at(9 * (many - 1), "1 mask 1\n")
+    pause(1m)
+    expect reports() == ""
+    file.write_at(0, "1 mask 1\n".repeat(many))
+    file.close()
+  }))
+
+  expect reports() == "a=0"
+}
+
+test "a trace that's removed, replaced or made read-only as it's read still gets its report" {
+  watch_while(() => must(() => {
+    land_and_interrupt("removed")
+    io.remove("in/removed")
+    pause(1s)
+    land("next.part", edges(1))
+    land_and_interrupt("replaced")
+    io.rename("in/next.part", "in/replaced", durable: false)
+    pause(1s)
+    land_and_interrupt("locked")
+    file_details.chmod("in/locked", 0o444)
+  }))
+
+  expect reports() == "removed={many} replaced={many} replaced=1 locked={many}"
 }
 
 test "a subfolder that can't be read is logged, and its traces are replayed once it can be" {
