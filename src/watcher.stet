@@ -1,4 +1,5 @@
 // The loop that waits for the capture folder to change, and replays what lands there.
+import file_details
 import file_watch
 import io
 import logging
@@ -100,7 +101,10 @@ fn look_at_due_files(edit inbox: Inbox, top: Path) {
 fn look_at(folder: io.Folder, name: Str, edit arrival: Arrival, reported: Version?) -> Outcome {
   stat = folder.stat(name) else fail folder.error(name, :missing)
   if stat.kind is :folder { return :no_file }
-  if arrival.sign is not :finished and reported?.stat == stat { return :nothing_new }
+
+  touched = file_details.metadata_in(folder, name)?.changed else fail folder.error(name, :missing)
+  is_untouched = reported?.stat == stat and reported?.touched == touched
+  if arrival.sign is not :finished and is_untouched { return :nothing_new }
 
   file = folder.open(name)
   unchanged_for = arrival.observe(stat, Clock.monotonic())
@@ -120,12 +124,12 @@ fn look_at(folder: io.Folder, name: Str, edit arrival: Arrival, reported: Versio
   // within one tick of the disk's clock, and it takes a second reading to show that.
   if file.stat() != stat or not traces.reads_the_same(file, replayed) { fail file.error(:changed) }
 
-  version = Version { stat, digest: replayed.digest }
-  if reported == version { return :nothing_new }
+  if reported?.stat != stat or reported?.digest != replayed.digest {
+    // A signal doesn't cut a report short.
+    tasks.uncanceled(forever, () => output.publish(name, replayed.verdict))
+  }
 
-  // A signal doesn't cut a report short.
-  tasks.uncanceled(forever, () => output.publish(name, replayed.verdict))
-  :reported(version)
+  :reported(Version { stat, digest: replayed.digest, touched })
 }
 
 // One file's trouble never stops the watch.

@@ -246,6 +246,35 @@ test "after the system drops changes, only the traces that were missed are repla
   expect reports() == "seen=1 missed=2"
 }
 
+test "a rewrite that keeps the size and the time is replayed even if its close isn't seen" {
+  watch_while(() => {
+    land("a", edges(1))
+    set_time("a", 5)
+    pause(1s)
+    Fs.files["in/a"] = "1 mask 1\n".bytes  // No change is announced for this.
+    set_time("a", 5)
+    Watch.emit(-1, :events_lost, false, 0, [])
+  })
+
+  expect reports() == "a=1 a=0"
+}
+
+test "a trace whose mode has changed isn't replayed again after the system drops changes" {
+  watch_while(() => must(() => {
+    land("a", edges(1))
+    pause(1s)
+    file_details.chmod("in/a", 0o444)
+    Watch.emit(-1, :events_lost, false, 0, [])
+    pause(1s)
+    before = reads()
+    Watch.emit(-1, :events_lost, false, 0, [])
+    pause(1s)
+    expect reads() == before
+  }))
+
+  expect reports() == "a=1"
+}
+
 test "rigs that write at the same time each get one whole report" (gaps: [u8; 3]) {
   watch_while(() => {
     _ = tasks.map([0, 1, 2], rig => must(() => {
