@@ -54,6 +54,11 @@ pub fn Inbox.doubt(edit self, prefix: Str, now: MonotonicTime) {
   }
 }
 
+// Asks for a look at a file that may be gone, if there's a report of it to forget.
+pub fn Inbox.doubt_file(edit self, name: Str, now: MonotonicTime) {
+  if @reported.has(name) { @note(name, :found, now) }
+}
+
 // Returns none if no file is waiting.
 pub fn Inbox.next_look(self) -> MonotonicTime? {
   @waiting.map((_, arrival) => arrival.look_at).min()

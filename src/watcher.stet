@@ -57,7 +57,8 @@ fn note_whole_folder(edit inbox: Inbox, top: Path) {
   )
   now = Clock.monotonic()
   for entry in entries {
-    if not landing.is_temporary(entry.name) { inbox.note(entry.name, :found, now) }
+    if entry.stat.kind is :folder or landing.is_temporary(entry.name) { continue }
+    inbox.note(entry.name, :found, now)
   }
 
   inbox.doubt("", now)
@@ -79,11 +80,13 @@ fn note_change(edit inbox: Inbox, top: Path, change: unix.Change) {
     :unreadable => log_unreadable_folder(name)
     :metadata_changed => {}
     :removed | :moved_away if change.is_folder => inbox.doubt("{name}/", now)
+    :removed | :moved_away => inbox.doubt_file(name, now)
+    _ if change.is_folder => {}
     // The watch makes up a write and a close for each file in a new subfolder, finished or not.
     _ if change.was_listed => inbox.note(name, :found, now)
     :closed_after_write | :moved_here => inbox.note(name, :finished, now)
     :written => inbox.note(name, :growing, now)
-    :created | :removed | :moved_away => inbox.note(name, :found, now)
+    :created => inbox.note(name, :found, now)
   }
 }
 
@@ -93,7 +96,7 @@ fn look_at_due_files(edit inbox: Inbox, top: Path) {
   inbox.look_at_due(Clock.monotonic(), (name, edit arrival, reported) => {
     if not tasks.yield_now() { fail folder.error(name, :canceled) }
     look_at(folder, name, edit arrival, reported) catch io.Error(e) {
-      handle_failure(name, edit arrival, e)
+      handle_failure(name, edit arrival, reported, e)
     }
   })
 }
@@ -133,10 +136,15 @@ fn look_at(folder: io.Folder, name: Str, edit arrival: Arrival, reported: Versio
 }
 
 // One file's trouble never stops the watch.
-fn handle_failure(name: Str, edit arrival: Arrival, failure: io.Error) -> Outcome {
+fn handle_failure(
+  name: Str,
+  edit arrival: Arrival,
+  reported: Version?,
+  failure: io.Error,
+) -> Outcome {
   match failure.reason {
     :missing => {
-      if arrival.sign is :finished {
+      if arrival.sign is :finished or reported is none {
         logging.warn("a trace was gone before it could be replayed", [("trace", "{name}")])
       }
 

@@ -344,6 +344,32 @@ test "a trace that's removed before its turn is logged" {
   expect reports() == "" and times_logged("gone before it could be replayed") == 1
 }
 
+test "a trace that was found in a listing, and is removed before its turn, is logged" {
+  for name in ["a", "b"] { Fs.files["run/{name}"] = edges(many).bytes }
+  watch_while(() => must(() => {
+    before = reads()
+    io.rename("run", "in/run", durable: false)
+    while reads() == before { _ = tasks.yield_now() }
+    for name in ["a", "b"] { io.remove("in/run/{name}", durable: false) }
+  }))
+
+  expect reports().split(' ').count() == 1 and times_logged("gone before it could be replayed") == 1
+}
+
+test "removing a reported trace, a folder or a link isn't logged as a missed trace" {
+  watch_while(() => must(() => {
+    io.make_folders("in/run")
+    land("run/a", edges(1))
+    land("b", edges(1))
+    file_details.make_symlink("b", "in/soft")
+    pause(1s)
+    for name in ["run", "b", "soft"] { io.remove_tree("in/{name}") }
+    Watch.emit(1, :created, true, 0, "brief".bytes)
+  }))
+
+  expect reports() == "run/a=1 b=1" and times_logged("gone before it could be replayed") == 0
+}
+
 test "a name can't forge a line of the report" {
   watch_while(() => land("a\n  total: edges 9,", edges(1)))
   expect reports() == "a\u{fffd}  total: edges 9,=1"
