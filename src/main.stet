@@ -4,6 +4,7 @@ import cli
 import io
 import logging
 import sockets
+import ./audit { losses_in }
 import ./output
 import ./traces
 import ./watcher
@@ -31,10 +32,34 @@ fn watch(folder: cli.File) -> u8 {
 }
 
 fn replay(file: cli.File) -> u8 {
-  verdict = traces.replay(io.open(file.path())).verdict
+  claim never uses files except [files.read]
+
+  // What's printed, and the exit code, are the right ones for the file's bytes.
+  claim every contents: List<u8> {
+    if succeeds and io.holds(file.path().display(), contents) {
+      any traces.replay(_) returned replayed {
+        traces.is_verdict_on(contents, replayed.verdict)
+          and io.printed() == output.text_of(file.text(), replayed.verdict)
+          and result == match replayed.verdict {
+            :audited(found) => if losses_in(found.history).is_empty() { 0 } else { 1 }
+            :refused(_) => 2
+          }
+      }
+    }
+  }
+
+  opened = io.open(file.path())
+  prove opened.name == file.path().display()
+  verdict = traces.replay(opened).verdict
+  prove every contents: List<u8> {
+    if io.holds(file.path().display(), contents) { traces.is_verdict_on(contents, verdict) }
+  }
+
+  prove any traces.replay(_) returned replayed { identical(replayed.verdict, verdict) }
   output.publish(file.text(), verdict)
+  prove io.printed() == output.text_of(file.text(), verdict)
   match verdict {
-    :audited(audit) => if audit.losses.is_empty() { exit_clean } else { exit_edges_lost }
+    :audited(found) => if found.losses.is_empty() { exit_clean } else { exit_edges_lost }
     :refused(_) => exit_trouble
   }
 }

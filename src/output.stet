@@ -9,14 +9,16 @@ const batch_bytes = 64 * 1024
 
 pub data OutputLost { cause: io.Error }
 
-pub fn publish(name: Str, verdict: Verdict) {
-  // What's printed is the whole report, or the refusal with no part of a report.
-  claim if succeeds {
-    match verdict {
-      :audited(audit) => io.printed() == report.text_of(name, audit)
-      :refused(reason) => io.printed() == report.refusal(name, reason).bytes
-    }
+// The whole report, or the refusal with no part of a report.
+pub spec fn text_of(name: Str, verdict: Verdict) -> [u8] {
+  match verdict {
+    :audited(audit) => report.text_of(name, audit)
+    :refused(reason) => report.refusal(name, reason).bytes
   }
+}
+
+pub fn publish(name: Str, verdict: Verdict) {
+  claim if succeeds { io.printed() == text_of(name, verdict) }
 
   match verdict {
     :audited(audit) => {

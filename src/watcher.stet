@@ -102,6 +102,21 @@ fn look_at_due_files(edit inbox: Inbox, top: Path) {
 }
 
 fn look_at(folder: io.Folder, name: Str, edit arrival: Arrival, reported: Version?) -> Outcome {
+  // Only a replay's own verdict is published, and only once the file has landed and read the same.
+  claim before output.publish(published_name, verdict) {
+    published_name == name
+      and last landing.has_landed returned true
+      and last traces.reads_the_same returned true
+      and last traces.replay returned replayed
+      and identical(verdict, replayed.verdict)
+  }
+
+  // A version is only recorded as reported if it's just been published, or was before.
+  claim if succeeds and result is :reported(version) {
+    output.publish returned _
+      or (reported?.stat == version.stat and reported?.digest == version.digest)
+  }
+
   stat = folder.stat(name) else fail folder.error(name, :missing)
   if stat.kind is :folder { return :no_file }
 
