@@ -1,15 +1,16 @@
 // Remembers which files still need a look, and which version of each has had its report.
 import system { FileTime, FsError, Stat }
 import ./landing { Sign }
+import ./traces { Reading }
 
 // A rewrite within one tick of the disk's clock can leave the Stat as it was, so it takes the
 // digest too to tell a new trace from a second announcement of the old one.
 pub data Version {
   stat: Stat,
-  digest: u64,
+  reading: Reading,
   // Linux's ctime, which `cp -p` can't put back. It also moves for a chmod or a new link, so it
-  // only says that the file is worth reading again.
-  touched: FileTime,
+  // only says that the file is worth reading again. It's none if its tick hadn't passed yet.
+  touched: FileTime?,
 }
 
 // A file that may be a new trace.

@@ -38,8 +38,8 @@ test "a file that's gone is forgotten" {
   var inbox = Inbox.new()
   now = Clock.monotonic()
   for name in ["run/a", "run2/a"] { inbox.note(name, :finished, now) }
-  stat = stat_of_size(1)
-  _ = inbox.settle(:reported(Version { stat, digest: 0, touched: stat.modified }))
+  reading = Reading { digest: 0, reads: 1 }
+  _ = inbox.settle(:reported(Version { stat: stat_of_size(1), reading, touched: none }))
   inbox.doubt("run/", now)
   expect inbox.settle(:no_file) == "run/a found"
   expect inbox.reported.keys() == ["run2/a"]

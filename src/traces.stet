@@ -10,8 +10,10 @@ const chunk_bytes = 64 * 1024
 // One bad row refuses the whole trace, since every later event might depend on it.
 pub type Verdict = audited(Audit) | refused(reason: Text)
 
-// The digest is of the bytes that the verdict was made from.
-pub data Replayed { verdict: Verdict, digest: u64, reads: Size }
+// Identifies the bytes that a verdict was made from.
+pub data Reading { digest: u64, reads: Size }
+
+pub data Replayed { verdict: Verdict, reading: Reading }
 
 // A valid trace has each row's event replayed, once and in order, and any other is refused.
 pub spec fn is_verdict_on(contents: [u8], verdict: Verdict) -> Bool {
@@ -33,14 +35,14 @@ pub fn replay(file: io.File) -> Replayed {
     :refused("row {bad.number}: {bad.problem.message}")
   }
 
-  Replayed { verdict, digest: source.hash.digest(), reads: source.reads }
+  Replayed { verdict, reading: Reading { digest: source.hash.digest(), reads: source.reads } }
 }
 
-// Whether making the replay's reads again gives the same bytes.
-pub fn reads_the_same(file: io.File, replayed: Replayed) -> Bool {
+// Whether making a replay's reads again gives the same bytes.
+pub fn reads_the_same(file: io.File, reading: Reading) -> Bool {
   var source = Source { hash: xxh.Xxh64.new() }
-  for _ in 0..replayed.reads { _ = source.next_chunk(file) }
-  source.hash.digest() == replayed.digest
+  for _ in 0..reading.reads { _ = source.next_chunk(file) }
+  source.hash.digest() == reading.digest
 }
 
 fn replay_rows(edit source: Source, file: io.File) -> Audit {

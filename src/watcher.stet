@@ -16,6 +16,7 @@ import ./traces
 const poll_interval = 100ms
 const retry_interval = 2s
 const log_wait_after = 5s
+const longest_disk_tick = 2s  // FAT's
 
 // Runs until the task is canceled. Fails if the folder goes away, or a report can't be written.
 pub fn watch(top: Path) {
@@ -111,10 +112,12 @@ fn look_at(folder: io.Folder, name: Str, edit arrival: Arrival, reported: Versio
       and identical(verdict, replayed.verdict)
   }
 
-  // A version is only recorded as reported if it's just been published, or was before.
+  // A version is only recorded as reported if it's just been published, or reads as one that was.
   claim if succeeds and result is :reported(version) {
     output.publish returned _
-      or (reported?.stat == version.stat and reported?.digest == version.digest)
+      or (reported?.stat == version.stat
+        and reported?.reading == version.reading
+        and traces.reads_the_same returned true)
   }
 
   stat = folder.stat(name) else fail folder.error(name, :missing)
@@ -136,18 +139,24 @@ fn look_at(folder: io.Folder, name: Str, edit arrival: Arrival, reported: Versio
     return look_again(poll_interval)
   }
 
+  // A rewrite within the ctime's own tick wouldn't move it.
+  is_tick_over = Clock.now() - touched.moment() > longest_disk_tick
+  settled = if is_tick_over { some(touched) } else { none }
+  if reported is some(known) and known.stat == stat and traces.reads_the_same(file, known.reading) {
+    return :reported(Version { ..known, touched: settled })
+  }
+
   replayed = traces.replay(file)
 
   // The Stat shows a rewrite that's under way. A finished one can leave it as it was, by `cp -p` or
   // within one tick of the disk's clock, and it takes a second reading to show that.
-  if file.stat() != stat or not traces.reads_the_same(file, replayed) { fail file.error(:changed) }
-
-  if reported?.stat != stat or reported?.digest != replayed.digest {
-    // A signal doesn't cut a report short.
-    tasks.uncanceled(forever, () => output.publish(name, replayed.verdict))
+  if file.stat() != stat or not traces.reads_the_same(file, replayed.reading) {
+    fail file.error(:changed)
   }
 
-  :reported(Version { stat, digest: replayed.digest, touched })
+  // A signal doesn't cut a report short.
+  tasks.uncanceled(forever, () => output.publish(name, replayed.verdict))
+  :reported(Version { stat, reading: replayed.reading, touched: settled })
 }
 
 // One file's trouble never stops the watch.

@@ -47,7 +47,7 @@ fn land(name: Str, trace: Str) {
 // Sets a trace's modification time, which a rig's clock or `cp -p` can leave as it was.
 fn set_time(name: Str, seconds: Int) {
   time = system.FileTime.from_seconds(seconds)
-  must(() => file_details.set_times("in/{name}", time, time))
+  must(() => file_details.set_metadata(io.Folder.open_to_edit("in"), name, modified: time))
 }
 
 // Returns each report's name, and its number of edges or why it has none.
@@ -250,6 +250,8 @@ test "a rewrite that keeps the size and the time is replayed even if its close i
   watch_while(() => {
     land("a", edges(1))
     set_time("a", 5)
+    pause(3s)
+    Watch.emit(-1, :events_lost, false, 0, [])
     pause(1s)
     Fs.files["in/a"] = "1 mask 1\n".bytes  // No change is announced for this.
     set_time("a", 5)
@@ -264,6 +266,7 @@ test "a trace whose mode has changed isn't replayed again after the system drops
     land("a", edges(1))
     pause(1s)
     file_details.chmod("in/a", 0o444)
+    pause(3s)
     Watch.emit(-1, :events_lost, false, 0, [])
     pause(1s)
     before = reads()
@@ -373,4 +376,87 @@ test "removing a reported trace, a folder or a link isn't logged as a missed tra
 test "a name can't forge a line of the report" {
   watch_while(() => land("a\n  total: edges 9,", edges(1)))
   expect reports() == "a\u{fffd}  total: edges 9,=1"
+}
+
+test "a disk call that fails once, whichever it is, never loses a trace in silence" {
+  Fs.files["in/a"] = edges(1).bytes
+  Fs.files["in/run/b"] = edges(2).bytes
+  calls_before = each(0..=80)
+  Fs.failing_calls = [calls_before]
+  watch_while(() => pause(1m)) catch io.Error(e) {
+    // Only a folder's trouble may end the watch, and the program then logs why.
+    expect e.path == "in" or e.path == "in/run"
+    return
+  }
+
+  found = reports()
+  expect found.count("a=1") == 1
+  expect found.count("run/b=2") == 1 or times_logged("can't read a subfolder") == 1
+
+  // The last choice is past the last call, so each one has been tried.
+  expect calls_before < 80 or not Fs.failing_calls.is_empty()
+}
+
+table Place | path: Str {
+  top       | "a"
+  other     | "b"
+  nested    | "run/c"
+  temporary | "a.part"
+}
+
+type RigStep = write(Place) | rename(Place, Place) | remove(Place) | overflow | wait_briefly | wait
+type RigSteps = List<RigStep> where it.size <= 12
+
+// Every trace has the same size and time, and is told from the others by its number of edges.
+fn expect_last_reports_are_right(steps: [RigStep]) {
+  Fs.folders["in/run"] = true
+  var left = Map<Text, Int>()
+  folder = io.Folder.open_to_edit("in")
+  for at, step in steps {
+    match step {
+      :write(place) => left[place.path] = at
+      :rename(from, to) => if left.swap_remove(from.path) is some(count) { left[to.path] = count }
+      :remove(place) => _ = left.swap_remove(place.path)
+      :overflow | :wait_briefly | :wait => {}
+    }
+  }
+
+  watch_while(() => must(() => {
+    for at, step in steps {
+      match step {
+        :write(place) => {
+          land(place.path, edges(at) + "1 mask 2\n".repeat(12 - at))
+          set_time(place.path, 5)
+        }
+        :rename(from, to) => if folder.exists(from.path) { folder.rename(from.path, to.path) }
+        :remove(place) => folder.remove(place.path)
+        :overflow => Watch.emit(-1, :events_lost, false, 0, [])
+        :wait_briefly => pause(3ms)
+        :wait => pause(1s)
+      }
+    }
+  }))
+
+  found = reports()
+  for name, count in left {
+    last = found.split(' ').list().last_where(word => word.starts_with("{name}="))
+    expect if name == "a.part" { last is none } else { last == "{name}={count}" }
+  }
+}
+
+test "whatever rigs do, each trace that's left has the last report under its name" (
+  steps: RigSteps,
+) {
+  expect_last_reports_are_right(steps)
+}
+
+test "a rewrite within one tick of the disk's clock is replayed, even if its close is dropped" {
+  expect_last_reports_are_right([
+    :write(:other),
+    :remove(:top),
+    :overflow,
+    :write(:top),
+    :rename(:top, :nested),
+    :write(:other),
+  ])
 }
