@@ -34,6 +34,13 @@ test "a close brings the next look forward, and a write doesn't" {
   expect inbox.settle(:nothing_new) == "a finished"
 }
 
+test "the next look is the earliest one" {
+  var inbox = Inbox.new()
+  now = Clock.monotonic()
+  for (name, wait) in [("a", 2s), ("b", 1s), ("c", 3s)] { inbox.note(name, :found, now + wait) }
+  expect inbox.next_look() == now + 1s
+}
+
 test "a file that's gone is forgotten" {
   var inbox = Inbox.new()
   now = Clock.monotonic()

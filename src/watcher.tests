@@ -378,6 +378,122 @@ test "a name can't forge a line of the report" {
   expect reports() == "a\u{fffd}  total: edges 9,=1"
 }
 
+test "a name can't forge a line of a refusal" {
+  watch_while(() => land("a\n  total: edges 9,", "nonsense"))
+  expect reports() == "a\u{fffd}  total: edges 9,=row 1"
+}
+
+test "a trace whose time changes as it's read is replayed, though no close follows" {
+  watch_while(() => {
+    land_and_interrupt("a")
+    set_time("a", 6)
+  })
+
+  expect reports() == "a={many}"
+}
+
+test "the same bytes with a new time are a new trace" {
+  watch_while(() => {
+    for seconds in [5, 6] {
+      land("a", edges(1))
+      set_time("a", seconds)
+      pause(1s)
+    }
+  })
+
+  expect reports() == "a=1 a=1"
+}
+
+test "a trace that leaves and comes back is replayed again, even if its leaving wasn't announced" {
+  is_announced = each(true, false)
+  watch_while(() => must(() => {
+    land("a", edges(1))
+    pause(1s)
+    if not is_announced { Watch.emit(-1, :events_lost, false, 0, []) }
+    io.rename("in/a", "elsewhere")
+    pause(1s)
+    io.rename("elsewhere", "in/a")
+  }))
+
+  expect reports() == "a=1 a=1"
+  expect times_logged("dropped some changes") == if is_announced { 0 } else { 1 }
+}
+
+test "a rewrite that's removed before its turn is logged" {
+  watch_while(() => must(() => {
+    land("a", edges(1))
+    pause(1s)
+    land_and_interrupt("long")
+    land("a", edges(2))
+    io.remove("in/a", durable: false)
+  }))
+
+  expect reports() == "a=1 long={many}" and times_logged("gone before it could be replayed") == 1
+}
+
+test "another user's trace lands at once if it's moved in, but waits if its folder is" {
+  for path in ["a", "run/b"] { Fs.files[path] = edges(1).bytes }
+  file_details.chown("a", 1000, none)
+  file_details.chown("run/b", 1000, none)
+  Fs.user = 1001
+  watch_while(() => must(() => {
+    for name in ["a", "run"] { io.rename("./{name}", "in/{name}") }
+    pause(1s)
+    expect reports() == "a=1"
+    pause(2s)
+  }))
+
+  expect reports() == "a=1 run/b=1"
+}
+
+test "a wait for a close is logged after 5 s" {
+  watch_while(() => must(() => {
+    file = io.open_to_write("in/slow")
+    pause(4.5s)
+    expect times_logged("waiting for a trace to be closed") == 0
+    pause(1s)
+    expect times_logged("waiting for a trace to be closed") == 1
+    file.close()
+  }))
+}
+
+test "an unreadable trace is refused again each time that it lands" {
+  watch_while(() => must(() => {
+    for _ in 0..2 {
+      land("a.part", edges(1))
+      file_details.chmod("in/a.part", 0)
+      io.rename("in/a.part", "in/a")
+      pause(1m)
+    }
+  }))
+
+  expect reports() == "a=access is denied a=access is denied"
+}
+
+test "a named pipe is logged and ignored" {
+  watch_while(() => must(() => file_details.make_pipe("in/pipe", 0o644)))
+  expect reports() == "" and times_logged("isn't a regular file") == 1
+}
+
+test "stopping partway through a replay prints nothing about that trace" {
+  tasks.cancel_when(
+    () => watch("in"),
+    () => {
+      pause(1s)
+      land_and_interrupt("a")
+    },
+  )
+
+  expect Stdout.out.is_empty()
+}
+
+test "the watch fails if another folder takes its folder's place" {
+  Fs.folders["next"] = true
+  expect watch_while(() => {
+    _ = must(() => as_cleanup(() => io.swap("in", "next")))
+  }) fails io.Error { reason: :missing, .. }
+}
+
 test "a disk call that fails once, whichever it is, never loses a trace in silence" {
   Fs.files["in/a"] = edges(1).bytes
   Fs.files["in/run/b"] = edges(2).bytes
