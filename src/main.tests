@@ -54,6 +54,14 @@ test "each loss is logged with its line, its time and the masking behind it" wit
   })
 }
 
+test "LOG_LEVEL=warn still logs the losses, and LOG_LEVEL=error doesn't" with scenarios {
+  with_tool(() => {
+    write_file("t", two_lines)
+    expect run_command("LOG_LEVEL=warn replay t").stderr.count("edge lost") == 2
+    expect run_command("LOG_LEVEL=error replay t").stderr == ""
+  })
+}
+
 fn model_counts(fates: [model.Fate]) -> Text {
   delivered = fates.count(fate => fate is :delivered)
   pending = fates.count(fate => fate is :pending)
@@ -61,15 +69,22 @@ fn model_counts(fates: [model.Fate]) -> Text {
   "edges {fates.size}, delivered {delivered}, pending {pending}, lost {lost}"
 }
 
-test "the whole report matches the model's, both times that it's replayed" (steps: List<model.Step>)
+test "the report and the log match the model's, and a second replay's" (steps: List<model.Step>)
     with scenarios {
   trace = model.trace_of(steps)
   var expected = "trace t\n", all_fates = List<model.Fate>(), exit_code = 0
+  var expected_log = List<Text>()
   for at, event in trace {
     if event.action is :edge and model.fate(trace, at) is :lost(masked, pending) {
       expected += "  lost edge on line {event.line} at {event.time}: "
       expected += "masked since {masked}, latch full since {pending}\n"
       exit_code = 1
+      fields = [
+        `"level":"warn","msg":"edge lost","trace":"t"`,
+        "\"line\":\"{event.line}\",\"at\":\"{event.time}\"",
+        "\"masked_since\":\"{masked}\",\"pending_since\":\"{pending}\"",
+      ]
+      expected_log.push(fields.join(",") + "}")
     }
   }
 
@@ -89,7 +104,16 @@ test "the whole report matches the model's, both times that it's replayed" (step
   with_tool(() => {
     first = replay_text(text)
     expect first.stdout == expected and first.exit_code == exit_code
+    expect log_entries(first.stderr) == expected_log
     expect replay_text(text).stdout == first.stdout
+  })
+}
+
+test "a row may be longer than a read, and a bad row is numbered across reads" with scenarios {
+  with_tool(() => {
+    start = "1 edge 1 #" + "x".repeat(200_000) + "\n" + "2 edge 1\n".repeat(10_000)
+    expect replay_text(start).stdout.contains("total: edges 10001,")
+    expect replay_text(start + "1 edge 1\n").stdout.contains("not replayed: row 10002: ")
   })
 }
 
@@ -104,8 +128,10 @@ test "a bad row refuses the whole trace" with scenarios {
   with_tool(() => {
     refused = replay_text("{two_lines}\n149 edge 2\n")
     expect refused.exit_code == 2
-    expect refused.stderr.contains("trace not replayed")
-      and not refused.stderr.contains("edge lost")
+    expect log_entries(refused.stderr) == [
+      `"level":"error","msg":"trace not replayed","trace":"t",`
+        + `"reason":"row 12: the time is earlier than the previous event's"}`,
+    ]
     expect refused.stdout
       == "trace t\n  not replayed: row 12: the time is earlier than the previous event's\n"
   })

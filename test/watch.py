@@ -105,35 +105,43 @@ def large_tree_arrives_while_polling():
         expect_reports("tree", [(f"runs/{number}/t", 1) for number in range(3000)])
 
 
-def rewrite_during_a_replay(folder):
-    """Returns false if the replay was too quick to be caught partway."""
+def rewrite_during_a_replay(folder, rewritten):
+    """Both traces get the same time, as `cp -p` may give them.
+
+    Returns false if the replay was too quick to be caught partway.
+    """
     with watching(folder) as auditor:
         def bytes_read():
             return int(read(f"/proc/{auditor.pid}/io").split()[1])
 
         at_start = bytes_read()
-        write(f"{folder}/trace", EDGE * 4_000_000)
+        write(f"{folder}/trace.part", EDGE * 4_000_000)
+        os.utime(f"{folder}/trace.part", (5, 5))
+        os.rename(f"{folder}/trace.part", f"{folder}/trace")
         wait_until(lambda: bytes_read() > at_start + 1_000_000, "the replay to begin")
         auditor.send_signal(signal.SIGSTOP)
         os.waitpid(auditor.pid, os.WUNTRACED)
         if bytes_read() > at_start + 30_000_000:
             return False
-        write(f"{folder}/trace", EDGE * 3)
+        write(f"{folder}/trace", rewritten)
+        os.utime(f"{folder}/trace", (5, 5))
         auditor.send_signal(signal.SIGCONT)
-        expect_reports(folder, [("trace", 3)])
+        expect_reports(folder, [("trace", rewritten.count("edge"))])
         return True
 
 
-def signal_during_a_report():
-    os.mkdir("stop")
-    write("stop/long", "1 mask 1\n" + EDGE * 50000)
-    write("stop/next", EDGE)
-    command = [os.environ["PROGRAM"], "watch", "stop"]
+def signal_during_a_report(sent):
+    folder = sent.name
+    os.mkdir(folder)
+    write(f"{folder}/long", "1 mask 1\n" + EDGE * 50000)
+    write(f"{folder}/next", EDGE)
+    command = [os.environ["PROGRAM"], "watch", folder]
     with subprocess.Popen(command, stdout=subprocess.PIPE, stderr=subprocess.DEVNULL) as auditor:
         auditor.stdout.readline()  # The rest of the report doesn't fit in the pipe.
-        auditor.terminate()
+        auditor.send_signal(sent)
+        time.sleep(3)  # A slow reader, but well within the 10 s that a report has.
         rest = auditor.stdout.read()
-    assert auditor.returncode == -signal.SIGTERM
+    assert auditor.returncode == -sent
     assert rest.endswith(b"total: edges 50000, delivered 0, pending 1, lost 49999\n")
 
 
@@ -147,6 +155,9 @@ each_way_of_landing()
 rigs_at_once()
 kernel_queue_overflows()
 large_tree_arrives_while_polling()
-assert any(rewrite_during_a_replay(f"torn{attempt}") for attempt in range(10))
-signal_during_a_report()
+for name, rewritten in [("shorter", EDGE * 3), ("same_size", "1 mask 1\n" * 4_000_000)]:
+    assert any(rewrite_during_a_replay(f"{name}{attempt}", rewritten) for attempt in range(10))
+signal.signal(signal.SIGINT, signal.default_int_handler)  # The auditor would inherit an ignored one.
+signal_during_a_report(signal.SIGINT)
+signal_during_a_report(signal.SIGTERM)
 folder_is_removed()
