@@ -409,13 +409,14 @@ test "a trace that leaves and comes back is replayed again, even if its leaving 
   watch_while(() => must(() => {
     land("a", edges(1))
     pause(1s)
+    land_and_interrupt("long")  // The watch reads no changes while it's busy with this.
     if not is_announced { Watch.emit(-1, :events_lost, false, 0, []) }
-    io.rename("in/a", "elsewhere")
+    io.rename("in/a", "elsewhere", durable: false)
     pause(1s)
     io.rename("elsewhere", "in/a")
   }))
 
-  expect reports() == "a=1 a=1"
+  expect reports() == "a=1 long={many} a=1"
   expect times_logged("dropped some changes") == if is_announced { 0 } else { 1 }
 }
 
@@ -484,7 +485,7 @@ test "stopping partway through a replay prints nothing about that trace" {
     },
   )
 
-  expect Stdout.out.is_empty()
+  expect Stdout.out.is_empty() and times_logged("not replayed") == 0
 }
 
 test "the watch fails if another folder takes its folder's place" {
