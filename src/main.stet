@@ -51,10 +51,6 @@ fn replay(file: cli.File) -> u8 {
   opened = io.open(file.path())
   prove opened.name == file.path().display()
   verdict = traces.replay(opened).verdict
-  prove every contents: List<u8> {
-    if io.holds(file.path().display(), contents) { traces.is_verdict_on(contents, verdict) }
-  }
-
   prove any traces.replay(_) returned replayed { identical(replayed.verdict, verdict) }
   output.publish(file.text(), verdict)
   prove io.printed() == output.text_of(file.text(), verdict)

@@ -42,7 +42,6 @@ fn Progress.replay_row(edit self, part: [u8]) fails BadRow {
   claim if succeeds { @done == trace } else { not are_valid(trace) }
 
   prove trace[..@done.size] == @done
-  prove every at in 0..@done.size { trace[..at] == @done[..at] }
   row = if @row_count == 0 { part.strip_prefix(byte_order_mark) else part } else { part }
   event = @parser.parse(row) catch problem { fail BadRow { number: @row_count + 1, problem } }
   if event is some(found) { @audit.replay(found) }
@@ -84,16 +83,10 @@ pub fn Replayer.feed(take self, chunk: [u8]) -> Replayer fails BadRow uses nothi
   spec fed = @fed + chunk
   spec before = @ended
   proof last_part_goes_on(@fed, @ended, @unfinished, chunk)
-  proof last_part_has_no_lf(@fed, @ended, @unfinished)
   Replayer { progress: first, unfinished, .. } = take self
   var progress = first, text = unfinished
   (head, after_last_lf) = chunk.cut_last('\n')
   text.extend(head)
-  prove if after_last_lf is none {
-    text == old @unfinished + chunk and text.parts('\n') == [text]
-  } by {
-    parts_one(text, '\n')
-  }
 
   spec var ended = before
   tail = after_last_lf else return Replayer {
@@ -103,8 +96,6 @@ pub fn Replayer.feed(take self, chunk: [u8]) -> Replayer fails BadRow uses nothi
     fed: proof_only(fed),
   }
 
-  prove old @unfinished + chunk == text + ['\n'] + tail
-  prove not tail.has('\n')
   proof parts_join(text, '\n', tail)
   prove fed.parts('\n') == before + text.parts('\n') + [tail]
   for part in text.split('\n') {
@@ -113,7 +104,6 @@ pub fn Replayer.feed(take self, chunk: [u8]) -> Replayer fails BadRow uses nothi
 
     prove ended_rows(ended + [part])
       == ended_rows(ended) + [row_in(part.strip_suffix("\r") else part, ended.size)]
-    prove (ended + [part]).is_prefix_of(before + text.parts('\n'))
     prove every rest: List<u8> {
       if are_valid(rows_in(fed + rest)) { are_valid(ended_rows(ended + [part])) }
     } by {

@@ -43,7 +43,6 @@ pub proof fn same_events_give_the_same_report(name: Str, first: Audit, second: A
   claim text_of(name, first) == text_of(name, second)
 
   prove every number: LineNumber { first.line(number) == second.line(number) }
-  prove first.lines == second.lines
 
   permutation_of_equal_maps(first.lines, second.lines)
   prove is_permutation(first.lines.keys(), second.lines.keys())

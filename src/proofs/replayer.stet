@@ -1,33 +1,18 @@
 // Facts about cutting bytes into rows, for the proofs of src/replayer.stet.
 part of replayer
 
-proof fn last_part_has_no_lf(start: [u8], ended: [[u8]], unfinished: [u8]) {
-  require start.parts('\n') == ended + [unfinished]
-  claim not unfinished.has('\n')
-
-  if start.find_last('\n') is some(at) {
-    prove start == start[..at] + ['\n'] + start[at + 1..]
-    parts_join(start[..at], '\n', start[at + 1..])
-  } else {
-    parts_one(start, '\n')
-  }
-}
-
+// More bytes leave the finished parts alone.
 proof fn last_part_goes_on(start: [u8], ended: [[u8]], unfinished: [u8], more: [u8]) {
   require start.parts('\n') == ended + [unfinished]
   claim (start + more).parts('\n') == ended + (unfinished + more).parts('\n')
 
   if start.find_last('\n') is some(at) {
     prove start == start[..at] + ['\n'] + start[at + 1..]
-    parts_join(start[..at], '\n', start[at + 1..])
-    prove unfinished == start[at + 1..] and ended == start[..at].parts('\n')
-    prove start + more == start[..at] + ['\n'] + (unfinished + more)
     parts_join(start[..at], '\n', unfinished + more)
-  } else {
-    parts_one(start, '\n')
   }
 }
 
+// A bad row stays bad, whatever follows it.
 proof fn start_of_a_valid_trace(
   start: [u8],
   ended: [[u8]],
@@ -41,7 +26,6 @@ proof fn start_of_a_valid_trace(
   last_part_goes_on(start, ended, unfinished, rest)
   spec whole = rows_in(start + rest)
   prove every at in 0..first.size { whole[at] == ended_rows(first)[at] }
-  prove every at in 0..first.size { whole[..at] == ended_rows(first)[..at] }
 }
 
 // A NUL anywhere makes a trace invalid.
@@ -49,10 +33,6 @@ pub proof fn nul_is_never_valid(contents: [u8]) {
   claim if contents.has(0) { not are_valid(rows_in(contents)) }
 
   some_part_has(contents)
-  spec parts = contents.parts('\n')
-  prove every at in 0..parts.size {
-    if parts[at].has(0) { rows_in(contents)[at].has(0) }
-  }
 }
 
 proof fn some_part_has(contents: [u8]) {
@@ -64,9 +44,6 @@ proof fn some_part_has(contents: [u8]) {
 
   if contents.find_last('\n') is some(at) {
     prove contents == contents[..at] + ['\n'] + contents[at + 1..]
-    parts_join(contents[..at], '\n', contents[at + 1..])
     some_part_has(contents[..at])
-  } else {
-    parts_one(contents, '\n')
   }
 }
