@@ -35,14 +35,18 @@ pub fn replay(file: io.File) -> Replayed {
     :refused("row {bad.number}: {bad.problem.message}")
   }
 
-  Replayed { verdict, reading: Reading { digest: source.hash.digest(), reads: source.reads } }
+  Replayed { verdict, reading: source.reading() }
 }
 
-// Whether making a replay's reads again gives the same bytes.
-pub fn reads_the_same(file: io.File, reading: Reading) -> Bool {
+// Makes the same reads again, and returns none if they give other bytes. Otherwise it returns a
+// reading that goes on to the file's end or a NUL, since a replay stops at a bad row.
+pub fn read_again(file: io.File, reading: Reading) -> Reading? {
   var source = Source { hash: xxh.Xxh64.new() }
   for _ in 0..reading.reads { _ = source.next_chunk(file) }
-  source.hash.digest() == reading.digest
+  if source.reading() != reading { return none }
+
+  while source.next_chunk(file) is some(chunk) and not chunk.has(0) {}
+  source.reading()
 }
 
 fn replay_rows(edit source: Source, file: io.File) -> Audit {
@@ -89,6 +93,8 @@ fn replay_rows(edit source: Source, file: io.File) -> Audit {
 }
 
 type Source { hash: xxh.Xxh64, at: Size = 0, reads: Size = 0 }
+
+fn Source.reading(self) -> Reading { Reading { digest: @hash.digest(), reads: @reads } }
 
 // Returns none at the end of the file.
 fn Source.next_chunk(edit self, file: io.File) -> List<u8>? {

@@ -107,7 +107,7 @@ fn look_at(folder: io.Folder, name: Str, edit arrival: Arrival, reported: Versio
   claim before output.publish(published_name, verdict) {
     published_name == name
       and last landing.has_landed returned true
-      and last traces.reads_the_same returned true
+      and last traces.read_again returned some(_)
       and last traces.replay returned replayed
       and identical(verdict, replayed.verdict)
   }
@@ -117,7 +117,7 @@ fn look_at(folder: io.Folder, name: Str, edit arrival: Arrival, reported: Versio
     output.publish returned _
       or (reported?.stat == version.stat
         and reported?.reading == version.reading
-        and traces.reads_the_same returned true)
+        and traces.read_again returned some(_))
   }
 
   stat = folder.stat(name) else fail folder.error(name, :missing)
@@ -142,7 +142,9 @@ fn look_at(folder: io.Folder, name: Str, edit arrival: Arrival, reported: Versio
   // A rewrite within the ctime's own tick wouldn't move it.
   is_tick_over = Clock.now() - touched.moment() > longest_disk_tick
   settled = if is_tick_over { some(touched) } else { none }
-  if reported is some(known) and known.stat == stat and traces.reads_the_same(file, known.reading) {
+  if reported is some(known)
+      and known.stat == stat
+      and traces.read_again(file, known.reading) is not none {
     return :reported(Version { ..known, touched: settled })
   }
 
@@ -150,13 +152,12 @@ fn look_at(folder: io.Folder, name: Str, edit arrival: Arrival, reported: Versio
 
   // The Stat shows a rewrite that's under way. A finished one can leave it as it was, by `cp -p` or
   // within one tick of the disk's clock, and it takes a second reading to show that.
-  if file.stat() != stat or not traces.reads_the_same(file, replayed.reading) {
-    fail file.error(:changed)
-  }
+  if file.stat() != stat { fail file.error(:changed) }
+  reading = traces.read_again(file, replayed.reading) else fail file.error(:changed)
 
   // A signal doesn't cut a report short.
   tasks.uncanceled(forever, () => output.publish(name, replayed.verdict))
-  :reported(Version { stat, reading: replayed.reading, touched: settled })
+  :reported(Version { stat, reading, touched: settled })
 }
 
 // One file's trouble never stops the watch.

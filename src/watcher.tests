@@ -127,6 +127,18 @@ test "a long trace is replayed again if a rewrite changes only one row, wherever
   expect reports() == "a={many} a={many - 1}"
 }
 
+test "a long bad trace is refused again if a rewrite changes only its end, and not otherwise" {
+  watch_while(() => {
+    for last_row in ["1 edge 1\n", "1 mask 1\n", "1 mask 1\n"] {
+      land("a", "nonsense\n" + edges(many) + last_row)
+      set_time("a", 5)
+      pause(1s)
+    }
+  })
+
+  expect reports() == "a=row 1 a=row 1"
+}
+
 fn reads() -> Int { Disk.read_at.calls.size + Disk.read_at_yielding.calls.size }
 
 // Lands a long trace, and returns when the watch has read its start and not its end.

@@ -145,6 +145,17 @@ def signal_during_a_report(sent):
     assert rest.endswith(b"total: edges 50000, delivered 0, pending 1, lost 49999\n")
 
 
+def reserved_file_is_not_read_through():
+    """It takes no room on the disk, and reading it all would hold up the next trace for minutes."""
+    with watching("huge"):
+        with open("huge/reserved", "w") as file:
+            file.truncate(1 << 40)
+        write("huge/next", EDGE)
+        wait_until(lambda: reports("huge") == [("next", 1)], "the next trace")
+        assert "trace reserved\n  not replayed: row 1: it has a NUL" in read("huge.out")
+    os.remove("huge/reserved")
+
+
 def folder_is_removed():
     with watching("gone") as auditor:
         os.rmdir("gone")
@@ -160,4 +171,5 @@ for name, rewritten in [("shorter", EDGE * 3), ("same_size", "1 mask 1\n" * 4_00
 signal.signal(signal.SIGINT, signal.default_int_handler)  # The auditor would inherit an ignored one.
 signal_during_a_report(signal.SIGINT)
 signal_during_a_report(signal.SIGTERM)
+reserved_file_is_not_read_through()
 folder_is_removed()
