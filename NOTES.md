@@ -28,7 +28,7 @@ None.
 - CR LF and a byte-order mark are accepted. A NUL or any other CR refuses the trace, even in a comment.
 - Nothing is remembered between runs, so a restart replays the whole folder.
 - A trace that's renamed is replayed again, under its new name. One that's closed again with the same
-  bytes and modification time isn't.
+  bytes and modification time isn't. Bytes after a NUL, which refuses the trace, may not be compared.
 - A trace that changes while it's read gets no report until it has landed again.
 - A trace that's removed before its turn is logged. If one is overwritten before its turn, only the
   later one is replayed.
@@ -36,7 +36,9 @@ None.
 - Linux only says that of the user's own files, or to root. Any other file whose close wasn't seen is
   replayed once it's been unchanged for 2 s, or for a minute if it's empty or was seen being written.
   If it changes after that, it's replayed again.
-- A file that can't be read gets one `not replayed`, and is tried again every 2 s.
+- A file that can't be read gets one `not replayed`, and is tried again every 2 s. It gets another
+  each time that it's closed or moved in.
+- A subfolder that can't be read is logged, and its traces are replayed once its mode allows that.
 - Symbolic links, pipes and devices in the folder are logged and ignored.
 - After SIGINT or SIGTERM, a report that's being printed has 10 s to finish. A whole report always
   ends with its `total` line.

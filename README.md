@@ -45,19 +45,52 @@ the auditor on the machine that holds the folder, since Linux doesn't announce w
 write to a network mount.
 
 Measured: a trace of 50 million events (900 MB) with 10 million losses takes 4 s and 310 MB of
-memory, or 19 s with every loss logged.
+memory, or 19 s with every loss logged. `watch` reads a trace a second time before it reports, to
+see that it hasn't changed, which adds about 0.2 s to that if the file is still in Linux's cache.
 
 ## What's proved
-For any sequence of events (src/audit.stet and src/lines.stet):
+**For any sequence of events** (src/audit.stet and src/lines.stet):
 - Each edge is counted as delivered, still pending or lost, and as only one of them.
 - No line holds more than one pending edge.
 - An edge is listed as lost, with its line and its time, exactly when its line is masked and already
   holds one. So an edge on an unmasked line is never listed as lost.
-- Unmasking a line delivers its pending edge.
+- A loss's "masked since" is the time of the mask that found its line unmasked, and its "latch full
+  since" is the time of the edge that filled the latch. The line hasn't been unmasked since the one,
+  or serviced since the other.
+- Lines start unmasked. Unmasking or servicing a line delivers its pending edge.
+
+**For any file's bytes,** if they don't change while they're read (src/traces.stet, src/replayer.stet
+and src/rows.stet):
+- Every row's event is replayed, once and in order, wherever the reads happen to end.
+- A trace is refused exactly when it has a bad row. Which row the refusal names, and the reason that
+  it gives, are only tested.
+
+**For any report that's written without an error** (src/output.stet and src/report.stet):
+- It has each loss in order, the counts of each line that the trace names, and the totals, and
+  nothing else. The totals are the sums of the lines, and account for every edge in the trace.
+- The same events under the same name give the same report.
+- A refused trace gets its refusal and no part of a report. The wording of that, and of a trace's
+  name, is only tested.
+
+For `replay`, these are joined up: once it has read the file and written its output, that output and
+the exit code are the right ones for the file's bytes (src/main.stet).
+
+For `watch`, the proofs stop at one look at one file (src/watcher.stet and src/landing.stet). It
+prints a replay's result only after the file was judged to have landed and passed a second reading.
+It records a file as reported only if it printed that, or the file passed as the one that it had
+reported. A file that's known to be open for writing is never judged to have landed. The second
+reading itself is only tested.
+
+## What's checked at run time
+`watch` checks each trace for a change during its replay, by its size, its time and a 64-bit digest
+of a second reading. The digest catches accidents, and not a trace that's made to fool it.
 
 ## What's only tested
-Reading the events from a file, the two "since" times of a loss, the printed report and the log are
-tested, mostly against a slow model. So is getting the same report twice, though the compiler does
-check that replaying events and wording a report use no clock, randomness or other input. The watch
-is tested on a fake disk, and against the real kernel with several rigs at once, a trace that's
-rewritten as it's read, and an overflow of the kernel's queue of changes.
+- **That the watch finds every trace,** and carries on past a bad one. It's tested on a fake disk,
+  with generated rigs, rewrites in the middle of a replay, unreadable files and folders, and a
+  failure of each disk call in turn. It's also tested against the real kernel, with several rigs at
+  once, a trace that's rewritten as it's read, and an overflow of the kernel's queue of changes.
+  Other users' files are tested on the fake disk alone.
+- **The log,** whose losses are compared with a slow model's, as the report is.
+- **The command line, the signals,** and the exit code when a file can't be read or a report can't be
+  written.
