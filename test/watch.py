@@ -162,6 +162,17 @@ def folder_is_removed():
         assert auditor.wait(60) == 2
 
 
+def folder_is_replaced_unannounced():
+    """Linux doesn't announce the removal of a folder that a shell or a rig still has open."""
+    with watching("held") as auditor:
+        held = os.open("held", os.O_RDONLY)
+        os.rmdir("held")
+        os.mkdir("held")
+        write("held/trace", EDGE)
+        assert auditor.wait(60) == 2
+        os.close(held)
+
+
 each_way_of_landing()
 rigs_at_once()
 kernel_queue_overflows()
@@ -173,3 +184,4 @@ signal_during_a_report(signal.SIGINT)
 signal_during_a_report(signal.SIGTERM)
 reserved_file_is_not_read_through()
 folder_is_removed()
+folder_is_replaced_unannounced()
