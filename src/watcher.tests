@@ -589,3 +589,36 @@ test "a rewrite within one tick of the disk's clock is replayed, even if its clo
     :write(:other),
   ])
 }
+
+// The watch is given lab/current/in, and `current` is a link to a run.
+table Part     | path: Str {
+  folder_above | "lab"
+  link         | "lab/current"
+  link_target  | "lab/run1"
+  folder       | "lab/run1/in"
+}
+
+test "the watch fails soon if its path stops leading to its folder, whichever part of it moved" {
+  moved = each(Part.all)
+  is_replaced = each(true, false)
+  here = io.Folder.open_to_edit(".")
+  for lab in ["lab", "new/lab"] {
+    here.make_folders("{lab}/run1/in")
+    here.make_folders("{lab}/run2/in")
+  }
+
+  file_details.make_symlink("run1", "lab/current")
+  file_details.make_symlink("run2", "new/lab/current")
+  expect tasks.cancel_when(
+    () => watch("lab/current/in"),
+    () => must(() => {
+      pause(1m)
+      as_cleanup(() => {
+        here.rename(moved.path, "old")
+        if is_replaced { here.rename("new/{moved.path}", moved.path) }
+      })
+
+      pause(3s)
+    }),
+  ) fails io.Error { reason: :missing, .. }
+}
