@@ -35,7 +35,8 @@ A trace with a bad row gets `not replayed: row N: …` in place of a report. Eac
 is also logged to standard error, as a line of JSON. `LOG_LEVEL=error` logs only the errors.
 
 `replay` exits with 0 if no edge was lost, 1 if any was, and 2 if it couldn't tell. `watch` runs
-until SIGINT or SIGTERM, and exits with 2 if the folder goes away or a report can't be written.
+until SIGINT or SIGTERM. It exits with 2 if a report can't be written, or if the folder goes away or
+its path comes to lead to another, as when a link on the way is pointed elsewhere.
 
 ## When a trace has landed
 A file in the folder or a subfolder is replayed when its rig closes it or renames it into place, and

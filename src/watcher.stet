@@ -15,6 +15,7 @@ import ./traces
 // file as open, and announces a hard link's close under the other name only.
 const poll_interval = 100ms
 const retry_interval = 2s
+const folder_check_interval = 2s
 const log_wait_after = 5s
 const longest_disk_tick = 2s  // FAT's
 
@@ -27,6 +28,8 @@ pub fn watch(top: Path) {
 }
 
 fn follow_changes(top: Path) {
+  watched = io.Folder.open_to_read(top).stat() else fail io.error(top, :missing)
+
   // The watch begins before the first listing, so that no trace can land unseen between the two.
   var tree = file_watch.watch_tree_filtered(top, [], (path, _) => landing.is_temporary(path))
   var inbox = Inbox.new()
@@ -34,13 +37,13 @@ fn follow_changes(top: Path) {
   logging.info("watching", [("folder", "{top.display()}")])
 
   while not tasks.is_canceled() {
-    look_at_due_files(edit inbox, top)
+    look_at_due_files(edit inbox, reopen(top, watched))
 
     // A limit of zero wouldn't even collect the changes that are already there.
     patience = if inbox.next_look() is some(at) {
-      max(at - Clock.monotonic(), 1ms)
+      min(max(at - Clock.monotonic(), 1ms), folder_check_interval)
     } else {
-      forever
+      folder_check_interval
     }
 
     changes = tasks.limit_waits(patience, () => {
@@ -91,9 +94,15 @@ fn note_change(edit inbox: Inbox, top: Path, change: unix.Change) {
   }
 }
 
-fn look_at_due_files(edit inbox: Inbox, top: Path) {
-  // Holding the folder open between rounds would keep Linux from announcing its removal.
+// Holding the folder open between rounds would keep Linux from announcing its removal. Nor does it
+// announce that the path leads somewhere else now, so this fails if it does.
+fn reopen(top: Path, watched: system.Stat) -> io.Folder {
   folder = io.Folder.open_to_read(top)
+  if folder.stat() is some(stat) and stat.is_same_file(watched) { return folder }
+  fail io.error(top, :missing)
+}
+
+fn look_at_due_files(edit inbox: Inbox, folder: io.Folder) {
   inbox.look_at_due(Clock.monotonic(), (name, edit arrival, reported) => {
     if not tasks.yield_now() { fail folder.error(name, :canceled) }
     look_at(folder, name, edit arrival, reported) catch io.Error(e) {

@@ -510,11 +510,12 @@ test "the watch fails if another folder takes its folder's place" {
 test "a disk call that fails once, whichever it is, never loses a trace in silence" {
   Fs.files["in/a"] = edges(1).bytes
   Fs.files["in/run/b"] = edges(2).bytes
-  calls_before = each(0..=80)
+  calls_before = each(0..=250)
   Fs.failing_calls = [calls_before]
   watch_while(() => pause(1m)) catch io.Error(e) {
     // Only a folder's trouble may end the watch, and the program then logs why.
     expect e.path == "in" or e.path == "in/run"
+    expect calls_before < 250
     return
   }
 
@@ -523,7 +524,7 @@ test "a disk call that fails once, whichever it is, never loses a trace in silen
   expect found.count("run/b=2") == 1 or times_logged("can't read a subfolder") == 1
 
   // The last choice is past the last call, so each one has been tried.
-  expect calls_before < 80 or not Fs.failing_calls.is_empty()
+  expect calls_before < 250 or not Fs.failing_calls.is_empty()
 }
 
 table Place | path: Str {
