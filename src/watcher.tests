@@ -623,3 +623,49 @@ test "the watch fails soon if its path stops leading to its folder, whichever pa
     }),
   ) fails io.Error { reason: :missing, .. }
 }
+
+// Makes traces with no edges that the rigs may rewrite. Linux won't say who has them open.
+fn belong_to_another_user(names: [Str]) {
+  for name in names {
+    Fs.files["in/{name}"] = "# old\n".bytes
+    file_details.chmod("in/{name}", 0o666)
+    file_details.chown("in/{name}", 1000, none)
+  }
+
+  Fs.user = 1001
+}
+
+// Takes many reads, and has no edges.
+fn long_comment() -> Text { "#".repeat(2_000_000) }
+
+fn wait_for_reads(count: Int) {
+  before = reads()
+  while reads() < before + count { _ = tasks.yield_now() }
+}
+
+// Returns when the watch has heard what the rigs did, and is busy with a trace that came before it.
+fn behind_a_long_trace(rigs: fn()) {
+  for name in ["first", "second"] { land("{name}.part", long_comment()) }
+  must(() => io.rename("in/first.part", "in/first", durable: false))
+  wait_for_reads(2)
+  must(() => io.rename("in/second.part", "in/second", durable: false))
+  rigs()
+  while not reports().contains("first=") { _ = tasks.yield_now() }
+  wait_for_reads(2)
+}
+
+test "another user's trace that's begun again before its turn waits for the new close" {
+  belong_to_another_user(["a"])
+  watch_while(() => must(() => {
+    pause(2s)
+    behind_a_long_trace(() => land("a", edges(2)))
+    file = io.Folder.open_to_edit("in").open_to_write("a")
+    file.resize(0)
+    file.add(edges(1))
+    pause(10s)
+    file.add(edges(2))
+    file.close()
+  }))
+
+  expect reports() == "a=0 first=0 second=0 a=3"
+}
