@@ -669,3 +669,63 @@ test "another user's trace that's begun again before its turn waits for the new 
 
   expect reports() == "a=0 first=0 second=0 a=3"
 }
+
+table Gap | time: Duration {
+  no_gap  | 0s
+  brief   | 2ms
+  medium  | 30ms
+  long    | 500ms
+}
+
+// One capture, which is written in two halves under the same name as the one before.
+data Capture {
+  removes_first: Bool,
+  is_overflow: Bool,
+  is_watch_busy: Bool,
+  while_empty: Gap,
+  while_half_written: Gap,
+  afterward: Gap,
+}
+
+type Captures = List<Capture> where 1 <= it.size <= 4
+
+// The first capture has 2 edges, the second has 4, and half of one has 1.
+fn capture_each(captures: [Capture]) {
+  folder = io.Folder.open_to_edit("in")
+  for at, capture in captures {
+    if capture.removes_first { folder.remove("a", durable: false) }
+    file = folder.open_to_write("a", durable: false)
+    if file.size() > 0 { file.resize(0) }
+    if capture.is_overflow { Watch.emit(-1, :events_lost, false, 0, []) }
+    pause(capture.while_empty.time)
+    file.add(edges(1))
+    pause(capture.while_half_written.time)
+    file.add(edges(2 * at + 1))
+    if capture.is_watch_busy {
+      land("busy.part", long_comment())
+      folder.rename("busy.part", "busy{at}", durable: false)
+    }
+
+    file.close()
+    pause(capture.afterward.time)
+  }
+}
+
+test "only a whole capture is ever reported, and the last one always is" (
+  captures: Captures,
+  can_linux_tell: Bool,
+) {
+  if not can_linux_tell {
+    for _ in 0..500 { FileInfo.has_writer_in.answer_next(:unknown) }
+  }
+
+  watch_while(() => must(() => {
+    capture_each(captures)
+    expect (io.is_open_for_writing("in/a") is not none) == can_linux_tell
+    pause(3s)
+  }))
+
+  counts = reports().split(' ').filter_map(report => report.strip_prefix("a=")?.to_int())
+  expect counts.all(count => count > 0 and count % 2 == 0)
+  expect counts.last() == 2 * captures.size
+}
