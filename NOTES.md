@@ -33,7 +33,8 @@ None.
 - A trace that's removed before its turn is logged. If one is overwritten before its turn, only the
   later one is replayed.
 - A file isn't replayed while Linux says that it's open for writing, and a wait of 5 s is logged.
-- Linux only says that of the user's own files, or to root. Any other file whose close wasn't seen is
+- Linux only says that of the user's own files, or to root. Any other file is replayed 0.1 s after
+  its close, or 2 s if it's empty, unless it's written again by then. If its close wasn't seen, it's
   replayed once it's been unchanged for 2 s, or for a minute if it's empty or was seen being written.
   If it changes after that, it's replayed again.
 - A file that can't be read gets one `not replayed`, and is tried again every 2 s. It gets another

@@ -44,20 +44,26 @@ pub fn Inbox.note(edit self, name: Str, sign: Sign, now: MonotonicTime) {
   match sign {
     :finished => arrival = Arrival { sign, look_at: now }
     :growing => arrival.sign = sign  // A busy rig would otherwise cause a look at every write.
-    :found => {}                     // This says less than what's already known.
+    // It may be a new file under the old name, which an earlier close says nothing about.
+    :found => if arrival.sign is :finished { arrival.sign = sign }
   }
 }
 
 // Asks for a look at each reported file whose path begins so, to forget those that are gone.
 pub fn Inbox.doubt(edit self, prefix: Str, now: MonotonicTime) {
   for name in @reported.keys() {
-    if name.starts_with(prefix) { @note(name, :found, now) }
+    if name.starts_with(prefix) { @doubt_file(name, now) }
   }
 }
 
 // Asks for a look at a file that may be gone, if there's a report of it to forget.
 pub fn Inbox.doubt_file(edit self, name: Str, now: MonotonicTime) {
-  if @reported.has(name) { @note(name, :found, now) }
+  if @reported.has(name) and not @waiting.has(name) { @note(name, :found, now) }
+}
+
+// Whether a file was closed, and a look since then couldn't tell that it's finished.
+pub fn Inbox.has_doubtful_close(self) -> Bool {
+  @waiting.any((_, arrival) => arrival.sign is :finished and arrival.last_seen is not none)
 }
 
 // Returns none if no file is waiting.

@@ -18,9 +18,15 @@ test "files are looked at once each, in the order that they came" {
   now = Clock.monotonic()
   for name in ["c", "a", "b"] { inbox.note(name, :growing, now) }
   inbox.note("a", :finished, now)
-  inbox.note("a", :found, now)
+  inbox.note("b", :found, now)
   expect inbox.settle(:nothing_new) == "c growing, a finished, b growing"
   expect inbox.next_look() is none
+}
+
+test "a close doesn't count for a file that's found under that name later" {
+  var inbox = Inbox.new()
+  for sign in [Sign.finished, Sign.found] { inbox.note("a", sign, Clock.monotonic()) }
+  expect inbox.settle(:nothing_new) == "a found"
 }
 
 test "a close brings the next look forward, and a write doesn't" {

@@ -13,7 +13,8 @@ pub data Look {
   unchanged_for: Duration,
 }
 
-// These only apply to a file whose close wasn't seen.
+// How long a file has to stay unchanged, where Linux leaves a doubt.
+const brief_quiet = 100ms
 const short_quiet = 2s
 const long_quiet = 1m
 
@@ -21,14 +22,18 @@ pub fn has_landed(sign: Sign, look: Look) -> Bool {
   // A trace isn't taken while it's known to be open for writing, and no other waits forever.
   claim if look.is_open_for_writing is some(true) { not result }
   claim if look.is_open_for_writing is not some(true) {
-    result or (sign is not :finished and look.unchanged_for < 1m)
+    result or look.unchanged_for < if sign is :finished { 2s } else { 1m }
   }
 
   match look.is_open_for_writing {
     some(true) => false
-    _ if sign is :finished => true
+    some(false) if sign is :finished => true
     // Linux announces a new file just before it counts the file as open.
     some(false) => not look.is_empty or look.unchanged_for >= short_quiet
+    // The rig may have begun its next capture since that close, so give the news time to arrive.
+    // Emptying a large file is only announced when it's done.
+    none if sign is :finished => look.unchanged_for
+      >= if look.is_empty { short_quiet } else { brief_quiet }
     // A rig that buffers its output leaves the file empty at first.
     none if sign is :growing or look.is_empty => look.unchanged_for >= long_quiet
     none => look.unchanged_for >= short_quiet

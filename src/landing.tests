@@ -14,7 +14,6 @@ test "a file that's open for writing waits, even if another writer has closed it
 
 test "a file that was closed or moved in has landed, even if it's empty" {
   expect wait_in_seconds(:finished, false, is_empty: each(true, false)) == 0
-  expect wait_in_seconds(:finished, none, is_empty: each(true, false)) == 0
 }
 
 test "a file that nobody has open has landed, unless it may have only just been created" {
@@ -23,6 +22,8 @@ test "a file that nobody has open has landed, unless it may have only just been 
 }
 
 test "if the system can't say who has a file open, it has to be quiet for a while" {
+  expect wait_in_seconds(:finished, none) == 1  // 100 ms, rounded up
+  expect wait_in_seconds(:finished, none, is_empty: true) == 2
   expect wait_in_seconds(:found, none) == 2
   expect wait_in_seconds(:found, none, is_empty: true) == 60
   expect wait_in_seconds(:growing, none) == 60

@@ -19,6 +19,12 @@ const folder_check_interval = 2s
 const log_wait_after = 5s
 const longest_disk_tick = 2s  // FAT's
 
+// A shorter limit could run out before the changes that are already there had been collected.
+const time_to_read_changes = 5ms
+
+// This empties Linux's usual queue. With no limit, a busy rig could hold up every report.
+const reads_in_full_queue = 70
+
 // Runs until the task is canceled. Fails if the folder goes away, or a report can't be written.
 pub fn watch(top: Path) {
   follow_changes(top) catch e {
@@ -38,19 +44,24 @@ fn follow_changes(top: Path) {
 
   while not tasks.is_canceled() {
     look_at_due_files(edit inbox, reopen(top, watched))
+    note_changes(edit inbox, top, edit tree)
+  }
+}
 
-    // A limit of zero wouldn't even collect the changes that are already there.
-    patience = if inbox.next_look() is some(at) {
-      min(max(at - Clock.monotonic(), 1ms), folder_check_interval)
-    } else {
-      folder_check_interval
-    }
+// Waits for a change or for the next look, and notes the changes that have come.
+fn note_changes(edit inbox: Inbox, top: Path, edit tree: file_watch.TreeWatch) {
+  var patience = folder_check_interval
+  if inbox.next_look() is some(at) { patience = min(patience, at - Clock.monotonic()) }
 
-    changes = tasks.limit_waits(patience, () => {
+  // A close that's in doubt can only be trusted if no write is left in the queue behind it.
+  reads = if inbox.has_doubtful_close() { reads_in_full_queue } else { 1 }
+  for _ in 0..reads {
+    changes = tasks.limit_waits(max(patience, time_to_read_changes), () => {
       tree.next_skipping((path, _) => landing.is_temporary(path))
-    })
+    }) else return
 
-    for change in changes else [] { note_change(edit inbox, top, change) }
+    for change in changes { note_change(edit inbox, top, change) }
+    patience = 0s
   }
 }
 

@@ -624,12 +624,12 @@ test "the watch fails soon if its path stops leading to its folder, whichever pa
   ) fails io.Error { reason: :missing, .. }
 }
 
-// Makes traces with no edges that the rigs may rewrite. Linux won't say who has them open.
-fn belong_to_another_user(names: [Str]) {
-  for name in names {
-    Fs.files["in/{name}"] = "# old\n".bytes
-    file_details.chmod("in/{name}", 0o666)
-    file_details.chown("in/{name}", 1000, none)
+// Makes files that the rigs may rewrite. Linux won't say who has them open.
+fn give_to_another_user(paths: [Str], contents: Str) {
+  for path in paths {
+    Fs.files[path] = contents.bytes
+    file_details.chmod(system.any_path(path), 0o666)
+    file_details.chown(system.any_path(path), 1000, none)
   }
 
   Fs.user = 1001
@@ -655,7 +655,7 @@ fn behind_a_long_trace(rigs: fn()) {
 }
 
 test "another user's trace that's begun again before its turn waits for the new close" {
-  belong_to_another_user(["a"])
+  give_to_another_user(["in/a"], "# old\n")
   watch_while(() => must(() => {
     pause(2s)
     behind_a_long_trace(() => land("a", edges(2)))
@@ -694,6 +694,13 @@ fn capture_each(captures: [Capture]) {
   folder = io.Folder.open_to_edit("in")
   for at, capture in captures {
     if capture.removes_first { folder.remove("a", durable: false) }
+
+    // A link to a spare file stands in for another user's creating one.
+    if io.exists("spare{at}") and not folder.exists("a") {
+      file_details.make_hard_link("spare{at}", "in/a")
+      io.remove("spare{at}", durable: false)
+    }
+
     file = folder.open_to_write("a", durable: false)
     if file.size() > 0 { file.resize(0) }
     if capture.is_overflow { Watch.emit(-1, :events_lost, false, 0, []) }
@@ -711,21 +718,42 @@ fn capture_each(captures: [Capture]) {
   }
 }
 
-test "only a whole capture is ever reported, and the last one always is" (
-  captures: Captures,
-  can_linux_tell: Bool,
-) {
+fn expect_only_whole_captures(captures: [Capture], can_linux_tell: Bool) {
   if not can_linux_tell {
-    for _ in 0..500 { FileInfo.has_writer_in.answer_next(:unknown) }
+    give_to_another_user(["spare0", "spare1", "spare2", "spare3"], "")
   }
 
   watch_while(() => must(() => {
     capture_each(captures)
     expect (io.is_open_for_writing("in/a") is not none) == can_linux_tell
-    pause(3s)
+
+    // A file whose close was dropped may have to be quiet for a minute.
+    pause(if captures.any(capture => capture.is_overflow) { 1m } else { 1s })
   }))
 
   counts = reports().split(' ').filter_map(report => report.strip_prefix("a=")?.to_int())
   expect counts.all(count => count > 0 and count % 2 == 0)
   expect counts.last() == 2 * captures.size
+}
+
+test "only a whole capture is ever reported, and the last one always is" (
+  captures: Captures,
+  can_linux_tell: Bool,
+) {
+  expect_only_whole_captures(captures, can_linux_tell)
+}
+
+test "a write is heard of between two long replays, though the next look is overdue" {
+  busy = Capture {
+    removes_first: false,
+    is_overflow: false,
+    is_watch_busy: true,
+    while_empty: :medium,
+    while_half_written: :medium,
+    afterward: :medium,
+  }
+
+  quick = Capture { ..busy, while_empty: :brief, while_half_written: :brief }
+  slow = Capture { ..busy, is_watch_busy: false, while_half_written: :long }
+  expect_only_whole_captures([quick, busy, slow], can_linux_tell: false)
 }
