@@ -85,6 +85,18 @@ def rigs_at_once():
         expect_reports("busy", [(f"{n}-{count}", count) for n in range(4) for count in range(1, 251)])
 
 
+def open_trace_is_renamed():
+    """Linux is asked who has a file open by its name, which may have just changed."""
+    with watching("moving"):
+        with open("moving/0", "w", buffering=1) as file:
+            file.write(EDGE)
+            for number in range(20000):
+                os.rename(f"moving/{number}", f"moving/{number + 1}")
+                time.sleep(0.00002)
+            file.write(EDGE)
+        expect_reports("moving", [("20000", 2)])
+
+
 def kernel_queue_overflows():
     with watching("flood") as auditor:
         auditor.send_signal(signal.SIGSTOP)
@@ -175,6 +187,7 @@ def folder_is_replaced_unannounced():
 
 each_way_of_landing()
 rigs_at_once()
+open_trace_is_renamed()
 kernel_queue_overflows()
 large_tree_arrives_while_polling()
 for name, rewritten in [("shorter", EDGE * 3), ("same_size", "1 mask 1\n" * 4_000_000)]:
