@@ -1,6 +1,6 @@
 #!/usr/bin/env python3
 """Runs the built program's watch against the real kernel."""
-import collections, contextlib, os, re, signal, subprocess, threading, time
+import collections, contextlib, os, random, re, signal, subprocess, threading, time
 
 EDGE = "1 edge 1\n"
 
@@ -97,6 +97,23 @@ def open_trace_is_renamed():
         expect_reports("moving", [("20000", 2)])
 
 
+def open_trace_loses_its_name(folder, take_name):
+    """However and whenever that happens, the half-written trace gets no report."""
+    with watching(folder):
+        for number in range(4000):
+            write("whole", EDGE * 2)
+            with open(f"{folder}/{number}", "w", buffering=1) as file:
+                file.write(EDGE)
+                until = time.perf_counter() + random.uniform(0, 0.0002)
+                while time.perf_counter() < until:
+                    pass
+                take_name(file.name)
+        write(f"{folder}/last", EDGE * 2)
+        wait_until(lambda: ("last", 2) in reports(folder), "the last trace")
+        partial = [name for name, edges in reports(folder) if edges != 2]
+        assert not partial, f"{folder}: reported while open: {partial}"
+
+
 def kernel_queue_overflows():
     with watching("flood") as auditor:
         auditor.send_signal(signal.SIGSTOP)
@@ -188,6 +205,9 @@ def folder_is_replaced_unannounced():
 each_way_of_landing()
 rigs_at_once()
 open_trace_is_renamed()
+open_trace_loses_its_name("removed", os.remove)
+open_trace_loses_its_name("moved_out", lambda name: os.rename(name, "outside"))
+open_trace_loses_its_name("replaced", lambda name: os.rename("whole", name))
 kernel_queue_overflows()
 large_tree_arrives_while_polling()
 for name, rewritten in [("shorter", EDGE * 3), ("same_size", "1 mask 1\n" * 4_000_000)]:
