@@ -150,6 +150,11 @@ fn look_at(folder: io.Folder, name: Str, edit arrival: Arrival, reported: Versio
   file = folder.open(name)
   unchanged_for = arrival.observe(stat, Clock.monotonic())
   is_open_for_writing = folder.is_open_for_writing(name)
+
+  // That was asked by name, so the answer is only about this file if it still has the name.
+  still_named = folder.stat(name) else fail folder.error(name, :missing)
+  if not still_named.is_same_file(stat) { return look_again(0s) }
+
   look = Look { is_open_for_writing, is_empty: stat.size == 0, unchanged_for }
   if not landing.has_landed(arrival.sign, look) {
     if unchanged_for >= log_wait_after and not replace(edit arrival.was_wait_logged, true) {
