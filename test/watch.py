@@ -22,6 +22,10 @@ def write(path, text):
         file.write(text)
 
 
+def bytes_read(process):
+    return int(read(f"/proc/{process.pid}/io").split()[1])
+
+
 @contextlib.contextmanager
 def watching(folder):
     os.mkdir(folder)
@@ -140,23 +144,42 @@ def rewrite_during_a_replay(folder, rewritten):
     Returns false if the replay was too quick to be caught partway.
     """
     with watching(folder) as auditor:
-        def bytes_read():
-            return int(read(f"/proc/{auditor.pid}/io").split()[1])
-
-        at_start = bytes_read()
+        at_start = bytes_read(auditor)
         write(f"{folder}/trace.part", EDGE * 4_000_000)
         os.utime(f"{folder}/trace.part", (5, 5))
         os.rename(f"{folder}/trace.part", f"{folder}/trace")
-        wait_until(lambda: bytes_read() > at_start + 1_000_000, "the replay to begin")
+        wait_until(lambda: bytes_read(auditor) > at_start + 1_000_000, "the replay to begin")
         auditor.send_signal(signal.SIGSTOP)
         os.waitpid(auditor.pid, os.WUNTRACED)
-        if bytes_read() > at_start + 30_000_000:
+        if bytes_read(auditor) > at_start + 30_000_000:
             return False
         write(f"{folder}/trace", rewritten)
         os.utime(f"{folder}/trace", (5, 5))
         auditor.send_signal(signal.SIGCONT)
         expect_reports(folder, [("trace", rewritten.count("edge"))])
         return True
+
+
+def rewrite_during_the_replay_command():
+    """Neither trace loses an edge, but the start of one with the end of the other would.
+
+    Returns false if the replay was too quick to be caught partway.
+    """
+    write("rewritten", "1 mask 1\n" * 4_000_000)
+    os.utime("rewritten", (5, 5))
+    command = [os.environ["PROGRAM"], "replay", "rewritten"]
+    with subprocess.Popen(command, stdout=subprocess.PIPE, stderr=subprocess.PIPE) as auditor:
+        wait_until(lambda: bytes_read(auditor) > 1_000_000, "the replay to begin")
+        auditor.send_signal(signal.SIGSTOP)
+        if bytes_read(auditor) > 30_000_000:
+            auditor.kill()
+            return False
+        write("rewritten", "1 mask 2\n" * 3_999_998 + EDGE * 2)
+        os.utime("rewritten", (5, 5))
+        auditor.send_signal(signal.SIGCONT)
+        report, log = auditor.communicate()
+    assert (auditor.returncode, report) == (2, b"") and b"changed" in log, (report, log)
+    return True
 
 
 def signal_during_a_report(sent):
@@ -212,6 +235,7 @@ kernel_queue_overflows()
 large_tree_arrives_while_polling()
 for name, rewritten in [("shorter", EDGE * 3), ("same_size", "1 mask 1\n" * 4_000_000)]:
     assert any(rewrite_during_a_replay(f"{name}{attempt}", rewritten) for attempt in range(10))
+assert any(rewrite_during_the_replay_command() for _ in range(10))
 signal.signal(signal.SIGINT, signal.default_int_handler)  # The auditor would inherit an ignored one.
 signal_during_a_report(signal.SIGINT)
 signal_during_a_report(signal.SIGTERM)
