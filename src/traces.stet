@@ -30,6 +30,11 @@ pub fn replay(file: io.File) -> Replayed {
     if succeeds and io.holds(file.name, contents) { is_verdict_on(contents, result.verdict) }
   }
 
+  // No verdict comes from a file until it has read the same twice. A pipe can only be read once.
+  claim if succeeds {
+    last read_again returned some(_) or (last io.File.stat returned stat and stat.kind is not :file)
+  }
+
   var source = Source { hash: xxh.Xxh64.new() }
   verdict: Verdict = :audited(replay_rows(edit source, file)) catch BadRow(bad) {
     :refused("row {bad.number}: {bad.problem.message}")
