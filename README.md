@@ -34,9 +34,10 @@ delivers its pending edge, as unmasking does.
 A trace with a bad row gets `not replayed: row N: …` in place of a report. Each loss and each problem
 is also logged to standard error, as a line of JSON. `LOG_LEVEL=error` logs only the errors.
 
-`replay` exits with 0 if no edge was lost, 1 if any was, and 2 if it couldn't tell. `watch` runs
-until SIGINT or SIGTERM. It exits with 2 if a report can't be written, or if the folder goes away or
-its path comes to lead to another, as when a link on the way is pointed elsewhere.
+`replay` exits with 0 if no edge was lost, 1 if any was, and 2 if it couldn't tell, as when the file
+changed while it was read. `watch` runs until SIGINT or SIGTERM. It exits with 2 if a report can't be
+written, or if the folder goes away or its path comes to lead to another, as when a link on the way
+is pointed elsewhere.
 
 ## When a trace has landed
 A file in the folder or a subfolder is replayed when its rig closes it or renames it into place, and
@@ -46,7 +47,7 @@ the auditor on the machine that holds the folder, since Linux doesn't announce w
 write to a network mount.
 
 Measured: a trace of 50 million events (900 MB) with 10 million losses takes 4 s and 310 MB of
-memory, or 19 s with every loss logged. `watch` reads a trace a second time before it reports, to
+memory, or 19 s with every loss logged. A file is read a second time before its report, to
 see that it hasn't changed, which adds about 0.2 s to that if the file is still in Linux's cache.
 
 ## What's proved
@@ -83,8 +84,9 @@ reported. A file that's known to be open for writing is never judged to have lan
 reading itself is only tested.
 
 ## What's checked at run time
-`watch` checks each trace for a change during its replay, by its size, its time and a 64-bit digest
-of a second reading. The digest catches accidents, and not a trace that's made to fool it.
+Both commands check each file for a change during its replay, by its size, its time and a 64-bit
+digest of a second reading. The digest catches accidents, and not a trace that's made to fool it. A
+pipe that's given to `replay` is read only once.
 
 ## What's only tested
 - **That the watch finds every trace,** and carries on past a bad one. It's tested on a fake disk,

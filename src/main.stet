@@ -37,7 +37,7 @@ fn replay(file: cli.File) -> u8 {
   // What's printed, and the exit code, are the right ones for the file's bytes.
   claim every contents: List<u8> {
     if succeeds and io.holds(file.path().display(), contents) {
-      any traces.replay(_) returned replayed {
+      any traces.replay(_, _) returned replayed {
         traces.is_verdict_on(contents, replayed.verdict)
           and io.printed() == output.text_of(file.text(), replayed.verdict)
           and result == match replayed.verdict {
@@ -50,8 +50,8 @@ fn replay(file: cli.File) -> u8 {
 
   opened = io.open(file.path())
   prove opened.name == file.path().display()
-  verdict = traces.replay(opened).verdict
-  prove any traces.replay(_) returned replayed { identical(replayed.verdict, verdict) }
+  verdict = traces.replay(opened, opened.stat()).verdict
+  prove any traces.replay(_, _) returned replayed { identical(replayed.verdict, verdict) }
   output.publish(file.text(), verdict)
   prove io.printed() == output.text_of(file.text(), verdict)
   match verdict {

@@ -1,5 +1,6 @@
 // Reads a trace file, and replays it.
 import io
+import system { Stat }
 import tasks
 import xxh
 import ./audit { Audit }
@@ -24,23 +25,28 @@ pub spec fn is_verdict_on(contents: [u8], verdict: Verdict) -> Bool {
   }
 }
 
-pub fn replay(file: io.File) -> Replayed {
+// Fails with :changed unless the file stays as it was `at_start`.
+pub fn replay(file: io.File, at_start: Stat) -> Replayed {
   claim never uses files except [files.read]
   claim every contents: List<u8> {
     if succeeds and io.holds(file.name, contents) { is_verdict_on(contents, result.verdict) }
   }
 
   // No verdict comes from a file until it has read the same twice. A pipe can only be read once.
-  claim if succeeds {
-    last read_again returned some(_) or (last io.File.stat returned stat and stat.kind is not :file)
-  }
+  claim if succeeds and at_start.kind is :file { last read_again returned some(_) }
 
   var source = Source { hash: xxh.Xxh64.new() }
   verdict: Verdict = :audited(replay_rows(edit source, file)) catch BadRow(bad) {
     :refused("row {bad.number}: {bad.problem.message}")
   }
 
-  Replayed { verdict, reading: source.reading() }
+  if at_start.kind is not :file { return Replayed { verdict, reading: source.reading() } }
+
+  // The Stat shows a rewrite that's under way. A finished one can leave it as it was, by `cp -p` or
+  // within one tick of the disk's clock, and it takes a second reading to show that.
+  if file.stat() != at_start { fail file.error(:changed) }
+  reading = read_again(file, source.reading()) else fail file.error(:changed)
+  Replayed { verdict, reading }
 }
 
 // Makes the same reads again, and returns none if they give other bytes. Otherwise it returns a

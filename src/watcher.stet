@@ -142,6 +142,7 @@ fn look_at(folder: io.Folder, name: Str, edit arrival: Arrival, reported: Versio
 
   stat = folder.stat(name) else fail folder.error(name, :missing)
   if stat.kind is :folder { return :no_file }
+  if stat.kind is not :file { fail folder.error(name, :not_file) }
 
   touched = file_details.metadata_in(folder, name)?.changed else fail folder.error(name, :missing)
   is_untouched = reported?.stat == stat and reported?.touched == touched
@@ -173,16 +174,11 @@ fn look_at(folder: io.Folder, name: Str, edit arrival: Arrival, reported: Versio
     return :reported(Version { ..known, touched: settled })
   }
 
-  replayed = traces.replay(file)
-
-  // The Stat shows a rewrite that's under way. A finished one can leave it as it was, by `cp -p` or
-  // within one tick of the disk's clock, and it takes a second reading to show that.
-  if file.stat() != stat { fail file.error(:changed) }
-  reading = traces.read_again(file, replayed.reading) else fail file.error(:changed)
+  replayed = traces.replay(file, stat)
 
   // A signal doesn't cut a report short.
   tasks.uncanceled(forever, () => output.publish(name, replayed.verdict))
-  :reported(Version { stat, reading, touched: settled })
+  :reported(Version { stat, reading: replayed.reading, touched: settled })
 }
 
 // One file's trouble never stops the watch.

@@ -36,6 +36,9 @@ grep -q 'not replayed: row 1: it has a NUL' report
 echo '1 edge 1' | expect_exit 0 "$PROGRAM" replay /dev/stdin > report
 grep -q 'total: edges 1, delivered 1' report
 
+expect_exit 1 "$PROGRAM" replay /dev/stdin < large > report
+[ "$(tail -n 1 report)" = "$(tail -n 1 first)" ]
+
 # A pause in the middle of a row isn't the end of the trace.
 { printf '1 edge 1\n2 ed'; sleep 0.3; echo 'ge 1'; } | expect_exit 0 "$PROGRAM" replay /dev/stdin > report
 grep -q 'total: edges 2, delivered 2' report
