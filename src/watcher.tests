@@ -757,3 +757,38 @@ test "a write is heard of between two long replays, though the next look is over
   slow = Capture { ..busy, is_watch_busy: false, while_half_written: :long }
   expect_only_whole_captures([quick, busy, slow], can_linux_tell: false)
 }
+
+fn overwrites_logged() -> Int { times_logged("changed before it could be replayed") }
+
+test "a trace that's overwritten before its turn is logged, however the later one comes" {
+  is_heard_first = each(true, false)
+  is_moved_in = each(true, false)
+  land("a.part", edges(2))
+  watch_while(() => {
+    behind_a_long_trace(() => {
+      land("a", edges(1))
+      if is_heard_first { overwrite_a(is_moved_in) }
+    })
+
+    if not is_heard_first { overwrite_a(is_moved_in) }
+  })
+
+  expect reports() == "first=0 second=0 a=2" and overwrites_logged() == 1
+}
+
+fn overwrite_a(is_moved_in: Bool) {
+  if is_moved_in {
+    must(() => io.rename("in/a.part", "in/a", durable: false))
+  } else {
+    land("a", edges(2))
+  }
+}
+
+test "a trace that's overwritten as it's read is logged" {
+  watch_while(() => {
+    land_and_interrupt("a")
+    land("a", edges(2))
+  })
+
+  expect reports() == "a=2" and overwrites_logged() == 1
+}
