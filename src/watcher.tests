@@ -734,9 +734,14 @@ fn expect_only_whole_captures(captures: [Capture], can_linux_tell: Bool) {
   counts = reports().split(' ').filter_map(report => report.strip_prefix("a=")?.to_int())
   expect counts.all(count => count > 0 and count % 2 == 0)
   expect counts.last() == 2 * captures.size
+
+  // Each capture that has no report is logged, unless the log says that changes were dropped.
+  missed = captures.size - Set.of(counts).size
+  warnings = times_logged("before it could be replayed")
+  expect missed <= warnings or times_logged("dropped some changes") > 0
 }
 
-test "only a whole capture is ever reported, and the last one always is" (
+test "only whole captures are reported, the last one always is, and any other is logged" (
   captures: Captures,
   can_linux_tell: Bool,
 ) {
