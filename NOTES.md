@@ -30,8 +30,9 @@ None.
 - A trace that's renamed is replayed again, under its new name. One that's closed again with the same
   bytes and modification time isn't. Bytes after a NUL, which refuses the trace, may not be compared.
 - A trace that changes while it's read gets no report until it has landed again.
-- A trace that's removed before its turn is logged. If one is overwritten before its turn, only the
-  later one is replayed.
+- A trace that's closed or moved in, and then removed or changed before its report, is logged. Only
+  what's there afterward is replayed. A rig that closes or renames a trace before it has finished
+  can cause that warning too.
 - A file isn't replayed while Linux says that it's open for writing, and a wait of 5 s is logged.
 - Linux only says that of the user's own files, or to root. Any other file is replayed 0.1 s after
   its close, or 2 s if it's empty, unless it's written again by then. If its close wasn't seen, it's

@@ -11,6 +11,8 @@ pub data Version {
   // Linux's ctime, which `cp -p` can't put back. It also moves for a chmod or a new link, so it
   // only says that the file is worth reading again. It's none if its tick hadn't passed yet.
   touched: FileTime?,
+  // The ctime at its replay, if that was for a close or a move in.
+  taken_as_closed: FileTime? = none,
 }
 
 // A file that may be a new trace.
@@ -18,6 +20,7 @@ pub data Arrival {
   sign: Sign,
   look_at: MonotonicTime,
   last_seen: Sighting? = none,
+  has_new_contents: Bool = false,  // as announced since the last look
   // These keep a file that's looked at many times from filling the log.
   last_failure: FsError? = none,
   was_wait_logged: Bool = false,
@@ -42,11 +45,23 @@ pub fn Inbox.new() -> Inbox { Inbox { waiting: Map(), reported: Map() } }
 pub fn Inbox.note(edit self, name: Str, sign: Sign, now: MonotonicTime) {
   edit arrival = @waiting.get_or_insert(name, Arrival { sign, look_at: now })
   match sign {
-    :finished => arrival = Arrival { sign, look_at: now }
+    :finished => arrival = Arrival {
+      sign,
+      look_at: now,
+      has_new_contents: arrival.has_new_contents,
+    }
     :growing => arrival.sign = sign  // A busy rig would otherwise cause a look at every write.
     // It may be a new file under the old name, which an earlier close says nothing about.
     :found => if arrival.sign is :finished { arrival.sign = sign }
   }
+}
+
+// Notes that a file was written, created or moved in. Returns true if a finished trace was still
+// waiting under that name.
+pub fn Inbox.note_new_contents(edit self, name: Str, now: MonotonicTime) -> Bool {
+  edit arrival = @waiting.get_or_insert(name, Arrival { sign: :found, look_at: now })
+  arrival.has_new_contents = true
+  arrival.sign is :finished
 }
 
 // Asks for a look at each reported file whose path begins so, to forget those that are gone.

@@ -83,9 +83,18 @@ fn log_unreadable_folder(path: Str) {
   logging.error("can't read a subfolder", [("folder", "{path}")])
 }
 
+fn log_overwritten(name: Str) {
+  logging.warn("a trace changed before it could be replayed", [("trace", "{name}")])
+}
+
 fn note_change(edit inbox: Inbox, top: Path, change: unix.Change) {
   name = system.decode_file_name(change.name)
   now = Clock.monotonic()
+  is_new_contents = change.kind is :written | :created | :moved_here and not change.is_folder
+  if is_new_contents and not change.was_listed and inbox.note_new_contents(name, now) {
+    log_overwritten(name)
+  }
+
   match change.kind {
     :watch_ended => fail io.error(top, :missing)
     :events_lost => {
@@ -145,6 +154,14 @@ fn look_at(folder: io.Folder, name: Str, edit arrival: Arrival, reported: Versio
   if stat.kind is not :file { fail folder.error(name, :not_file) }
 
   touched = file_details.metadata_in(folder, name)?.changed else fail folder.error(name, :missing)
+
+  // If the news is of contents that the last replay already read, that replay's close was for an
+  // earlier trace.
+  has_new_contents = replace(edit arrival.has_new_contents, false)
+  if has_new_contents and reported?.stat == stat and reported?.taken_as_closed == touched {
+    log_overwritten(name)
+  }
+
   is_untouched = reported?.stat == stat and reported?.touched == touched
   if arrival.sign is not :finished and is_untouched { return :nothing_new }
 
@@ -152,9 +169,9 @@ fn look_at(folder: io.Folder, name: Str, edit arrival: Arrival, reported: Versio
   unchanged_for = arrival.observe(stat, Clock.monotonic())
   is_open_for_writing = folder.is_open_for_writing(name)
 
-  // That was asked by name, so the answer is only about this file if it still has the name.
-  still_named = folder.stat(name) else fail folder.error(name, :missing)
-  if not still_named.is_same_file(stat) { return look_again(0s) }
+  // That was asked by name, so the answer only counts if the name still leads to the same contents.
+  stat_now = folder.stat(name) else fail folder.error(name, :missing)
+  if stat_now != stat { return look_again(poll_interval) }
 
   look = Look { is_open_for_writing, is_empty: stat.size == 0, unchanged_for }
   if not landing.has_landed(arrival.sign, look) {
@@ -178,7 +195,8 @@ fn look_at(folder: io.Folder, name: Str, edit arrival: Arrival, reported: Versio
 
   // A signal doesn't cut a report short.
   tasks.uncanceled(forever, () => output.publish(name, replayed.verdict))
-  :reported(Version { stat, reading: replayed.reading, touched: settled })
+  taken_as_closed = if arrival.sign is :finished { some(touched) } else { none }
+  :reported(Version { stat, reading: replayed.reading, touched: settled, taken_as_closed })
 }
 
 // One file's trouble never stops the watch.
@@ -202,6 +220,7 @@ fn handle_failure(
     }
     // It changed as it was read, so the close that was seen no longer counts.
     :changed => {
+      log_overwritten(name)
       arrival.sign = :found
       look_again(poll_interval)
     }

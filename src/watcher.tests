@@ -64,6 +64,8 @@ fn reports() -> Text {
 
 fn times_logged(text: Str) -> Int { Log.lines.count(line => line.contains(text)) }
 
+fn overwrites_logged() -> Int { times_logged("changed before it could be replayed") }
+
 test "the traces that are there at the start come first, and a new one is replayed at once" {
   sim.set_max_delay(0ms)  // So that the 10 ms below are the watch's own, and not the fake disk's.
   for name in ["b", "a", "run/c", ".hidden/d", "e.part"] { Fs.files["in/{name}"] = edges(1).bytes }
@@ -74,7 +76,7 @@ test "the traces that are there at the start come first, and a new one is replay
     pause(5m)
   })
 
-  expect reports() == "a=1 b=1 run/c=1 new=2"
+  expect reports() == "a=1 b=1 run/c=1 new=2" and overwrites_logged() == 0
 }
 
 test "a trace waits for its close, however long its rig pauses" {
@@ -108,7 +110,7 @@ test "a rewritten trace is replayed again, even if its size and time are the sam
     }
   })
 
-  expect reports() == "a=1 a=0"
+  expect reports() == "a=1 a=0" and overwrites_logged() == 0
 }
 
 // Enough rows to take several reads.
@@ -762,8 +764,6 @@ test "a write is heard of between two long replays, though the next look is over
   slow = Capture { ..busy, is_watch_busy: false, while_half_written: :long }
   expect_only_whole_captures([quick, busy, slow], can_linux_tell: false)
 }
-
-fn overwrites_logged() -> Int { times_logged("changed before it could be replayed") }
 
 test "a trace that's overwritten before its turn is logged, however the later one comes" {
   is_heard_first = each(true, false)

@@ -45,12 +45,14 @@ def reports(folder):
     return [(name, int(edges)) for name, edges in found]
 
 
-def expect_reports(folder, expected):
+def expect_reports(folder, expected, overwrites=0):
     wait_until(lambda: len(reports(folder)) >= len(expected), f"{len(expected)} reports")
     time.sleep(0.5)  # Time for a report too many to show up.
     found, wanted = collections.Counter(reports(folder)), collections.Counter(expected)
     assert found == wanted, f"extra: {found - wanted}, missing: {wanted - found}"
     assert "not replayed" not in read(f"{folder}.out")
+    if overwrites is not None:
+        assert read(f"{folder}.log").count("changed before it could be replayed") == overwrites
 
 
 def each_way_of_landing():
@@ -98,7 +100,8 @@ def open_trace_is_renamed():
                 os.rename(f"moving/{number}", f"moving/{number + 1}")
                 time.sleep(0.00002)
             file.write(EDGE)
-        expect_reports("moving", [("20000", 2)])
+        # A write after a rename is logged as an overwrite, unless the rename's news was dropped.
+        expect_reports("moving", [("20000", 2)], overwrites=None)
 
 
 def open_trace_loses_its_name(folder, take_name):
@@ -125,6 +128,20 @@ def kernel_queue_overflows():
             write(f"flood/{number}", EDGE)
         auditor.send_signal(signal.SIGCONT)
         expect_reports("flood", [(str(number), 1) for number in range(8000)])
+
+
+def overwrite_is_far_back_in_the_queue():
+    """The changes are read a part at a time, so the close is acted on before the write is known."""
+    with watching("backlog") as auditor:
+        auditor.send_signal(signal.SIGSTOP)
+        os.waitpid(auditor.pid, os.WUNTRACED)
+        write("backlog/a", EDGE)
+        for number in range(3000):
+            write(f"backlog/{number}", EDGE)
+        write("backlog/a", EDGE * 2)
+        auditor.send_signal(signal.SIGCONT)
+        others = [(str(number), 1) for number in range(3000)]
+        expect_reports("backlog", others + [("a", 2)], overwrites=1)
 
 
 def large_tree_arrives_while_polling():
@@ -156,7 +173,7 @@ def rewrite_during_a_replay(folder, rewritten):
         write(f"{folder}/trace", rewritten)
         os.utime(f"{folder}/trace", (5, 5))
         auditor.send_signal(signal.SIGCONT)
-        expect_reports(folder, [("trace", rewritten.count("edge"))])
+        expect_reports(folder, [("trace", rewritten.count("edge"))], overwrites=1)
         return True
 
 
@@ -232,6 +249,7 @@ open_trace_loses_its_name("removed", os.remove)
 open_trace_loses_its_name("moved_out", lambda name: os.rename(name, "outside"))
 open_trace_loses_its_name("replaced", lambda name: os.rename("whole", name))
 kernel_queue_overflows()
+overwrite_is_far_back_in_the_queue()
 large_tree_arrives_while_polling()
 for name, rewritten in [("shorter", EDGE * 3), ("same_size", "1 mask 1\n" * 4_000_000)]:
     assert any(rewrite_during_a_replay(f"{name}{attempt}", rewritten) for attempt in range(10))
