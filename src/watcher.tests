@@ -797,3 +797,17 @@ test "a trace that's overwritten as it's read is logged" {
 
   expect reports() == "a=2" and overwrites_logged() == 1
 }
+
+test "a trace that was reported and then unreadable is reported again once it can be read" {
+  watch_while(() => must(() => {
+    land("a", edges(1))
+    pause(1s)
+    file_details.chmod("in/a", 0)
+    Watch.emit(-1, :events_lost, false, 0, [])
+    pause(5s)
+    file_details.chmod("in/a", 0o644)
+    pause(2s)
+  }))
+
+  expect reports() == "a=1 a=access is denied a=1"
+}
