@@ -536,7 +536,15 @@ table Place | path: Str {
   temporary | "a.part"
 }
 
-type RigStep = write(Place) | rename(Place, Place) | remove(Place) | overflow | wait_briefly | wait
+type RigStep =
+  | write(Place)
+  | rename(Place, Place)
+  | remove(Place)
+  | lock_for_a_while(Place)
+  | overflow
+  | wait_briefly
+  | wait
+
 type RigSteps = List<RigStep> where it.size <= 12
 
 // Every trace has the same size and time, and is told from the others by its number of edges.
@@ -549,7 +557,7 @@ fn expect_last_reports_are_right(steps: [RigStep]) {
       :write(place) => left[place.path] = at
       :rename(from, to) => if left.swap_remove(from.path) is some(count) { left[to.path] = count }
       :remove(place) => _ = left.swap_remove(place.path)
-      :overflow | :wait_briefly | :wait => {}
+      :lock_for_a_while(_) | :overflow | :wait_briefly | :wait => {}
     }
   }
 
@@ -562,6 +570,12 @@ fn expect_last_reports_are_right(steps: [RigStep]) {
         }
         :rename(from, to) => if folder.exists(from.path) { folder.rename(from.path, to.path) }
         :remove(place) => folder.remove(place.path)
+        :lock_for_a_while(place) => if folder.exists(place.path) {
+          file_details.set_metadata(folder, place.path, mode: 0)
+          pause(1s)
+          file_details.set_metadata(folder, place.path, mode: 0o644)
+          pause(2s)
+        }
         :overflow => Watch.emit(-1, :events_lost, false, 0, [])
         :wait_briefly => pause(3ms)
         :wait => pause(1s)
