@@ -39,7 +39,7 @@ None.
   replayed once it's been unchanged for 2 s, or for a minute if it's empty or was seen being written.
   If it changes after that, it's replayed again.
 - A file that can't be read gets one `not replayed`, and is tried again every 2 s. It gets another
-  each time that it's closed or moved in.
+  each time that it's closed or moved in, and a report once it can be read, even if it had one before.
 - A subfolder that can't be read is logged, and its traces are replayed once its mode allows that.
 - Symbolic links, pipes and devices in the folder are logged and ignored.
 - After SIGINT or SIGTERM, a report that's being printed has 10 s to finish. A whole report always

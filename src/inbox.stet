@@ -36,7 +36,12 @@ pub fn Arrival.observe(edit self, stat: Stat, now: MonotonicTime) -> Duration {
 }
 
 // What came of a look at a file.
-pub type Outcome = reported(Version) | nothing_new | no_file | look_again(at: MonotonicTime)
+pub type Outcome =
+  | reported(Version)
+  | nothing_new
+  | no_file
+  | look_again(at: MonotonicTime)
+  | unreadable(retry_at: MonotonicTime)  // its refusal takes the place of any earlier report
 
 pub type Inbox { waiting: Map<Text, Arrival>, reported: Map<Text, Version> }
 
@@ -103,10 +108,14 @@ pub fn Inbox.look_at_due<E>(
       :reported(version) => @reported[name] = version
       :no_file => _ = @reported.swap_remove(name)
       :look_again(at) => @waiting[name].look_at = at
+      :unreadable(at) => {
+        _ = @reported.swap_remove(name)
+        @waiting[name].look_at = at
+      }
       :nothing_new => {}
     }
 
-    if outcome is not :look_again(_) { settled.add(name) }
+    if outcome is not :look_again(_) | :unreadable(_) { settled.add(name) }
   }
 
   @waiting.retain((name, _) => not settled.has(name))

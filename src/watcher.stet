@@ -230,7 +230,7 @@ fn handle_failure(
         output.publish(name, :refused("{reason}"))
       }
 
-      look_again(retry_interval)
+      :unreadable(Clock.monotonic() + retry_interval)
     }
   }
 }
