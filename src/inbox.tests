@@ -66,3 +66,15 @@ test "a file's quiet time starts again when it changes" {
   expect arrival.observe(stat_of_size(2), now + 4s) == 0s
   expect arrival.observe(stat_of_size(2), now + 5s) == 1s
 }
+
+test "clearing out many subfolders doesn't go through every trace for each" {
+  var inbox = Inbox.new()
+  now = Clock.monotonic()
+  runs = 100_000
+  for run in 0..runs { inbox.note("{run}/a", :finished, now) }
+  reading = Reading { digest: 0, reads: 1 }
+  _ = inbox.settle(:reported(Version { stat: stat_of_size(1), reading, touched: none }))
+  for run in 1..runs { inbox.doubt("{run}/", now) }
+  _ = inbox.settle(:no_file)
+  expect inbox.reported.keys() == ["0/a"]
+}
