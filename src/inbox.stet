@@ -1,4 +1,5 @@
 // Remembers which files still need a look, and which version of each has had its report.
+import sorted { SortedMap }
 import system { FileTime, FsError, Stat }
 import ./landing { Sign }
 import ./traces { Reading }
@@ -43,9 +44,9 @@ pub type Outcome =
   | look_again(at: MonotonicTime)
   | unreadable(retry_at: MonotonicTime)  // its refusal takes the place of any earlier report
 
-pub type Inbox { waiting: Map<Text, Arrival>, reported: Map<Text, Version> }
+pub type Inbox { waiting: Map<Text, Arrival>, reported: SortedMap<Text, Version> }
 
-pub fn Inbox.new() -> Inbox { Inbox { waiting: Map(), reported: Map() } }
+pub fn Inbox.new() -> Inbox { Inbox { waiting: Map(), reported: SortedMap.new() } }
 
 pub fn Inbox.note(edit self, name: Str, sign: Sign, now: MonotonicTime) {
   edit arrival = @waiting.get_or_insert(name, Arrival { sign, look_at: now })
@@ -71,9 +72,8 @@ pub fn Inbox.note_new_contents(edit self, name: Str, now: MonotonicTime) -> Bool
 
 // Asks for a look at each reported file whose path begins so, to forget those that are gone.
 pub fn Inbox.doubt(edit self, prefix: Str, now: MonotonicTime) {
-  for name in @reported.keys() {
-    if name.starts_with(prefix) { @doubt_file(name, now) }
-  }
+  names = sorted.with_prefix(@reported.iter(), prefix).map((name, _) => copy name)
+  for name in names { @doubt_file(name, now) }
 }
 
 // Asks for a look at a file that may be gone, if there's a report of it to forget.
@@ -105,11 +105,11 @@ pub fn Inbox.look_at_due<E>(
   }) {
     outcome = look(name, edit @waiting[name], @reported.get(name))
     match outcome {
-      :reported(version) => @reported[name] = version
-      :no_file => _ = @reported.swap_remove(name)
+      :reported(version) => _ = @reported.put(name, version)
+      :no_file => _ = @reported.remove(name)
       :look_again(at) => @waiting[name].look_at = at
       :unreadable(at) => {
-        _ = @reported.swap_remove(name)
+        _ = @reported.remove(name)
         @waiting[name].look_at = at
       }
       :nothing_new => {}
