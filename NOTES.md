@@ -1,7 +1,22 @@
 # Notes
 
 ## Open questions about the spec
-None.
+1. **Should a trace have to end with a newline, or with an end marker?** One that a crashed rig left
+   short gets a report that looks complete, despite rule 7. If `3 edge 31` is cut to `3 edge 3`, the
+   edge moves to line 3, and a loss on line 31 is hidden. Requiring the newline would catch that, but
+   refuse some hand-written traces. Only a marker would catch a cut between rows.
+2. **Do the rigs run as another user than the auditor?** Then, unless the auditor is root, a capture
+   that's under way when it starts or drops changes gets a partial report if it pauses for 2 s, as
+   does any that pauses for a minute. The whole report follows. Waiting for a close instead would
+   leave the traces that were already finished with no report.
+3. **Do any of these happen on your rigs?** In each a trace is missed in silence, despite rule 6.
+   Listing the whole folder every so often would catch the first two, at a cost that grows with it.
+   - A hard link in the folder is rewritten through its name outside the folder.
+   - A trace lands below a subfolder whose path has more than 4,096 bytes.
+   - A new subfolder is filled and taken away again while the auditor is busy with another trace.
+   - A trace that was only found by a listing, as at the start, is overwritten before its turn.
+4. **Should `replay` refuse a file that's still open for writing?** It reports on what's there so
+   far, if that doesn't change while it's read. `watch` waits for the close.
 
 ## Rules that must always hold
 1. Every edge is counted once: as delivered, as still pending at the end, or as lost.
@@ -30,10 +45,11 @@ None.
 - A trace that's renamed is replayed again, under its new name. One that's closed again with the same
   bytes and modification time isn't. Bytes after a NUL, which refuses the trace, may not be compared.
 - A trace that changes while it's read gets no report until it has landed again.
-- A trace that's closed or moved in, and then removed or changed before its report, is logged. Only
-  what's there afterward is replayed. A rig that closes or renames a trace before it has finished
-  can cause that warning too.
-- A file isn't replayed while Linux says that it's open for writing, and a wait of 5 s is logged.
+- A trace that's removed before its turn is logged. So is one that's closed or moved in, and then
+  changed before its report, and only the later one is replayed. A rig that closes or renames a
+  trace before it has finished can cause that warning too.
+- `watch` doesn't replay a file while Linux says that it's open for writing. It logs that it's
+  waiting once the file has been unchanged for 5 s.
 - Linux only says that of the user's own files, or to root. Any other file is replayed 0.1 s after
   its close, or 2 s if it's empty, unless it's written again by then. If its close wasn't seen, it's
   replayed once it's been unchanged for 2 s, or for a minute if it's empty or was seen being written.

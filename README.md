@@ -44,7 +44,8 @@ A file in the folder or a subfolder is replayed when its rig closes it or rename
 again each time that it's rewritten. Names that begin with `.` or end in `~`, `.tmp` or `.part` are
 ignored, so a rig that closes a trace more than once should use one, and rename it at the end. Run
 the auditor on the machine that holds the folder, since Linux doesn't announce what other machines
-write to a network mount.
+write to a network mount. Run it as the rigs' user if you can, since Linux then says whether a trace
+is still being written. NOTES.md lists the cases in which a trace can be missed or taken too soon.
 
 Measured: a trace of 50 million events (900 MB) with 10 million losses takes 4 s and 310 MB of
 memory, or 19 s with every loss logged. A file is read a second time before its report, to
@@ -80,8 +81,9 @@ the exit code are the right ones for the file's bytes (src/main.stet).
 For `watch`, the proofs stop at one look at one file (src/watcher.stet and src/landing.stet). It
 prints a replay's result only after the file was judged to have landed and passed a second reading.
 It records a file as reported only if it printed that, or the file passed as the one that it had
-reported. A file that's known to be open for writing is never judged to have landed. The second
-reading itself is only tested.
+reported. A file that's known to be open for writing is never judged to have landed. Finding out
+whether it's open, the waits for a file where that can't be known, and the second reading itself are
+only tested.
 
 ## What's checked at run time
 Both commands check each file for a change during its replay, by its size, its time and a 64-bit
@@ -89,11 +91,13 @@ digest of a second reading. The digest catches accidents, and not a trace that's
 pipe that's given to `replay` is read only once.
 
 ## What's only tested
-- **That the watch finds every trace,** and carries on past a bad one. It's tested on a fake disk,
-  with generated rigs, rewrites in the middle of a replay, unreadable files and folders, and a
-  failure of each disk call in turn. It's also tested against the real kernel, with several rigs at
-  once, a trace that's rewritten as it's read, and an overflow of the kernel's queue of changes.
-  Other users' files are tested on the fake disk alone.
+- **That the watch finds every trace,** takes none that's half written, logs those that it was too
+  late for, and carries on past a bad one. It's tested on a fake disk, with generated rigs, rewrites
+  in the middle of a replay, unreadable files and folders, and a failure of each disk call in turn.
+  It's also tested against the real kernel, with several rigs at once, a trace that's rewritten as
+  it's read or moved while it's open, and an overflow of the kernel's queue of changes. Other users'
+  files are tested on the fake disk alone.
+- **That the watch stops** when its folder is removed or replaced.
 - **The log,** whose losses are compared with a slow model's, as the report is.
 - **The command line, the signals,** and the exit code when a file can't be read or a report can't be
   written.
