@@ -174,3 +174,57 @@ test "watch stops when nobody can read its reports" with scenarios {
     expect auditor.stderr().contains("can't write the report")
   })
 }
+
+const cut_short = "it doesn't end with a newline, so the trace may have been cut short"
+
+fn expect_refusal(trace: [u8], reason: Str) {
+  refused = replay_text(trace)
+  expect refused.exit_code == 2 and refused.stdout == "trace t\n  not replayed: {reason}\n"
+}
+
+test "a trace that's cut short is refused, and the whole one shows its loss" with scenarios {
+  expected = """
+    trace t
+      lost edge on line 31 at 3: masked since 1, latch full since 2
+      line 31: edges 2, delivered 0, pending 1, lost 1; services 0, ends masked
+      total: edges 2, delivered 0, pending 1, lost 1
+
+    """
+  with_tool(() => {
+    expect_refusal("1 mask 31\n2 edge 31\n3 edge 3", "row 3: {cut_short}")
+    whole = replay_text("1 mask 31\n2 edge 31\n3 edge 31\n")
+    expect whole.exit_code == 1 and whole.stdout == expected
+  })
+}
+
+test "whatever follows the last newline is refused as cut short, unless it has a NUL"
+    with scenarios {
+  with_tool(() => {
+    expect_refusal("1 mask 31\n\n2 edg", "row 3: {cut_short}")
+    expect_refusal("1 mask 31\r\n2 edge 31\r", "row 2: {cut_short}")
+    for rest in ["# second pha", " ", "\r", "0 edge 4", "\u{feff}"] {
+      expect_refusal("1 edge 4\n{rest}", "row 2: {cut_short}")
+    }
+
+    expect_refusal(
+      concat(["1 edge 4\n2 ed", [0, 0, 0]]),
+      "row 2: it has a NUL or a stray carriage return, so it isn't text",
+    )
+  })
+}
+
+test "a bad row is named before a later one that's cut short" with scenarios {
+  with_tool(
+    () => expect_refusal(
+      "5 edge 1\n4 edge 1\n6 edge 1",
+      "row 2: the time is earlier than the previous event's",
+    )
+  )
+}
+
+test "an empty trace, or a byte-order mark alone, gets a report of zeros" with scenarios {
+  zeros = "trace t\n  total: edges 0, delivered 0, pending 0, lost 0\n"
+  with_tool(() => {
+    for trace in ["", "\u{feff}"] { expect replay_text(trace) == CommandResult { stdout: zeros } }
+  })
+}

@@ -825,3 +825,13 @@ test "a trace that was reported and then unreadable is reported again once it ca
 
   expect reports() == "a=1 a=access is denied a=1"
 }
+
+test "a trace that's cut short is refused, and gets its report once it's whole" {
+  watch_while(() => {
+    land("a", "1 edge 31\n2 edge 3")
+    pause(1s)
+    land("a", "1 edge 31\n2 edge 31\n")
+  })
+
+  expect reports() == "a=row 2 a=2"
+}

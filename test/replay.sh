@@ -42,3 +42,7 @@ expect_exit 1 "$PROGRAM" replay /dev/stdin < large > report
 # A pause in the middle of a row isn't the end of the trace.
 { printf '1 edge 1\n2 ed'; sleep 0.3; echo 'ge 1'; } | expect_exit 0 "$PROGRAM" replay /dev/stdin > report
 grep -q 'total: edges 2, delivered 2' report
+
+# A pipe whose writer dies in the middle of a row isn't a finished trace.
+printf '1 mask 31\n2 edge 31\n3 edge 3' | expect_exit 2 "$PROGRAM" replay /dev/stdin > report
+grep -q "not replayed: row 3: it doesn't end with a newline" report
