@@ -32,6 +32,15 @@ pub spec fn are_valid(trace: [[u8]]) -> Bool {
   every at in 0..trace.size { rows.can_follow(latest_in(trace[..at]), trace[at]) }
 }
 
+// Whether nothing follows the last LF. A file with no rows may still have a byte-order mark.
+spec fn ends_between_rows(contents: [u8]) -> Bool {
+  contents.is_empty() or contents == [0xef, 0xbb, 0xbf] or contents.last() is some('\n')
+}
+
+pub spec fn is_valid_trace(contents: [u8]) -> Bool {
+  ends_between_rows(contents) and are_valid(rows_in(contents))
+}
+
 // The replay of some whole rows.
 type Progress { parser: Parser, audit: Audit, row_count: Size, done: ProofOnly<List<List<u8>>> }
   claim are_valid(@done) and @audit.history == events_in(@done)

@@ -1,3 +1,5 @@
+import ./model
+
 // Feeds the trace in pieces of that size, and returns its number of edges or its bad row.
 fn outcome(trace: [u8], piece_bytes: Size) -> Text {
   {
@@ -6,6 +8,39 @@ fn outcome(trace: [u8], piece_bytes: Size) -> Text {
     "{replayer.finish().totals().edges} edges"
   } catch bad {
     "row {bad.number} {bad.problem.name}"
+  }
+}
+
+type ShortTrace = List<model.Step> where it.size <= 5
+
+table RowEnding | text: Str {
+  lf            | "\n"
+  cr_lf         | "\r\n"
+  comment       | " # caf\u{e9}\n"
+  blank_row     | "\n\t\n"
+}
+
+test "wherever a trace is cut inside a row, that row is refused as cut short" (
+  trace: ShortTrace,
+  has_mark: Bool,
+  ending: RowEnding,
+) {
+  var text = if has_mark { "\u{feff}" } else { "" }
+  rows_begin = text.size
+  for event in model.trace_of(trace) {
+    text += "{event.time} {event.action.name} {event.line}{ending.text}"
+  }
+
+  for size in 1..=text.size {
+    left = text.bytes[..size]
+    rows = left.count(byte => byte == '\n')
+    for piece_bytes in [1, 7, size] {
+      if size == rows_begin or left.ends_with("\n") {
+        expect outcome(left, piece_bytes).ends_with(" edges")
+      } else {
+        expect outcome(left, piece_bytes) == "row {rows + 1} cut_short"
+      }
+    }
   }
 }
 

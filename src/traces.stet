@@ -18,10 +18,10 @@ pub data Replayed { verdict: Verdict, reading: Reading }
 
 // A valid trace has each row's event replayed, once and in order, and any other is refused.
 pub spec fn is_verdict_on(contents: [u8], verdict: Verdict) -> Bool {
-  rows = replayer.rows_in(contents)
   match verdict {
-    :audited(audit) => replayer.are_valid(rows) and audit.history == replayer.events_in(rows)
-    :refused(_) => not replayer.are_valid(rows)
+    :audited(audit) => replayer.is_valid_trace(contents)
+      and audit.history == replayer.events_in(replayer.rows_in(contents))
+    :refused(_) => not replayer.is_valid_trace(contents)
   }
 }
 
@@ -67,7 +67,7 @@ fn replay_rows(edit source: Source, file: io.File) -> Audit {
       if succeeds {
         is_verdict_on(contents, :audited(result))
       } else if fails BadRow(_) {
-        not replayer.are_valid(replayer.rows_in(contents))
+        not replayer.is_valid_trace(contents)
       }
     }
   }
