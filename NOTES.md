@@ -1,21 +1,17 @@
 # Notes
 
 ## Open questions about the spec
-1. **Should a trace have to end with a newline, or with an end marker?** One that a crashed rig left
-   short gets a report that looks complete, despite rule 7. If `3 edge 31` is cut to `3 edge 3`, the
-   edge moves to line 3, and a loss on line 31 is hidden. Requiring the newline would catch that, but
-   refuse some hand-written traces. Only a marker would catch a cut between rows.
-2. **Do the rigs run as another user than the auditor?** Then, unless the auditor is root, a capture
+1. **Do the rigs run as another user than the auditor?** Then, unless the auditor is root, a capture
    that's under way when it starts or drops changes gets a partial report if it pauses for 2 s, as
    does any that pauses for a minute. The whole report follows. Waiting for a close instead would
    leave the traces that were already finished with no report.
-3. **Do any of these happen on your rigs?** In each a trace is missed in silence, despite rule 6.
+2. **Do any of these happen on your rigs?** In each a trace is missed in silence, despite rule 6.
    Listing the whole folder every so often would catch the first two, at a cost that grows with it.
    - A hard link in the folder is rewritten through its name outside the folder.
    - A trace lands below a subfolder whose path has more than 4,096 bytes.
    - A new subfolder is filled and taken away again while the auditor is busy with another trace.
    - A trace that was only found by a listing, as at the start, is overwritten before its turn.
-4. **Should `replay` refuse a file that's still open for writing?** It reports on what's there so
+3. **Should `replay` refuse a file that's still open for writing?** It reports on what's there so
    far, if that doesn't change while it's read. `watch` waits for the close.
 
 ## Rules that must always hold
@@ -26,7 +22,8 @@
 4. Unmasking a line delivers its pending edge.
 5. Replaying the same trace twice gives the same report.
 6. No trace that lands is passed over in silence, and a bad one doesn't stop the others.
-7. A damaged trace is refused whole. It never gets a report that looks complete.
+7. A damaged trace is refused whole. It never gets a report that looks complete. That includes one
+   that ends in the middle of a row, wherever the cut falls, but not one that's cut between rows.
 8. Servicing a masked line delivers its pending edge and clears the latch, as a polling handler does.
    Any other service is only counted.
 9. An edge on an unmasked line is delivered at once, with no service.
@@ -38,8 +35,9 @@
 - Events that have the same time happen in the file's order.
 - Masking a masked line changes nothing, and nor does unmasking an unmasked one. Masks don't nest.
 - The summary has each line that the trace names, in the order of their numbers.
-- An empty trace gets a report of zeros. The last row needs no newline, so a trace that a crashed rig
-  left short is replayed as far as it goes, if its last row still reads as an event.
+- An empty trace, or one with only a byte-order mark, gets a report of zeros.
+- A refusal names the first bad row. For a last row with no newline, the reason is that the trace may
+  have been cut short, whatever else is wrong with that row, unless it holds a NUL.
 - CR LF and a byte-order mark are accepted. A NUL or any other CR refuses the trace, even in a comment.
 - Nothing is remembered between runs, so a restart replays the whole folder.
 - A trace that's renamed is replayed again, under its new name. One that's closed again with the same

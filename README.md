@@ -10,7 +10,8 @@ which line, at what time and why. It runs on Linux, and only ever reads the fold
 ## Traces and reports
 A trace is text with one event to a row, as `TIME EVENT LINE`. The events are `edge`, `mask`,
 `unmask` and `service`. Times and lines are unsigned 64-bit decimal numbers, and time, in any unit,
-never goes back. `#` begins a comment. This is uart.trace:
+never goes back. `#` begins a comment. Every row ends with a newline, even the last. This is
+uart.trace:
 
     100 mask 3
     110 edge 3     # held in the latch
@@ -31,8 +32,12 @@ Its report goes to standard output:
 Lines start unmasked, and an edge on an unmasked line is delivered at once. Servicing a masked line
 delivers its pending edge, as unmasking does.
 
-A trace with a bad row gets `not replayed: row N: …` in place of a report. Each loss and each problem
-is also logged to standard error, as a line of JSON. `LOG_LEVEL=error` logs only the errors.
+A trace with a bad row gets `not replayed: row N: …` in place of a report. So does one with
+anything after its last newline, since it may have been cut short. There's no end marker, so **a cut
+exactly between rows can't be told from a finished trace.**
+
+Each loss and each problem is also logged to standard error, as a line of JSON. `LOG_LEVEL=error`
+logs only the errors.
 
 `replay` exits with 0 if no edge was lost, 1 if any was, and 2 if it couldn't tell, as when the file
 changed while it was read. `watch` runs until SIGINT or SIGTERM. It exits with 2 if a report can't be
@@ -65,8 +70,8 @@ see that it hasn't changed, which adds about 0.2 s to that if the file is still 
 **For any file's bytes,** if they don't change while they're read (src/traces.stet, src/replayer.stet
 and src/rows.stet):
 - Every row's event is replayed, once and in order, wherever the reads happen to end.
-- A trace is refused exactly when it has a bad row. Which row the refusal names, and the reason that
-  it gives, are only tested.
+- A trace is refused exactly when it has a bad row or ends in the middle of a row. Which row the
+  refusal names, and the reason that it gives, are only tested.
 
 **For any report that's written without an error** (src/output.stet and src/report.stet):
 - It has each loss in order, the counts of each line that the trace names, and the totals, and

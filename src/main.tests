@@ -21,6 +21,7 @@ const two_lines = """
   140 mask 2
   150 edge 2
   150 edge 2
+
   """
 
 test "a report lists the losses in time's order, and then the lines in number's order"
@@ -126,7 +127,7 @@ test "a trace from Windows gives the same report" with scenarios {
 
 test "a bad row refuses the whole trace" with scenarios {
   with_tool(() => {
-    refused = replay_text("{two_lines}\n149 edge 2\n")
+    refused = replay_text("{two_lines}149 edge 2\n")
     expect refused.exit_code == 2
     expect log_entries(refused.stderr) == [
       `"level":"error","msg":"trace not replayed","trace":"t",`

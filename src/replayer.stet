@@ -9,7 +9,7 @@ pub data BadRow { number: Size, problem: Problem }
 
 const byte_order_mark = "\u{feff}"
 
-// A file's rows are the parts between its LFs, and the last one needs no LF.
+// A file's rows are the parts between its LFs. In a valid trace, the last one is empty.
 pub spec fn rows_in(contents: [u8]) -> [[u8]] {
   parts = contents.parts('\n')
   last = parts.size - 1
@@ -46,13 +46,20 @@ type Progress { parser: Parser, audit: Audit, row_count: Size, done: ProofOnly<L
   claim are_valid(@done) and @audit.history == events_in(@done)
   claim @parser.latest == latest_in(@done) and @row_count == @done.size
 
+// The first row begins after any byte-order mark.
+fn Progress.next_row(self, part: [u8]) -> [u8] {
+  if @row_count == 0 { part.strip_prefix(byte_order_mark) else part } else { part }
+}
+
 fn Progress.replay_row(edit self, part: [u8]) fails BadRow {
   spec trace = old (@done + [row_in(part, @done.size)])
   claim if succeeds { @done == trace } else { not are_valid(trace) }
 
   prove trace[..@done.size] == @done
-  row = if @row_count == 0 { part.strip_prefix(byte_order_mark) else part } else { part }
-  event = @parser.parse(row) catch problem { fail BadRow { number: @row_count + 1, problem } }
+  event = @parser.parse(@next_row(part)) catch problem {
+    fail BadRow { number: @row_count + 1, problem }
+  }
+
   if event is some(found) { @audit.replay(found) }
   @row_count += 1
   @done = proof_only(trace)
@@ -127,13 +134,18 @@ pub fn Replayer.feed(take self, chunk: [u8]) -> Replayer fails BadRow uses nothi
 }
 
 pub fn Replayer.finish(take self) -> Audit fails BadRow uses nothing {
-  // A trace is refused exactly when it has a bad row.
-  claim succeeds == are_valid(rows_in(old @fed))
+  // A trace is refused exactly when it has a bad row, or ends in the middle of one.
+  claim succeeds == is_valid_trace(old @fed)
 
   // Every row's event has been replayed, once and in order.
   claim if succeeds { result.history == events_in(rows_in(old @fed)) }
 
-  var progress = take @progress
-  progress.replay_row(@unfinished)
+  progress = take @progress
+  rest = progress.next_row(@unfinished)
+  if not rest.is_empty() {
+    problem: Problem = if rest.has(0) { :not_text } else { :cut_short }
+    fail BadRow { number: progress.row_count + 1, problem }
+  }
+
   progress.audit
 }

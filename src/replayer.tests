@@ -48,12 +48,14 @@ test "rows are found and numbered alike wherever the reads end" {
   cases = [
     ("", "0 edges"),
     ("\u{feff}", "0 edges"),
-    ("\u{feff}1 edge 1\r\n\r\n# note\n2 edge 1", "2 edges"),
+    ("\u{feff}1 edge 1\r\n\r\n# note\n2 edge 1\n", "2 edges"),
     ("1 edge 1\n\u{feff}2 edge 1\n", "row 2 bad_time"),
     ("\u{feff}\u{feff}1 edge 1\n", "row 1 bad_time"),
     ("1 edge 1\r\r\n", "row 1 not_text"),
-    ("1 edge 1\r", "row 1 not_text"),
-    ("\n# note\n1 edge 1\n2 ed", "row 4 wrong_shape"),
+    ("1 edge 1\r", "row 1 cut_short"),
+    ("\n# note\n1 edge 1\n2 ed\n", "row 4 wrong_shape"),
+    ("\n# note\n1 edge 1\n2 ed", "row 4 cut_short"),
+    ("\u{feff}\u{feff}", "row 1 cut_short"),
     ("2 edge 1\n\n1 edge 1\nnonsense\n", "row 3 out_of_order"),
   ]
   for (trace, expected) in cases {

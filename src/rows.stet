@@ -8,6 +8,7 @@ pub table Problem | message: Str {
   bad_action      | "the event isn't edge, mask, unmask or service"
   bad_line        | "the line isn't a whole number from 0 to 2^64 - 1"
   out_of_order    | "the time is earlier than the previous event's"
+  cut_short       | "it doesn't end with a newline, so the trace may have been cut short"
 }
 
 // The words of a row that come before its comment.

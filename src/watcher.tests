@@ -652,7 +652,7 @@ fn give_to_another_user(paths: [Str], contents: Str) {
 }
 
 // Takes many reads, and has no edges.
-fn long_comment() -> Text { "#".repeat(2_000_000) }
+fn long_comment() -> Text { "#".repeat(2_000_000) + "\n" }
 
 fn wait_for_reads(count: Int) {
   before = reads()
