@@ -229,3 +229,30 @@ test "an empty trace, or a byte-order mark alone, gets a report of zeros" with s
     for trace in ["", "\u{feff}"] { expect replay_text(trace) == CommandResult { stdout: zeros } }
   })
 }
+
+// Plays a rig that has written that much of run/t, and holds it open.
+fn while_capturing(trace: Str, scene: fn()) {
+  scenarios.main_host()
+    .run_function(
+      () => {
+        file = io.open_to_write("run/t")
+        file.add(trace)
+        scene()
+        file.close()
+      } catch e {
+        panic("the rig failed: {e}")
+      }
+    )
+}
+
+test "replay gives no report of a capture that's still running" with scenarios {
+  with_tool(() => {
+    write_file("run/t", "")
+    while_capturing(each("1 mask 3\n2 edge 3\n", "", "nonsense\n"), () => {
+      running = run_command("replay run/t")
+      expect running.exit_code == 2 and running.stdout == ""
+      expect running.stderr.contains(`"level":"error"`)
+        and running.stderr.contains("open for writing")
+    })
+  })
+}

@@ -1,5 +1,5 @@
 #!/bin/sh
-# Replays traces with the built program: a large one, a huge empty one, and one from a pipe.
+# Replays traces with the built program: large ones, open ones, and ones from pipes.
 set -eu
 
 expect_exit() {
@@ -46,3 +46,39 @@ grep -q 'total: edges 2, delivered 2' report
 # A pipe whose writer dies in the middle of a row isn't a finished trace.
 printf '1 mask 31\n2 edge 31\n3 edge 3' | expect_exit 2 "$PROGRAM" replay /dev/stdin > report
 grep -q "not replayed: row 3: it doesn't end with a newline" report
+
+expect_open() {
+  expect_exit 2 "$PROGRAM" replay "$1" > report
+  [ ! -s report ]
+  grep -q '"level":"error".*open for writing' log
+}
+
+expect_loss() {
+  expect_exit 1 "$PROGRAM" replay "$1" > report
+  grep -q 'lost edge on line 3 at 3' report
+  [ "$(grep -cv '"msg":"edge lost"' log)" = 0 ]
+}
+
+# A capture that's still running gets no report, under any of its names.
+unset LOG_LEVEL
+mkdir runs links
+exec 3> runs/running
+ln runs/running hard
+ln -s ../runs/running links/latest
+ln -s links/latest link_to_link
+ln -s runs linked_folder
+names="runs/running hard links/latest link_to_link linked_folder/running $PWD/links/latest"
+for name in $names; do expect_open "$name"; done
+printf '1 mask 3\n2 edge 3\n' >&3
+for name in $names; do expect_open "$name"; done
+echo '3 edge 3' >&3
+exec 3>&-
+for name in $names; do expect_loss "$name"; done
+
+# A named pipe is open for writing too, and a descriptor's file may have no name to ask about.
+mkfifo pipe
+cat hard > pipe &
+expect_loss pipe
+expect_loss /dev/stdin < hard
+expect_loss /dev/fd/3 3< hard
+{ rm hard runs/running; expect_loss /dev/stdin; } < hard
