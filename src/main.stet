@@ -48,6 +48,12 @@ fn replay(file: cli.File) -> u8 {
     }
   }
 
+  // Nothing's printed about a regular file until Linux has been asked, and hasn't said it's open.
+  claim before output.publish(_, _) {
+    (io.is_open_for_writing called or any io.File.stat(_) returned stat { stat.kind is not :file })
+      and every io.is_open_for_writing(_) returned is_open { is_open is not some(true) }
+  }
+
   opened = io.open(file.path())
   prove opened.name == file.path().display()
   verdict = traces.replay(opened, opened.stat()).verdict

@@ -1,4 +1,6 @@
 // These tests run the real main on a simulated machine.
+import file_details
+import sim
 import server/scenarios { CommandResult, run_command, start_command, write_file }
 import ./model
 
@@ -253,6 +255,80 @@ test "replay gives no report of a capture that's still running" with scenarios {
       expect running.exit_code == 2 and running.stdout == ""
       expect running.stderr.contains(`"level":"error"`)
         and running.stderr.contains("open for writing")
+    })
+  })
+}
+
+table Name      | path: Str {
+  own           | "run/t"
+  hard_link     | "hard"
+  link          | "latest"
+  link_to_link  | "newest"
+  linked_folder | "current/t"
+}
+
+// Gives run/t its other names.
+fn make_links() {
+  scenarios.main_host()
+    .run_function(
+      () => {
+        file_details.make_hard_link("run/t", "hard")
+        file_details.make_symlink("run/t", "latest")
+        file_details.make_symlink("latest", "newest")
+        file_details.make_symlink("run", "current")
+      } catch e {
+        panic("can't make a link: {e}")
+      }
+    )
+}
+
+test "under any name, a trace gets its report only once it's closed" with scenarios {
+  command = "replay {each(Name.all).path}"
+  with_tool(() => {
+    write_file("run/t", "")
+    make_links()
+    while_capturing(each("1 edge 3\n", ""), () => {
+      running = run_command(command)
+      expect running.exit_code == 2 and running.stdout == ""
+      expect running.stderr.contains("open for writing")
+    })
+
+    finished = run_command(command)
+    expect finished.exit_code == 0 and finished.stdout.contains("total: ") and finished.stderr == ""
+  })
+}
+
+type NameLoss = removed | renamed | replaced
+
+fn take_name(loss: NameLoss) {
+  scenarios.main_host()
+    .run_function(
+      () => {
+        match loss {
+          :removed => io.remove("run/t")
+          :renamed => io.rename("run/t", "run/moved")
+          :replaced => io.rename("run/whole", "run/t")
+        }
+      } catch e {
+        panic("can't take the name: {e}")
+      }
+    )
+}
+
+test "an open trace gets no report, however and whenever it loses its name" with scenarios {
+  command = "replay {each(Name.own, Name.link).path}"
+  loss = each(NameLoss.all)
+  operation = each(1..=25)
+  with_tool(() => {
+    write_file("run/t", "")
+    write_file("run/whole", "1 edge 3\n2 edge 3\n")
+    make_links()
+    while_capturing("1 edge 3\n", () => {
+      (replayed, taken) =
+        sim.pause_at_file_operation(operation, 1m, () => run_command(command), _ => take_name(loss))
+      if operation == 25 { expect taken is none }  // So no operation was left out.
+      expect (replayed.exit_code == 2 and replayed.stdout == "")
+        or (loss is :replaced and replayed.stdout.contains("total: edges 2,"))
     })
   })
 }

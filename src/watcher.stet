@@ -141,6 +141,13 @@ fn look_at(folder: io.Folder, name: Str, edit arrival: Arrival, reported: Versio
       and identical(verdict, replayed.verdict)
   }
 
+  // Nothing's published until Linux has been asked about that name, and hasn't said it's open.
+  claim before output.publish(_, _) {
+    last io.Folder.is_open_for_writing(_, asked) returned is_open
+      and asked == name
+      and is_open is not some(true)
+  }
+
   // A version is only recorded as reported if it's just been published, or reads as one that was.
   claim if succeeds and result is :reported(version) {
     output.publish returned _
