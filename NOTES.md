@@ -11,8 +11,9 @@
    - A trace lands below a subfolder whose path has more than 4,096 bytes.
    - A new subfolder is filled and taken away again while the auditor is busy with another trace.
    - A trace that was only found by a listing, as at the start, is overwritten before its turn.
-3. **Should `replay` refuse a file that's still open for writing?** It reports on what's there so
-   far, if that doesn't change while it's read. `watch` waits for the close.
+3. **Should `replay /dev/stdin < FILE` refuse a FILE that's open for writing too?** It doesn't. Linux
+   is asked by a file's own name, and package.stet lets the auditor reach only what its arguments
+   name. It would take `may read anything` there.
 
 ## Rules that must always hold
 1. Every edge is counted once: as delivered, as still pending at the end, or as lost.
@@ -30,6 +31,7 @@
 10. Every line starts unmasked, with a clear latch. A rig whose lines start masked has to begin its
     trace with `mask` events.
 11. A trace has the format that README.md gives.
+12. No trace gets a report while it's known to be open for writing.
 
 ## Other rules
 - Events that have the same time happen in the file's order.
@@ -46,6 +48,8 @@
 - A trace that's removed before its turn is logged. So is one that's closed or moved in, and then
   changed before its report, and only the later one is replayed. A rig that closes or renames a
   trace before it has finished can cause that warning too.
+- `replay` asks once, before it reads, whether its file is open for writing. It exits with 2, as for
+  a change, if the name has stopped leading to that file by the time of the answer.
 - `watch` doesn't replay a file while Linux says that it's open for writing. It logs that it's
   waiting once the file has been unchanged for 5 s.
 - Linux only says that of the user's own files, or to root. Any other file is replayed 0.1 s after

@@ -44,6 +44,12 @@ changed while it was read. `watch` runs until SIGINT or SIGTERM. It exits with 2
 written, or if the folder goes away or its path comes to lead to another, as when a link on the way
 is pointed elsewhere.
 
+If Linux says that the file is still open for writing, `replay` prints nothing, logs an error and
+exits with 2 at once, even if the file is empty or is named through a symbolic link. **Linux only
+says that of a file on a local disk that's your own, or anyone's if you're root.** Any other file is
+replayed as far as it goes, so a running capture can pass. So is a pipe, and a file that's given by
+a descriptor, as in `replay /dev/stdin < uart.trace`.
+
 ## When a trace has landed
 A file in the folder or a subfolder is replayed when its rig closes it or renames it into place, and
 again each time that it's rewritten. Names that begin with `.` or end in `~`, `.tmp` or `.part` are
@@ -81,14 +87,16 @@ and src/rows.stet):
   name, is only tested.
 
 For `replay`, these are joined up: once it has read the file and written its output, that output and
-the exit code are the right ones for the file's bytes (src/main.stet).
+the exit code are the right ones for the file's bytes (src/main.stet). It prints no report or refusal
+for a regular file before it has asked Linux whether a file is open for writing, or if the answer was
+yes. That it asks about the right file, through links and renames, is only tested.
 
 For `watch`, the proofs stop at one look at one file (src/watcher.stet and src/landing.stet). It
 prints a replay's result only after the file was judged to have landed and passed a second reading.
 It records a file as reported only if it printed that, or the file passed as the one that it had
-reported. A file that's known to be open for writing is never judged to have landed. Finding out
-whether it's open, the waits for a file where that can't be known, and the second reading itself are
-only tested.
+reported. It prints no replay's result before it has asked Linux whether that name is open for
+writing, or if the answer was yes. That the name still led to the same file, the waits for a file of
+which Linux can't say, and the second reading itself are only tested.
 
 ## What's checked at run time
 Both commands check each file for a change during its replay, by its size, its time and a 64-bit

@@ -8,6 +8,7 @@ import ./audit { losses_in }
 import ./output
 import ./traces
 import ./watcher
+import ./writers
 
 // Replays interrupt traces, and reports the edges that were lost.
 data Options { command: Command }
@@ -56,7 +57,11 @@ fn replay(file: cli.File) -> u8 {
 
   opened = io.open(file.path())
   prove opened.name == file.path().display()
-  verdict = traces.replay(opened, opened.stat()).verdict
+
+  // The Stat comes first, so that whatever is written after Linux's answer shows as a change.
+  at_start = opened.stat()
+  writers.refuse_if_open(file.path(), at_start)
+  verdict = traces.replay(opened, at_start).verdict
   prove any traces.replay(_, _) returned replayed { identical(replayed.verdict, verdict) }
   output.publish(file.text(), verdict)
   prove io.printed() == output.text_of(file.text(), verdict)
@@ -86,6 +91,10 @@ fn main() -> u8 {
       match e {
         io.Error(cause) => give_up("can't read", cause)
         output.OutputLost(lost) => give_up("can't write the report", lost.cause)
+        writers.OpenForWriting(trace) => {
+          logging.error("the trace is still open for writing", [("trace", "{trace.name}")])
+          exit_trouble
+        }
       }
     }
   }

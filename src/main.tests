@@ -332,3 +332,16 @@ test "an open trace gets no report, however and whenever it loses its name" with
     })
   })
 }
+
+test "another user's trace is replayed as far as it goes, since Linux can't say it's open"
+    with scenarios {
+  with_tool(() => {
+    write_file("run/t", "")
+    make_links()
+    while_capturing("1 edge 3\n", () => {
+      scenarios.main_host().edit_disk(disk => { disk.user += 1 })
+      replayed = run_command("replay {each(Name.all).path}")
+      expect replayed.exit_code == 0 and replayed.stdout.contains("total: edges 1,")
+    })
+  })
+}
