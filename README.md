@@ -95,8 +95,9 @@ For `watch`, the proofs stop at one look at one file (src/watcher.stet and src/l
 prints a replay's result only after the file was judged to have landed and passed a second reading.
 It records a file as reported only if it printed that, or the file passed as the one that it had
 reported. It prints no replay's result before it has asked Linux whether that name is open for
-writing, or if the answer was yes. That the name still led to the same file, the waits for a file of
-which Linux can't say, and the second reading itself are only tested.
+writing, or if the answer was yes. A trace that was seen to be closed or moved in, and that Linux says
+nobody has open, is judged to have landed with no wait. That the name still led to the same file, how
+soon the look comes, the other waits, and the second reading itself are only tested.
 
 ## What's checked at run time
 Both commands check each file for a change during its replay, by its size, its time and a 64-bit

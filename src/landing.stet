@@ -25,6 +25,9 @@ pub fn has_landed(sign: Sign, look: Look) -> Bool {
     result or look.unchanged_for < if sign is :finished { 2s } else { 1m }
   }
 
+  // A closed trace that Linux says nobody has open doesn't wait at all.
+  claim if look.is_open_for_writing is some(false) and sign is :finished { result }
+
   match look.is_open_for_writing {
     some(true) => false
     some(false) if sign is :finished => true
