@@ -835,3 +835,34 @@ test "a trace that's cut short is refused, and gets its report once it's whole" 
 
   expect reports() == "a=row 2 a=2"
 }
+
+// The watch reads no changes until the rigs are done.
+fn while_busy(rigs: fn()) {
+  before = reports()
+  land("busy.part", long_comment())
+  must(() => io.rename("in/busy.part", "in/busy", durable: false))
+  wait_for_reads(2)
+  rigs()
+  expect reports() == before
+}
+
+fn folder_warnings() -> List<Text> {
+  Log.lines
+    .filter(line => line.contains("a subfolder was gone before it could be read"))
+    .map(line => copy line.cut_last('=').1 else "")
+}
+
+test "a new subfolder that's moved out or removed while the watch is busy is logged" {
+  is_moved = each(true, false)
+  watch_while(() => while_busy(() => must(() => {
+    io.make_folders("in/run7", durable: false)
+    io.save("in/run7/a", "1 mask 1\n2 edge 1\n3 edge 1\n", durable: false)
+    if is_moved {
+      io.rename("in/run7", "run7", durable: false)
+    } else {
+      io.remove_tree("in/run7", durable: false)
+    }
+  })))
+
+  expect reports() == "busy=0" and folder_warnings() == ["run7"]
+}

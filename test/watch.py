@@ -1,6 +1,6 @@
 #!/usr/bin/env python3
 """Runs the built program's watch against the real kernel."""
-import collections, contextlib, os, random, re, signal, subprocess, threading, time
+import collections, contextlib, json, os, random, re, shutil, signal, subprocess, threading, time
 
 EDGE = "1 edge 1\n"
 
@@ -144,6 +144,32 @@ def overwrite_is_far_back_in_the_queue():
         expect_reports("backlog", others + [("a", 2)], overwrites=1)
 
 
+@contextlib.contextmanager
+def stopped(auditor):
+    """Keeps the auditor from reading changes, as a long replay does."""
+    auditor.send_signal(signal.SIGSTOP)
+    os.waitpid(auditor.pid, os.WUNTRACED)
+    yield
+    auditor.send_signal(signal.SIGCONT)
+
+
+def folder_warnings(folder):
+    entries = [json.loads(line) for line in read(f"{folder}.log").splitlines()]
+    warning = ("warn", "a subfolder was gone before it could be read")
+    return [entry["folder"] for entry in entries if (entry["level"], entry["msg"]) == warning]
+
+
+def new_subfolder_is_taken_away(folder, take_away):
+    with watching(folder) as auditor:
+        with stopped(auditor):
+            os.mkdir(f"{folder}/run7")
+            write(f"{folder}/run7/trace", EDGE)
+            take_away(f"{folder}/run7")
+            write(f"{folder}/last", EDGE)
+        expect_reports(folder, [("last", 1)])
+        assert folder_warnings(folder) == ["run7"], folder_warnings(folder)
+
+
 def large_tree_arrives_while_polling():
     """Watching the tree takes longer than the time between two looks at the open file."""
     for number in range(3000):
@@ -250,6 +276,8 @@ open_trace_loses_its_name("moved_out", lambda name: os.rename(name, "outside"))
 open_trace_loses_its_name("replaced", lambda name: os.rename("whole", name))
 kernel_queue_overflows()
 overwrite_is_far_back_in_the_queue()
+new_subfolder_is_taken_away("run_removed", shutil.rmtree)
+new_subfolder_is_taken_away("run_moved_out", lambda path: os.rename(path, "archived"))
 large_tree_arrives_while_polling()
 for name, rewritten in [("shorter", EDGE * 3), ("same_size", "1 mask 1\n" * 4_000_000)]:
     assert any(rewrite_during_a_replay(f"{name}{attempt}", rewritten) for attempt in range(10))
