@@ -866,3 +866,106 @@ test "a new subfolder that's moved out or removed while the watch is busy is log
 
   expect reports() == "busy=0" and folder_warnings() == ["run7"]
 }
+
+table RunPlace  | path: Str {
+  at_the_top    | "run"
+  in_old_folder | "old/run"
+  temporary     | "run.part"
+}
+
+type RunArrival = made | moved_in | renamed_from_temporary
+
+type RunEnding = removed | moved_out | hidden | renamed | renamed_and_removed | parent_moved_out
+
+// A subfolder that has one trace. Later runs may use the same name.
+data Run { place: RunPlace, arrival: RunArrival, is_nested: Bool, ending: RunEnding }
+
+type Runs = List<Run> where 1 <= it.size <= 4
+
+fn begin_run(here: io.Folder, run: Run, number: Int) {
+  path = "in/{run.place.path}"
+  draft = match run.arrival {
+    :made => copy path
+    :moved_in => "staged"
+    :renamed_from_temporary => "in/staged.tmp"
+  }
+
+  inner = if run.is_nested { "{draft}/inner" } else { copy draft }
+  here.make_folders(inner, durable: false)
+  here.save("{inner}/trace{number}", edges(1), durable: false)
+  if draft != path { here.rename(draft, path, durable: false) }
+}
+
+fn end_run(here: io.Folder, run: Run, number: Int) {
+  path = "in/{run.place.path}"
+  match run.ending {
+    :removed => here.remove_tree(path, durable: false)
+    :parent_moved_out if run.place is :in_old_folder => {
+      here.rename("in/old", "archived{number}", durable: false)
+      here.make_folders("in/old", durable: false)
+    }
+    :moved_out | :parent_moved_out => here.rename(path, "archived{number}", durable: false)
+    :hidden => here.rename(path, "in/.archived{number}", durable: false)
+    :renamed => here.rename(path, "in/done{number}", durable: false)
+    :renamed_and_removed => {
+      here.rename(path, "in/done{number}", durable: false)
+      here.remove_tree("in/done{number}", durable: false)
+    }
+  }
+}
+
+fn is_reported(number: Int) -> Bool { reports().contains("/trace{number}=1") }
+
+test "each run that comes and goes while the watch is busy is either reported or logged" (
+  runs: Runs,
+) {
+  here = io.Folder.open_to_edit(".")
+  here.make_folders("in/old")
+  var expected = List<Text>(), is_parent_new = false
+  watch_while(() => while_busy(() => must(() => {
+    for number, run in runs {
+      begin_run(here, run, number)
+      end_run(here, run, number)
+    }
+  })))
+
+  for number, run in runs {
+    expect is_reported(number) == (run.ending is :renamed)
+    if run.ending is :renamed { continue }
+
+    // Linux says nothing of what happens in a folder that isn't watched yet.
+    is_unannounced = is_parent_new and run.place is :in_old_folder
+    if run.place is :in_old_folder and run.ending is :parent_moved_out {
+      expected.push(if is_parent_new { "old" } else { "old/run" })
+      is_parent_new = true
+    } else if run.ending is :renamed_and_removed {
+      expected.push("done{number}")
+    } else if run.place is not :temporary and not is_unannounced {
+      expected.push(run.place.path)
+    }
+  }
+
+  expect folder_warnings().sorted() == expected.sorted()
+}
+
+test "no run is logged if it's cleared away after its report, however that's done" (
+  run: Run,
+  is_watch_busy: Bool,
+) {
+  here = io.Folder.open_to_edit(".")
+  here.make_folders("in/old")
+  watch_while(() => must(() => {
+    begin_run(here, run, 0)
+    pause(1s)
+    expect is_reported(0) == (run.place is not :temporary)
+    if is_watch_busy {
+      while_busy(() => must(() => end_run(here, run, 0)))
+    } else {
+      end_run(here, run, 0)
+    }
+  }))
+
+  // Giving a temporary folder another name makes it a new run.
+  is_new = run.place is :temporary and run.ending is :renamed_and_removed
+  expect is_new or folder_warnings().is_empty()
+}

@@ -170,6 +170,28 @@ def new_subfolder_is_taken_away(folder, take_away):
         assert folder_warnings(folder) == ["run7"], folder_warnings(folder)
 
 
+def removal_is_far_back_in_the_queue(folder, suffix, is_name_reused):
+    """The watch looks inside before it hears of the removal, and may find the next run there."""
+    with watching(folder) as auditor:
+        with stopped(auditor):
+            os.mkdir(f"{folder}/run")
+            write(f"{folder}/run/trace", EDGE)
+            for number in range(3000):
+                write(f"{folder}/{number}{suffix}", EDGE)
+            shutil.rmtree(f"{folder}/run")
+            if is_name_reused:
+                os.mkdir(f"{folder}/run")
+                write(f"{folder}/run/trace", EDGE * 2)
+        others = [(str(number), 1) for number in range(3000) if not suffix]
+        expect_reports(folder, others + [("run/trace", 2)] * is_name_reused)
+        wait_until(lambda: folder_warnings(folder), "the warning")
+        if is_name_reused:
+            shutil.rmtree(f"{folder}/run")
+        write(f"{folder}/last", EDGE)
+        wait_until(lambda: ("last", 1) in reports(folder), "the last trace")
+        assert folder_warnings(folder) == ["run"], folder_warnings(folder)
+
+
 def large_tree_arrives_while_polling():
     """Watching the tree takes longer than the time between two looks at the open file."""
     for number in range(3000):
@@ -278,6 +300,9 @@ kernel_queue_overflows()
 overwrite_is_far_back_in_the_queue()
 new_subfolder_is_taken_away("run_removed", shutil.rmtree)
 new_subfolder_is_taken_away("run_moved_out", lambda path: os.rename(path, "archived"))
+removal_is_far_back_in_the_queue("behind_traces", "", is_name_reused=False)
+removal_is_far_back_in_the_queue("behind_drafts", ".tmp", is_name_reused=False)
+removal_is_far_back_in_the_queue("name_reused", "", is_name_reused=True)
 large_tree_arrives_while_polling()
 for name, rewritten in [("shorter", EDGE * 3), ("same_size", "1 mask 1\n" * 4_000_000)]:
     assert any(rewrite_during_a_replay(f"{name}{attempt}", rewritten) for attempt in range(10))
