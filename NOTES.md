@@ -1,19 +1,11 @@
 # Notes
 
 ## Open questions about the spec
-1. **Do the rigs run as another user than the auditor?** Then, unless the auditor is root, a capture
-   that's under way when it starts or drops changes gets a partial report if it pauses for 2 s, as
-   does any that pauses for a minute. The whole report follows. Waiting for a close instead would
-   leave the traces that were already finished with no report.
-2. **Do any of these happen on your rigs?** In each a trace is missed in silence, despite rule 6.
-   Listing the whole folder every so often would catch the first two, at a cost that grows with it.
-   - A hard link in the folder is rewritten through its name outside the folder.
-   - A trace lands below a subfolder whose path has more than 4,096 bytes.
-   - A new subfolder is filled and taken away again while the auditor is busy with another trace.
-   - A trace that was only found by a listing, as at the start, is overwritten before its turn.
-3. **Should `replay /dev/stdin < FILE` refuse a FILE that's open for writing too?** It doesn't. Linux
+1. **Should `replay /dev/stdin < FILE` refuse a FILE that's open for writing too?** It doesn't. Linux
    is asked by a file's own name, and package.stet lets the auditor reach only what its arguments
    name. It would take `may read anything` there.
+2. **Are known limits 4 and 5 acceptable?** The first three were accepted, and these came up in
+   mending the vanishing subfolder.
 
 ## Rules that must always hold
 1. Every edge is counted once: as delivered, as still pending at the end, or as lost.
@@ -22,7 +14,8 @@
 3. An edge that arrives while its line is unmasked and its latch is clear is never reported as lost.
 4. Unmasking a line delivers its pending edge.
 5. Replaying the same trace twice gives the same report.
-6. No trace that lands is passed over in silence, and a bad one doesn't stop the others.
+6. No trace that lands is passed over in silence, apart from the known limits below, and a bad one
+   doesn't stop the others.
 7. A damaged trace is refused whole. It never gets a report that looks complete. That includes one
    that ends in the middle of a row, wherever the cut falls, but not one that's cut between rows.
 8. Servicing a masked line delivers its pending edge and clears the latch, as a polling handler does.
@@ -32,6 +25,17 @@
     trace with `mask` events.
 11. A trace has the format that README.md gives.
 12. No trace gets a report while it's known to be open for writing.
+
+### Known limits of rule 6
+In each of these a trace is missed in silence.
+1. A hard link in the folder is rewritten through its name outside the folder.
+2. A trace lands below a subfolder whose path has more than 4,096 bytes.
+3. A trace that was only found by a listing, as at the start, is overwritten before its turn.
+4. Linux announces nothing inside a subfolder that's new or renamed until the auditor has looked
+   there. A trace or a folder that comes and goes inside it before then is missed, unless the
+   subfolder is new and is taken away too.
+5. A new subfolder is replaced by another of the same name before the auditor has looked, while
+   changes keep coming faster than it can read them.
 
 ## Other rules
 - Events that have the same time happen in the file's order.
@@ -55,9 +59,15 @@
 - Linux only says that of the user's own files, or to root. Any other file is replayed 0.1 s after
   its close, or 2 s if it's empty, unless it's written again by then. If its close wasn't seen, it's
   replayed once it's been unchanged for 2 s, or for a minute if it's empty or was seen being written.
-  If it changes after that, it's replayed again.
+  So a capture that pauses for that long gets a partial report. If it changes after that, it's
+  replayed again.
 - A file that can't be read gets one `not replayed`, and is tried again every 2 s. It gets another
   each time that it's closed or moved in, and a report once it can be read, even if it had one before.
+- A new subfolder that's removed, moved out or given a temporary name before the auditor could look
+  inside is logged, even if it was empty, or another has taken its name. One that's gone within a
+  moment of that look may be too. One warning covers the subfolders that went with it.
+- That warning isn't given for a subfolder with a temporary name, one that's only renamed inside the
+  folder, or one that's cleared away after its traces were reported.
 - A subfolder that can't be read is logged, and its traces are replayed once its mode allows that.
 - Symbolic links, pipes and devices in the folder are logged and ignored.
 - After SIGINT or SIGTERM, a report that's being printed has 10 s to finish. A whole report always

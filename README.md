@@ -56,7 +56,11 @@ again each time that it's rewritten. Names that begin with `.` or end in `~`, `.
 ignored, so a rig that closes a trace more than once should use one, and rename it at the end. Run
 the auditor on the machine that holds the folder, since Linux doesn't announce what other machines
 write to a network mount. Run it as the rigs' user if you can, since Linux then says whether a trace
-is still being written. NOTES.md lists the cases in which a trace can be missed or taken too soon.
+is still being written.
+
+A trace or a new subfolder that's taken away before the auditor gets to it is logged as a warning.
+NOTES.md has the known limits, in which a trace is missed in silence, and the waits for another
+user's files, which can be taken too soon.
 
 Measured: a trace of 50 million events (900 MB) with 10 million losses takes 4 s and 310 MB of
 memory, or 19 s with every loss logged. A file is read a second time before its report, to
@@ -105,9 +109,10 @@ digest of a second reading. The digest catches accidents, and not a trace that's
 pipe that's given to `replay` is read only once.
 
 ## What's only tested
-- **That the watch finds every trace,** takes none that's half written, logs those that it was too
-  late for, and carries on past a bad one. It's tested on a fake disk, with generated rigs, rewrites
-  in the middle of a replay, unreadable files and folders, and a failure of each disk call in turn.
+- **That the watch finds every trace,** takes none that's half written, logs the traces and
+  subfolders that it was too late for, and carries on past a bad one. It's tested on a fake disk, with
+  generated rigs, rewrites in the middle of a replay, unreadable files and folders, and a failure of
+  each disk call in turn.
   It's also tested against the real kernel, with several rigs at once, a trace that's rewritten as
   it's read or moved while it's open, and an overflow of the kernel's queue of changes. Other users'
   files are tested on the fake disk alone.

@@ -9,6 +9,7 @@ import unix
 import ./inbox { Arrival, Inbox, Outcome, Version }
 import ./landing { Look }
 import ./output
+import ./subfolders { NewSubfolders }
 import ./traces
 
 // An unfinished file is polled, because Linux announces a close just before it stops counting the
@@ -24,6 +25,7 @@ const time_to_read_changes = 5ms
 
 // This empties Linux's usual queue. With no limit, a busy rig could hold up every report.
 const reads_in_full_queue = 70
+const changes_in_full_read = 200  // at the least, when their names are long
 
 // Runs until the task is canceled. Fails if the folder goes away, or a report can't be written.
 pub fn watch(top: Path) {
@@ -42,27 +44,60 @@ fn follow_changes(top: Path) {
   note_whole_folder(edit inbox, top)
   logging.info("watching", [("folder", "{top.display()}")])
 
+  // A subfolder that the listing found mustn't be heard of as new after its traces' reports.
+  note_changes(edit inbox, top, edit tree, reads_whole_queue: true)
+
   while not tasks.is_canceled() {
     look_at_due_files(edit inbox, reopen(top, watched))
-    note_changes(edit inbox, top, edit tree)
+
+    // A close that's in doubt can only be trusted if no write is left in the queue behind it.
+    note_changes(edit inbox, top, edit tree, reads_whole_queue: inbox.has_doubtful_close())
   }
 }
 
 // Waits for a change or for the next look, and notes the changes that have come.
-fn note_changes(edit inbox: Inbox, top: Path, edit tree: file_watch.TreeWatch) {
+fn note_changes(
+  edit inbox: Inbox,
+  top: Path,
+  edit tree: file_watch.TreeWatch,
+  reads_whole_queue: Bool,
+) {
   var patience = folder_check_interval
   if inbox.next_look() is some(at) { patience = min(patience, at - Clock.monotonic()) }
 
-  // A close that's in doubt can only be trusted if no write is left in the queue behind it.
-  reads = if inbox.has_doubtful_close() { reads_in_full_queue } else { 1 }
-  for _ in 0..reads {
-    changes = tasks.limit_waits(max(patience, time_to_read_changes), () => {
-      tree.next_skipping((path, _) => landing.is_temporary(path))
-    }) else return
+  var new_subfolders = NewSubfolders.new(), reads_on = reads_whole_queue
+  for _ in 0..reads_in_full_queue {
+    changes = read_changes(edit tree, max(patience, time_to_read_changes)) else break
+    for change in changes { note_change(edit inbox, edit new_subfolders, top, change) }
 
-    for change in changes { note_change(edit inbox, top, change) }
+    // What became of a subfolder, or of one that a listing found, may be further back in the queue.
+    if changes.any(change => change.is_folder or change.kind is :events_lost) { reads_on = true }
+    if not reads_on { break }
     patience = 0s
   }
+
+  for path in new_subfolders.gone(path => may_be_there(top, path)) {
+    logging.warn("a subfolder was gone before it could be read", [("folder", "{path}")])
+  }
+}
+
+// Returns none if the queue is empty.
+fn read_changes(edit tree: file_watch.TreeWatch, patience: Duration) -> List<unix.Change>? {
+  var paths_seen = 0
+  changes = tasks.limit_waits(patience, () => tree.next_skipping((path, _) => {
+    paths_seen += 1
+    landing.is_temporary(path)
+  }))
+
+  // The time can also run out partway through a long stretch of temporary names.
+  if changes is none and paths_seen >= changes_in_full_read { return some([]) }
+  changes
+}
+
+// A subfolder that can't be read is logged as that.
+fn may_be_there(top: Path, subfolder: Str) -> Bool {
+  stat = io.Folder.open_to_read(top).stat(subfolder) catch _ { return true }
+  stat?.kind is some(:folder)
 }
 
 fn note_whole_folder(edit inbox: Inbox, top: Path) {
@@ -87,8 +122,15 @@ fn log_overwritten(name: Str) {
   logging.warn("a trace changed before it could be replayed", [("trace", "{name}")])
 }
 
-fn note_change(edit inbox: Inbox, top: Path, change: unix.Change) {
+fn note_change(
+  edit inbox: Inbox,
+  edit new_subfolders: NewSubfolders,
+  top: Path,
+  change: unix.Change,
+) {
   name = system.decode_file_name(change.name)
+  if change.is_folder { new_subfolders.note(name, change) }
+
   now = Clock.monotonic()
   is_new_contents = change.kind is :written | :created | :moved_here and not change.is_folder
   if is_new_contents and not change.was_listed and inbox.note_new_contents(name, now) {

@@ -849,7 +849,7 @@ fn while_busy(rigs: fn()) {
 fn folder_warnings() -> List<Text> {
   Log.lines
     .filter(line => line.contains("a subfolder was gone before it could be read"))
-    .map(line => copy line.cut_last('=').1 else "")
+    .map(line => copy line.split('"').get(1) else "")
 }
 
 test "a new subfolder that's moved out or removed while the watch is busy is logged" {
@@ -916,9 +916,7 @@ fn end_run(here: io.Folder, run: Run, number: Int) {
 
 fn is_reported(number: Int) -> Bool { reports().contains("/trace{number}=1") }
 
-test "each run that comes and goes while the watch is busy is either reported or logged" (
-  runs: Runs,
-) {
+fn expect_each_run_is_reported_or_logged(runs: [Run]) {
   here = io.Folder.open_to_edit(".")
   here.make_folders("in/old")
   var expected = List<Text>(), is_parent_new = false
@@ -946,6 +944,40 @@ test "each run that comes and goes while the watch is busy is either reported or
   }
 
   expect folder_warnings().sorted() == expected.sorted()
+}
+
+test "each run that comes and goes while the watch is busy is either reported or logged" (
+  runs: Runs,
+) {
+  expect_each_run_is_reported_or_logged(runs)
+}
+
+test "a run isn't hidden by the warning for a later folder with its parent's name" {
+  run = Run { place: :in_old_folder, arrival: :made, is_nested: false, ending: :parent_moved_out }
+  expect_each_run_is_reported_or_logged([run, run])
+}
+
+test "a new subfolder that's gone is logged even if the news of its leaving never comes" {
+  watch_while(() => Watch.emit(1, :created, true, 0, "brief".bytes))
+  expect folder_warnings() == ["brief"]
+}
+
+test "a subfolder that's made as the watch starts isn't logged when it's cleared away" {
+  Fs.files["in/run/a"] = edges(1).bytes
+  Fs.files["in/z"] = long_comment().bytes
+  tasks.cancel_when(
+    () => watch("in"),
+    () => must(() => {
+      // The listing finds the subfolder while the news of it is still in the queue.
+      while Watch.add.calls.is_empty() { _ = tasks.yield_now() }
+      Watch.emit(1, :created, true, 0, "run".bytes)
+      while reports() != "run/a=1" { _ = tasks.yield_now() }
+      io.remove_tree("in/run", durable: false)
+      pause(1s)
+    }),
+  )
+
+  expect folder_warnings().is_empty()
 }
 
 test "no run is logged if it's cleared away after its report, however that's done" (

@@ -300,9 +300,9 @@ kernel_queue_overflows()
 overwrite_is_far_back_in_the_queue()
 new_subfolder_is_taken_away("run_removed", shutil.rmtree)
 new_subfolder_is_taken_away("run_moved_out", lambda path: os.rename(path, "archived"))
-removal_is_far_back_in_the_queue("behind_traces", "", is_name_reused=False)
-removal_is_far_back_in_the_queue("behind_drafts", ".tmp", is_name_reused=False)
-removal_is_far_back_in_the_queue("name_reused", "", is_name_reused=True)
+for name, suffix in [("behind_traces", ""), ("behind_drafts", "x" * 200 + ".tmp")]:
+    removal_is_far_back_in_the_queue(name, suffix, is_name_reused=False)
+    removal_is_far_back_in_the_queue(f"{name}_reused", suffix, is_name_reused=True)
 large_tree_arrives_while_polling()
 for name, rewritten in [("shorter", EDGE * 3), ("same_size", "1 mask 1\n" * 4_000_000)]:
     assert any(rewrite_during_a_replay(f"{name}{attempt}", rewritten) for attempt in range(10))
