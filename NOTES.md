@@ -68,6 +68,8 @@ In each of these a trace is missed in silence.
   moment of that look may be too. One warning covers the subfolders that went with it.
 - That warning isn't given for a subfolder with a temporary name, one that's only renamed inside the
   folder, or one that's cleared away after its traces were reported.
+- When a subfolder comes or goes, the changes behind it are read before the next replay. That takes
+  about 5 ms, or up to about 0.35 s if a rig is writing without a pause.
 - A subfolder that can't be read is logged, and its traces are replayed once its mode allows that.
 - Symbolic links, pipes and devices in the folder are logged and ignored.
 - After SIGINT or SIGTERM, a report that's being printed has 10 s to finish. A whole report always

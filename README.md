@@ -114,8 +114,9 @@ pipe that's given to `replay` is read only once.
   generated rigs, rewrites in the middle of a replay, unreadable files and folders, and a failure of
   each disk call in turn.
   It's also tested against the real kernel, with several rigs at once, a trace that's rewritten as
-  it's read or moved while it's open, and an overflow of the kernel's queue of changes. Other users'
-  files are tested on the fake disk alone.
+  it's read or moved while it's open, a subfolder that's taken away behind thousands of other changes,
+  and an overflow of the kernel's queue of changes. Other users' files are tested on the fake disk
+  alone.
 - **That the watch stops** when its folder is removed or replaced.
 - **The log,** whose losses are compared with a slow model's, as the report is.
 - **The command line, the signals,** and the exit code when a file can't be read or a report can't be
