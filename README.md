@@ -99,9 +99,9 @@ For `watch`, the proofs stop at one look at one file (src/watcher.stet and src/l
 prints a replay's result only after the file was judged to have landed and passed a second reading.
 It records a file as reported only if it printed that, or the file passed as the one that it had
 reported. It prints no replay's result before it has asked Linux whether that name is open for
-writing, or if the answer was yes. A trace that was seen to be closed or moved in, and that Linux says
-nobody has open, is judged to have landed with no wait. That the name still led to the same file, how
-soon the look comes, the other waits, and the second reading itself are only tested.
+writing, or if the answer was yes. The rule for landing has no wait for a trace that was closed or
+moved in, and that Linux says nobody has open. That the name still led to the same file, what that
+rule is told, the other waits, and the second reading itself are only tested.
 
 ## What's checked at run time
 Both commands check each file for a change during its replay, by its size, its time and a 64-bit
@@ -110,13 +110,12 @@ pipe that's given to `replay` is read only once.
 
 ## What's only tested
 - **That the watch finds every trace,** takes none that's half written, logs the traces and
-  subfolders that it was too late for, and carries on past a bad one. It's tested on a fake disk, with
-  generated rigs, rewrites in the middle of a replay, unreadable files and folders, and a failure of
-  each disk call in turn.
-  It's also tested against the real kernel, with several rigs at once, a trace that's rewritten as
-  it's read or moved while it's open, a subfolder that's taken away behind thousands of other changes,
-  and an overflow of the kernel's queue of changes. Other users' files are tested on the fake disk
-  alone.
+  subfolders that it was too late for, and carries on past a bad one. It's tested on a fake disk,
+  with generated rigs, rewrites in the middle of a replay, unreadable files and folders, and a
+  failure of each disk call in turn. It's also tested against the real kernel, with several rigs at
+  once, a trace that's rewritten as it's read or moved while it's open, a subfolder that's taken
+  away behind thousands of other changes, and an overflow of the kernel's queue of changes. Other
+  users' files are tested on the fake disk alone.
 - **That the watch stops** when its folder is removed or replaced.
 - **The log,** whose losses are compared with a slow model's, as the report is.
 - **The command line, the signals,** and the exit code when a file can't be read or a report can't be
