@@ -1,16 +1,12 @@
 # Notes
 
 ## Open questions about the spec
-1. **Should `replay /dev/stdin < FILE` refuse a FILE that's open for writing too?** It doesn't. Linux
-   is asked by a file's own name, and package.stet lets the auditor reach only what its arguments
-   name. It would take `may read anything` there.
-2. **Are known limits 4 and 5 acceptable?** The first three were accepted, and these came up in
-   mending the vanishing subfolder.
+None.
 
 ## Rules that must always hold
 1. Every edge is counted once: as delivered, as still pending at the end, or as lost.
 2. No line ever holds more than one pending edge. A second one is reported as lost, with its line
-   and its time.
+   and its time. With `--worst`, the log has those, and the report counts the loss in its span.
 3. An edge that arrives while its line is unmasked and its latch is clear is never reported as lost.
 4. Unmasking a line delivers its pending edge.
 5. Replaying the same trace twice gives the same report.
@@ -24,10 +20,16 @@
 10. Every line starts unmasked, with a clear latch. A rig whose lines start masked has to begin its
     trace with `mask` events.
 11. A trace has the format that README.md gives.
-12. No trace gets a report while it's known to be open for writing.
+12. No trace gets a report while it's known to be open for writing. Linux isn't asked about a file
+    that's given by a descriptor, since what the auditor may read mustn't be widened.
+13. Each lost edge is in exactly one span: for any `--worst N`, a line's listed and unlisted losses
+    add up to its `lost`.
+14. No span that's left out is worse than one that's listed for its line.
+15. Without `--worst`, the spans cost no time. With it, 50 million events take no more than about
+    twice as long, however large N is.
 
 ### Known limits of rule 6
-In each of these a trace is missed in silence.
+In each of these a trace is missed in silence. The owner has accepted all five.
 1. A hard link in the folder is rewritten through its name outside the folder.
 2. A trace lands below a subfolder whose path has more than 4,096 bytes.
 3. A trace that was only found by a listing, as at the start, is overwritten before its turn.
@@ -41,6 +43,9 @@ In each of these a trace is missed in silence.
 - Events that have the same time happen in the file's order.
 - Masking a masked line changes nothing, and nor does unmasking an unmasked one. Masks don't nest.
 - The summary has each line that the trace names, in the order of their numbers.
+- `--worst` comes after `replay` or `watch`. Its N is written in decimal digits alone, as a trace's
+  numbers are. If it's given twice, the last one counts.
+- Spans that begin at the same time are still separate, and a span or a wait may have a length of 0.
 - An empty trace, or one with only a byte-order mark, gets a report of zeros.
 - A refusal names the first bad row. For a last row with no newline, the reason is that the trace may
   have been cut short, whatever else is wrong with that row, unless it holds a NUL.
