@@ -1,5 +1,6 @@
-import ./events { Action }
 import ./model
+import ./periods { Period }
+import ./spans { Losses, LossySpan }
 
 fn expect_agrees_with_model(trace: [Event]) {
   var audit = Audit.new(), losses = List<Loss>()
@@ -27,11 +28,43 @@ test "agrees with the model on generated traces" (steps: List<model.Step>) {
 }
 
 test "agrees with the model on every trace of six events on one line" {
-  for code in 0..4.pow(6) {
-    trace = List.filled_by(6, at => {
-      Event { time: u64(at), action: Action.all[code / 4.pow(at) % 4], line: 0 }
-    })
+  for trace in model.every_trace(6) { expect_agrees_with_model(trace) }
+}
 
-    expect_agrees_with_model(trace)
+fn period_of(stretch: model.Stretch) -> Period {
+  end = stretch.start + u64(stretch.length)
+  Period { start: stretch.start, end, is_finished: stretch.end is not none }
+}
+
+fn lossy_span_of(span: model.Span) -> LossySpan {
+  count = span.losses.size
+  losses = Losses { count, first: span.losses[0], last: span.losses[count - 1] }
+  LossySpan { period: period_of(span.stretch), edges: span.edges, losses }
+}
+
+fn expect_details_agree_with_model(trace: [Event]) {
+  var audit = Audit.new(worst: 0), plain = Audit.new()
+  for event in trace {
+    audit.replay(event)
+    plain.replay(event)
   }
+
+  expect audit.lines == plain.lines and audit.losses == plain.losses and plain.details.is_empty()
+  for number, _ in audit.lines {
+    all = model.spans(trace, number)
+    expect audit.details.has(number) == (all.size > 0)
+    details = audit.details.get(number) else continue
+    expect details.spans.count == all.size
+    expect details.spans.longest(audit.end)
+      == model.longest(all.map(span => span.stretch)).map(period_of)
+    expect details.spans.ranked(audit.end) == model.ranked(all).map(lossy_span_of)
+  }
+}
+
+test "the details agree with the model on generated traces" (steps: List<model.Step>) {
+  expect_details_agree_with_model(model.trace_of(steps))
+}
+
+test "the details agree with the model on every trace of seven events on one line" {
+  for trace in model.every_trace(7) { expect_details_agree_with_model(trace) }
 }

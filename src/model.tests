@@ -20,6 +20,13 @@ pub fn trace_of(steps: [Step]) -> List<Event> {
   trace
 }
 
+// Returns every trace of that many events on one line, a tick apart.
+pub fn every_trace(size: Size) -> List<List<Event>> {
+  List.filled_by(4.pow(size), code => List.filled_by(size, at => {
+    Event { time: u64(at), action: Action.all[code / 4.pow(at) % 4], line: 0 }
+  }))
+}
+
 pub type Fate = delivered | pending | lost(masked_since: Time, pending_since: Time)
 
 // Returns the fate of the edge at that position.
@@ -47,4 +54,55 @@ pub fn fates(trace: [Event], number: LineNumber) -> List<Fate> {
   }
 
   found
+}
+
+// A span or a wait, which begins at the position `at` in the trace.
+pub data Stretch { at: Int, start: Time, end: Time?, length: Int }
+
+// Returns the stretch from that position to the line's next event that's one of the `endings`.
+fn stretch_from(trace: [Event], at: Int, endings: [Action]) -> Stretch {
+  start = trace[at].time
+  ending =
+    trace[at..].first_where(event => event.line == trace[at].line and endings.has(event.action))
+  end = ending?.time
+  Stretch { at, start, end, length: Int((end else trace[trace.size - 1].time) - start) }
+}
+
+pub fn longest(stretches: [Stretch]) -> Stretch? {
+  stretches.sorted_by(stretch => (-stretch.length, stretch.at)).first()
+}
+
+// Returns the position of the mask whose span holds the event at that position, if any does.
+fn span_around(trace: [Event], at: Int) -> Int? {
+  number = trace[at].line
+  from = (trace[..at].find_last_where(event => event.line == number and event.action is :unmask)
+      else -1)
+    + 1
+  from + try trace[from..at + 1].find_where(event => event.line == number and event.action is :mask)
+}
+
+pub data Span { stretch: Stretch, edges: Int, losses: List<Time> }
+
+pub fn spans(trace: [Event], number: LineNumber) -> List<Span> {
+  var found = List<Span>()
+  for at, event in trace {
+    if event.line != number or span_around(trace, at) != at { continue }
+    var span = Span { stretch: stretch_from(trace, at, [:unmask]), edges: 0, losses: [] }
+    for edge_at, edge in trace {
+      if edge.action is not :edge or span_around(trace, edge_at) != at { continue }
+      span.edges += 1
+      if fate(trace, edge_at) is :lost(_, _) { span.losses.push(edge.time) }
+    }
+
+    found.push(span)
+  }
+
+  found
+}
+
+// Returns the spans that lost an edge, with the worst first.
+pub fn ranked(all: [Span]) -> List<Span> {
+  all
+    .filter(span => span.losses.size > 0)
+    .sorted_by(span => (-span.losses.size, -span.stretch.length, span.stretch.at))
 }
