@@ -3,13 +3,14 @@
 import ./events { Action, Event, LineNumber, Time }
 import ./lines { FullLatch, Line }
 import ./spans { Spans }
+import ./waits { Waits }
 
 pub data Loss { line: LineNumber, time: Time, cause: FullLatch }
 
 pub data Counts { edges: Int, delivered: Int, pending: Int, lost: Int }
 
 // What `--worst` tells of a line.
-pub data Details { spans: Spans = Spans.new() }
+pub data Details { spans: Spans = Spans.new(), waits: Waits = Waits.new() }
 
 pub type Audit {
   pub readonly lines: Map<LineNumber, Line>,
@@ -178,6 +179,7 @@ pub fn Audit.replay(edit self, event: Event) uses nothing {
   if @worst is not none and (was_masked or event.action is :mask) {
     edit details = @details.get_or_insert(event.line, Details {})
     details.spans.note(event.action, event.time, is_lost: lost_to is not none)
+    details.waits.note(event.action, event.time, was_masked)
   }
 
   @end = event.time

@@ -58,6 +58,9 @@ fn expect_details_agree_with_model(trace: [Event]) {
     expect details.spans.longest(audit.end)
       == model.longest(all.map(span => span.stretch)).map(period_of)
     expect details.spans.ranked(audit.end) == model.ranked(all).map(lossy_span_of)
+    expect details.waits.depth_needed == model.depth_needed(trace, number)
+    expect details.waits.longest(audit.end)
+      == model.longest(model.waits(trace, number)).map(period_of)
   }
 }
 

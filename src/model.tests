@@ -106,3 +106,36 @@ pub fn ranked(all: [Span]) -> List<Span> {
     .filter(span => span.losses.size > 0)
     .sorted_by(span => (-span.losses.size, -span.stretch.length, span.stretch.at))
 }
+
+fn is_masked_edge(trace: [Event], at: Int, number: LineNumber) -> Bool {
+  trace[at].line == number and trace[at].action is :edge and span_around(trace, at) is not none
+}
+
+pub fn waits(trace: [Event], number: LineNumber) -> List<Stretch> {
+  var found = List<Stretch>()
+  for at in 0..trace.size {
+    if is_masked_edge(trace, at, number) and fate(trace, at) is not :lost(_, _) {
+      found.push(stretch_from(trace, at, [:unmask, :service]))
+    }
+  }
+
+  found
+}
+
+// Returns the smallest latch that would have lost no edge, by trying each in turn.
+pub fn depth_needed(trace: [Event], number: LineNumber) -> Int {
+  var depth = 0
+  while loses_an_edge(trace, number, depth) { depth += 1 }
+  depth
+}
+
+fn loses_an_edge(trace: [Event], number: LineNumber, depth: Int) -> Bool {
+  var room = depth
+  for at, event in trace {
+    if event.line == number and event.action is :unmask | :service { room = depth }
+    if is_masked_edge(trace, at, number) { room -= 1 }
+    if room < 0 { return true }
+  }
+
+  false
+}

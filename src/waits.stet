@@ -1,0 +1,35 @@
+// One line's waits. Each runs from an edge that fills the latch to the unmask or service that
+// delivers it.
+import ./events { Action, Time }
+import ./periods { Period }
+
+pub type Waits {
+  pub readonly held_back: Size = 0,     // the edges that a latch with no limit would hold now
+  pub readonly depth_needed: Size = 0,  // the most that it has ever held
+  pub readonly since: Time? = none,     // when the open wait began
+  pub readonly longest_finished: Period? = none,
+}
+
+pub fn Waits.new() -> Waits { Waits {} }
+
+pub fn Waits.note(edit self, action: Action, time: Time, was_masked: Bool) {
+  match action {
+    :edge => if was_masked {
+      if @since is none { @since = time }
+      @held_back += 1
+      @depth_needed = max(@depth_needed, @held_back)
+    }
+    :unmask | :service => if @since.take() is some(start) {
+      period = Period { start, end: time, is_finished: true }
+      @longest_finished = periods.longer(@longest_finished, period)
+      @held_back = 0
+    }
+    :mask => {}
+  }
+}
+
+// Returns none if no edge found the line masked. `end` is the time of the trace's last event.
+pub fn Waits.longest(self, end: Time) -> Period? {
+  start = @since else return @longest_finished
+  periods.longer(@longest_finished, Period { start, end, is_finished: false })
+}
