@@ -1,5 +1,5 @@
 // edge-auditor watch FOLDER
-// edge-auditor replay FILE
+// edge-auditor replay [--worst N] FILE
 import cli
 import io
 import logging
@@ -14,10 +14,18 @@ import ./writers
 data Options { command: Command }
 
 type Command =
-  | watch(folder: cli.File)  // replay each trace that lands in a folder
-  | replay(file: cli.File)   // replay one trace, and exit with 1 if it lost an edge
+  | watch(folder: cli.File)          // replay each trace that lands in a folder
+  | replay(file: cli.File, Listing)  // replay one trace, and exit with 1 if it lost an edge
+
+data Listing {
+  worst: List<u64>,  // list each line's N worst masked spans, in place of its lost edges
+}
+
+// Each use of the option is kept, so that a bad N is refused even if a good one follows it.
+fn Listing.limit(self) -> u64? { @worst.last() }
 
 Options is cli.Cli { command as "COMMAND" }
+Listing is cli.Cli { worst as "--worst N" }
 
 const exit_clean: u8 = 0
 const exit_edges_lost: u8 = 1
@@ -32,13 +40,13 @@ fn watch(folder: cli.File) -> u8 {
   exit_clean
 }
 
-fn replay(file: cli.File) -> u8 {
+fn replay(file: cli.File, worst: u64?) -> u8 {
   claim never uses files except [files.read]
 
   // What's printed, and the exit code, are the right ones for the file's bytes.
   claim every contents: List<u8> {
     if succeeds and io.holds(file.path().display(), contents) {
-      any traces.replay(_, _) returned replayed {
+      any traces.replay(_, _, _) returned replayed {
         traces.is_verdict_on(contents, replayed.verdict)
           and io.printed() == output.text_of(file.text(), replayed.verdict)
           and result == match replayed.verdict {
@@ -61,8 +69,8 @@ fn replay(file: cli.File) -> u8 {
   // The Stat comes first, so that whatever is written after Linux's answer shows as a change.
   at_start = opened.stat()
   writers.refuse_if_open(file.path(), at_start)
-  verdict = traces.replay(opened, at_start).verdict
-  prove any traces.replay(_, _) returned replayed { identical(replayed.verdict, verdict) }
+  verdict = traces.replay(opened, at_start, worst).verdict
+  prove any traces.replay(_, _, _) returned replayed { identical(replayed.verdict, verdict) }
   output.publish(file.text(), verdict)
   prove io.printed() == output.text_of(file.text(), verdict)
   match verdict {
@@ -74,7 +82,7 @@ fn replay(file: cli.File) -> u8 {
 fn run(command: Command) -> u8 {
   match command {
     :watch(folder) => watch(folder)
-    :replay(file) => replay(file)
+    :replay(file, listing) => replay(file, listing.limit())
   }
 }
 

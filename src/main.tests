@@ -2,6 +2,7 @@
 import file_details
 import sim
 import server/scenarios { CommandResult, run_command, start_command, write_file }
+import ./events { Action, Event, LineNumber }
 import ./model
 
 fn with_tool(scene: fn()) { scenarios.run(main, autostart: false, scene) }
@@ -343,5 +344,234 @@ test "another user's trace is replayed as far as it goes, since Linux can't say 
       replayed = run_command("replay {each(Name.all).path}")
       expect replayed.exit_code == 0 and replayed.stdout.contains("total: edges 1,")
     })
+  })
+}
+
+fn expect_details(options: Str, trace: Str, exit_code: Int, expected: Str) {
+  command = each("replay {options} a.trace", "replay a.trace {options}")
+  with_tool(() => {
+    write_file("a.trace", trace)
+    replayed = run_command(command)
+    expect replayed.stdout == expected and replayed.exit_code == exit_code
+  })
+}
+
+test "with --worst, a line's details take the place of its lost edges" with scenarios {
+  trace = "100 mask 3\n110 edge 3\n120 edge 3\n125 edge 3\n130 unmask 3\n"
+    + "140 edge 3\n200 mask 3\n210 unmask 3\n"
+    + "300 mask 3\n310 edge 3\n390 edge 3\n"
+  expected = """
+    trace a.trace
+      line 3: edges 6, delivered 2, pending 1, lost 3; services 0, ends masked
+        spans 3, with losses 2; longest at least 90, from 300
+        latch depth needed 3; longest wait at least 80, from 310
+        masked 100 to 130 (30): edges 3, lost 2, first lost at 120, last at 125
+        not listed: spans 1, lost 1
+      total: edges 6, delivered 2, pending 1, lost 3
+
+    """
+  expect_details("--worst 1", trace, 1, expected)
+}
+
+test "a span goes on through a service and another mask" with scenarios {
+  trace = "10 mask 2\n11 edge 2\n12 edge 2\n15 service 2\n16 mask 2\n20 edge 2\n21 edge 2\n"
+    + "22 edge 2\n30 service 2\n31 edge 2\n40 unmask 2\n"
+    + "45 unmask 2\n"
+  expected = """
+    trace a.trace
+      line 2: edges 6, delivered 3, pending 0, lost 3; services 2, ends unmasked
+        spans 1, with losses 1; longest 30, from 10
+        latch depth needed 3; longest wait 10, from 20
+        masked 10 to 40 (30): edges 6, lost 3, first lost at 12, last at 22
+      total: edges 6, delivered 3, pending 0, lost 3
+
+    """
+  expect_details("--worst 5", trace, 1, expected)
+}
+
+test "the most losses come first, then the longer span, and then the earlier one" with scenarios {
+  trace = "0 mask 1\n1 edge 1\n2 edge 1\n10 unmask 1\n"
+    + "20 mask 1\n21 edge 1\n22 edge 1\n30 unmask 1\n"
+    + "40 mask 1\n41 edge 1\n42 edge 1\n55 unmask 1\n"
+    + "60 mask 1\n61 edge 1\n62 edge 1\n63 edge 1\n64 unmask 1\n"
+    + "70 mask 1\n71 edge 1\n72 edge 1\n82 edge 9\n"
+  expected = """
+    trace a.trace
+      line 1: edges 11, delivered 4, pending 1, lost 6; services 0, ends masked
+        spans 5, with losses 5; longest 15, from 40
+        latch depth needed 3; longest wait 14, from 41
+        masked 60 to 64 (4): edges 3, lost 2, first lost at 62, last at 63
+        masked 40 to 55 (15): edges 2, lost 1, first lost at 42, last at 42
+        masked 70 to the end (at least 12): edges 2, lost 1, first lost at 72, last at 72
+        masked 0 to 10 (10): edges 2, lost 1, first lost at 2, last at 2
+        not listed: spans 1, lost 1
+      line 9: edges 1, delivered 1, pending 0, lost 0; services 0, ends unmasked
+      total: edges 12, delivered 5, pending 1, lost 6
+
+    """
+  expect_details("--worst 4", trace, 1, expected)
+}
+
+test "spans that begin at the same time are separate" with scenarios {
+  trace = "5 mask 4\n5 edge 4\n5 edge 4\n5 unmask 4\n"
+    + "5 mask 4\n5 edge 4\n5 edge 4\n5 edge 4\n5 unmask 4\n"
+    + "5 mask 4\n5 edge 4\n5 edge 4\n"
+  expected = """
+    trace a.trace
+      line 4: edges 7, delivered 2, pending 1, lost 4; services 0, ends masked
+        spans 3, with losses 3; longest 0, from 5
+        latch depth needed 3; longest wait 0, from 5
+        masked 5 to 5 (0): edges 3, lost 2, first lost at 5, last at 5
+        masked 5 to 5 (0): edges 2, lost 1, first lost at 5, last at 5
+        masked 5 to the end (at least 0): edges 2, lost 1, first lost at 5, last at 5
+      total: edges 7, delivered 2, pending 1, lost 4
+
+    """
+  expect_details("--worst 9", trace, 1, expected)
+}
+
+test "a line has only the rows of details that apply to it" with scenarios {
+  trace = "1 edge 0\n2 unmask 0\n"
+    + "3 mask 10\n4 mask 7\n6 edge 7\n9 unmask 7\n"
+    + "12 mask 7\n14 edge 7\n17 service 7\n17 unmask 7\n"
+    + "20 service 0\n"
+  expected = """
+    trace a.trace
+      line 0: edges 1, delivered 1, pending 0, lost 0; services 1, ends unmasked
+      line 7: edges 2, delivered 2, pending 0, lost 0; services 1, ends unmasked
+        spans 2, with losses 0; longest 5, from 4
+        latch depth needed 1; longest wait 3, from 6
+      line 10: edges 0, delivered 0, pending 0, lost 0; services 0, ends masked
+        spans 1, with losses 0; longest at least 17, from 3
+      total: edges 3, delivered 3, pending 0, lost 0
+
+    """
+  expect_details("--worst 3", trace, 0, expected)
+}
+
+test "--worst 0 lists no span, and a length can take all 64 bits" with scenarios {
+  trace = "0 mask 6\n0 mask 8\n0 edge 6\n1 edge 8\n2 edge 8\n3 unmask 8\n"
+    + "18446744073709551615 edge 6\n"
+  expected = """
+    trace a.trace
+      line 6: edges 2, delivered 0, pending 1, lost 1; services 0, ends masked
+        spans 1, with losses 1; longest at least 18446744073709551615, from 0
+        latch depth needed 2; longest wait at least 18446744073709551615, from 0
+        not listed: spans 1, lost 1
+      line 8: edges 2, delivered 1, pending 0, lost 1; services 0, ends unmasked
+        spans 1, with losses 1; longest 3, from 0
+        latch depth needed 2; longest wait 2, from 1
+        not listed: spans 1, lost 1
+      total: edges 4, delivered 1, pending 1, lost 2
+
+    """
+  expect_details("--worst 0", trace, 1, expected)
+}
+
+test "--worst doesn't change a refusal" with scenarios {
+  trace = "1 mask 3\n2 edge 3\n3 edge 3\n4 unmask 3"
+  expect_details("--worst 2", trace, 2, "trace a.trace\n  not replayed: row 4: {cut_short}\n")
+}
+
+test "an N that isn't an unsigned 64-bit number is a usage error" with scenarios {
+  with_tool(() => {
+    write_file("t", "1 edge 3\n")
+    for n in ["-1", "+1", "18446744073709551616", "1.0", "0x1", "all", "", "x --worst 1"] {
+      refused = run_command("replay t --worst {n}")
+      expect refused.exit_code == 2 and refused.stdout == "" and refused.stderr.contains("--worst")
+    }
+
+    expect run_command("replay --worst -1 t").exit_code == 2
+    expect run_command("replay --worst 18446744073709551615 t").exit_code == 0
+  })
+}
+
+test "the last --worst counts" with scenarios {
+  with_tool(() => {
+    write_file("t", two_lines)
+    expect run_command("replay --worst 0 t --worst 1").stdout
+      == run_command("replay --worst 1 t").stdout
+  })
+}
+
+fn model_length(stretch: model.Stretch) -> Text {
+  if stretch.end is none { "at least {stretch.length}" } else { "{stretch.length}" }
+}
+
+fn model_details(trace: [Event], number: LineNumber, worst: u64) -> Text {
+  all = model.spans(trace, number)
+  longest = model.longest(all.map(span => span.stretch)) else return ""
+  ranked = model.ranked(all)
+  var text = "    spans {all.size}, with losses {ranked.size}; "
+  text += "longest {model_length(longest)}, from {longest.start}\n"
+  if model.longest(model.waits(trace, number)) is some(wait) {
+    text += "    latch depth needed {model.depth_needed(trace, number)}; "
+    text += "longest wait {model_length(wait)}, from {wait.start}\n"
+  }
+
+  var unlisted = 0, unlisted_lost = model.fates(trace, number).count(fate => fate is :lost(_, _))
+  for rank, span in ranked {
+    if u64(rank) >= worst {
+      unlisted += 1
+      continue
+    }
+
+    end = if span.stretch.end is some(time) { "{time}" } else { "the end" }
+    text += "    masked {span.stretch.start} to {end} ({model_length(span.stretch)}): "
+    text += "edges {span.edges}, lost {span.losses.size}, "
+    text += "first lost at {span.losses[0]}, last at {span.losses[span.losses.size - 1]}\n"
+    unlisted_lost -= span.losses.size
+  }
+
+  if unlisted > 0 {
+    text += "    not listed: spans {unlisted}, lost {unlisted_lost}\n"
+  }
+
+  text
+}
+
+// Several short runs of steps, each after a mask and two edges, so that many spans lose an edge.
+type Burst { line: model.FewLines, steps: FewSteps, is_unmasked: Bool }
+type FewSteps = List<model.Step> where it.size <= 4
+type FewBursts = List<Burst> where it.size <= 8
+
+fn steps_of(burst: Burst) -> List<model.Step> {
+  var steps = [Action.mask, :edge, :edge].map(action => model.Step {
+    action,
+    line: burst.line,
+    is_later: false,
+  })
+
+  steps.extend(burst.steps)
+  if burst.is_unmasked {
+    steps.push(model.Step { action: :unmask, line: burst.line, is_later: true })
+  }
+
+  steps
+}
+
+test "--worst adds the model's details, and leaves the counts, the log and the exit code alone" (
+  start: FewSteps,
+  bursts: FewBursts,
+) with scenarios {
+  trace = model.trace_of(start + bursts.flat_map(steps_of))
+  text = trace.map(event => "{event.time} {event.action.name} {event.line}\n").join("")
+  with_tool(() => {
+    plain = replay_text(text)
+    for worst in [0, 1, 2, u64.max_value()] {
+      var expected = ""
+      for row in plain.stdout.lines() {
+        if not row.starts_with("  lost edge") { expected += "{row}\n" }
+        for line in model.FewLines.all {
+          if row.starts_with("  line {line.number}:") {
+            expected += model_details(trace, line.number, worst)
+          }
+        }
+      }
+
+      detailed = run_command("replay --worst {worst} t")
+      expect detailed.stdout == expected and detailed.exit_code == plain.exit_code
+      expect log_entries(detailed.stderr) == log_entries(plain.stderr)
+    }
   })
 }

@@ -1,8 +1,10 @@
 // Reports go to standard output, and the log to standard error.
 import io
 import logging
-import ./audit { Audit, Loss }
+import ./audit { Audit, Details, Loss }
+import ./events { Time }
 import ./report
+import ./spans
 import ./traces { Verdict }
 
 const batch_bytes = 64 * 1024
@@ -51,10 +53,11 @@ fn print_report(name: Str, audit: Audit) {
   claim if succeeds { io.printed() == report.text_of(name, audit) }
 
   var batch = report.heading(name)
-  for at, loss in audit.losses {
+  losses = if audit.worst is none { audit.losses[..] } else { [] }
+  for at, loss in losses {
     invariant io.printed() is some(out)
       and out + batch.bytes
-        == report.heading(name).bytes + audit.losses[..at].flat_map(each => report.loss_text(each))
+        == report.heading(name).bytes + losses[..at].flat_map(each => report.loss_text(each))
 
     add(edit batch, report.describe_loss(loss))
   }
@@ -64,13 +67,29 @@ fn print_report(name: Str, audit: Audit) {
     invariant io.printed() is some(out)
       and out + batch.bytes
         == report.heading(name).bytes
-          + audit.losses.flat_map(each => report.loss_text(each))
+          + losses.flat_map(each => report.loss_text(each))
           + numbers[..at].flat_map(each => report.line_text(each, audit.line(each)))
 
     add(edit batch, report.describe_line(number, audit.lines[number]))
+    if audit.worst is some(worst) and audit.details.get(number) is some(details) {
+      add_details(edit batch, details, audit.end, worst)
+    }
   }
 
   print(batch + report.describe_totals(audit))
+}
+
+fn add_details(edit batch: Text, details: Details, end: Time, worst: u64) {
+  longest = details.spans.longest(end) else panic("a line has no details until it's masked")
+  ranked = details.spans.ranked(end)
+  add(edit batch, report.describe_spans(details.spans.count, ranked.size, longest))
+  if details.waits.longest(end) is some(wait) {
+    add(edit batch, report.describe_waits(details.waits.depth_needed, wait))
+  }
+
+  (listed, unlisted) = spans.split(ranked, worst)
+  for span in listed { add(edit batch, report.describe_span(span)) }
+  if not unlisted.is_empty() { add(edit batch, report.describe_unlisted(unlisted)) }
 }
 
 fn add(edit batch: Text, piece: Str) {

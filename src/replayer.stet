@@ -74,12 +74,12 @@ pub type Replayer {
   claim @fed.parts('\n') == @ended + [@unfinished]
   claim @progress.done == ended_rows(@ended)
 
-pub fn Replayer.new() -> Replayer {
+pub fn Replayer.new(worst: u64? = none) -> Replayer {
   claim result.fed.is_empty()
 
   progress = Progress {
     parser: Parser.new(),
-    audit: Audit.new(),
+    audit: Audit.new(worst),
     row_count: 0,
     done: proof_only([]),
   }

@@ -3,6 +3,8 @@ import printf
 import ./audit { Audit, Loss }
 import ./events { LineNumber }
 import ./lines { Line }
+import ./periods { Period }
+import ./spans { LossySpan }
 
 // The whole of a report.
 pub spec fn text_of(name: Str, audit: Audit) -> [u8] {
@@ -73,6 +75,29 @@ pub fn describe_line(number: LineNumber, line: Line) -> Text {
   counts = describe_counts(line.edges, line.delivered, line.pending(), line.lost)
   ending = if line.is_masked() { "masked" } else { "unmasked" }
   "  line {number}: {counts}; services {line.services}, ends {ending}\n"
+}
+
+pub fn describe_spans(count: Size, with_losses: Size, longest: Period) -> Text {
+  "    spans {count}, with losses {with_losses}; longest {describe_length(longest)}, from {longest.start}\n"
+}
+
+pub fn describe_waits(depth_needed: Size, longest: Period) -> Text {
+  "    latch depth needed {depth_needed}; longest wait {describe_length(longest)}, from {longest.start}\n"
+}
+
+pub fn describe_span(span: LossySpan) -> Text {
+  LossySpan { period, edges, losses } = span
+  end = if period.is_finished { "{period.end}" } else { "the end" }
+  times = "first lost at {losses.first}, last at {losses.last}"
+  "    masked {period.start} to {end} ({describe_length(period)}): edges {edges}, lost {losses.count}, {times}\n"
+}
+
+pub fn describe_unlisted(unlisted: [LossySpan]) -> Text {
+  "    not listed: spans {unlisted.size}, lost {unlisted.sum(span => span.losses.count)}\n"
+}
+
+fn describe_length(period: Period) -> Text {
+  if period.is_finished { "{period.length()}" } else { "at least {period.length()}" }
 }
 
 pub fn describe_totals(audit: Audit) -> Text {

@@ -60,3 +60,9 @@ pub fn Spans.ranked(self, end: Time) -> List<LossySpan> {
   lossy.sort_by(span => (-span.losses.count, -span.period.length()))
   lossy
 }
+
+// Returns the spans to list, and the rest.
+pub fn split(ranked: [LossySpan], worst: u64) -> ([LossySpan], [LossySpan]) {
+  listed = Int(min(worst, u64(ranked.size)))
+  (ranked[..listed], ranked[listed..])
+}

@@ -26,7 +26,7 @@ pub spec fn is_verdict_on(contents: [u8], verdict: Verdict) -> Bool {
 }
 
 // Fails with :changed unless the file stays as it was `at_start`.
-pub fn replay(file: io.File, at_start: Stat) -> Replayed {
+pub fn replay(file: io.File, at_start: Stat, worst: u64?) -> Replayed {
   claim never uses files except [files.read]
   claim every contents: List<u8> {
     if succeeds and io.holds(file.name, contents) { is_verdict_on(contents, result.verdict) }
@@ -36,7 +36,7 @@ pub fn replay(file: io.File, at_start: Stat) -> Replayed {
   claim if succeeds and at_start.kind is :file { last read_again returned some(_) }
 
   var source = Source { hash: xxh.Xxh64.new() }
-  verdict: Verdict = :audited(replay_rows(edit source, file)) catch BadRow(bad) {
+  verdict: Verdict = :audited(replay_rows(edit source, file, worst)) catch BadRow(bad) {
     :refused("row {bad.number}: {bad.problem.message}")
   }
 
@@ -60,7 +60,7 @@ pub fn read_again(file: io.File, reading: Reading) -> Reading? {
   source.reading()
 }
 
-fn replay_rows(edit source: Source, file: io.File) -> Audit {
+fn replay_rows(edit source: Source, file: io.File, worst: u64?) -> Audit {
   require source.at == 0
   claim every contents: List<u8> {
     if io.holds(file.name, contents) {
@@ -72,7 +72,7 @@ fn replay_rows(edit source: Source, file: io.File) -> Audit {
     }
   }
 
-  var replay = Replayer.new()
+  var replay = Replayer.new(worst)
   while source.next_chunk(file) is some(chunk) {
     invariant every contents: List<u8> {
       if io.holds(file.name, contents) {

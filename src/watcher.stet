@@ -240,7 +240,7 @@ fn look_at(folder: io.Folder, name: Str, edit arrival: Arrival, reported: Versio
     return :reported(Version { ..known, touched: settled })
   }
 
-  replayed = traces.replay(file, stat)
+  replayed = traces.replay(file, stat, none)
 
   // A signal doesn't cut a report short.
   tasks.uncanceled(forever, () => output.publish(name, replayed.verdict))
