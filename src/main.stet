@@ -1,4 +1,4 @@
-// edge-auditor watch FOLDER
+// edge-auditor watch [--worst N] FOLDER
 // edge-auditor replay [--worst N] FILE
 import cli
 import io
@@ -14,8 +14,8 @@ import ./writers
 data Options { command: Command }
 
 type Command =
-  | watch(folder: cli.File)          // replay each trace that lands in a folder
-  | replay(file: cli.File, Listing)  // replay one trace, and exit with 1 if it lost an edge
+  | watch(folder: cli.File, Listing)  // replay each trace that lands in a folder
+  | replay(file: cli.File, Listing)   // replay one trace, and exit with 1 if it lost an edge
 
 data Listing {
   worst: List<u64>,  // list each line's N worst masked spans, in place of its lost edges
@@ -34,8 +34,9 @@ const exit_trouble: u8 = 2
 // How long a report that's being printed has to finish after a signal.
 const grace = 10s
 
-fn watch(folder: cli.File) -> u8 {
-  (_, received) = sockets.until_signal([:int, :term], grace, () => watcher.watch(folder.path()))
+fn watch(folder: cli.File, worst: u64?) -> u8 {
+  (_, received) =
+    sockets.until_signal([:int, :term], grace, () => watcher.watch(folder.path(), worst))
   if received is some(signal) { Signals.exit_with_signal(signal) }
   exit_clean
 }
@@ -81,7 +82,7 @@ fn replay(file: cli.File, worst: u64?) -> u8 {
 
 fn run(command: Command) -> u8 {
   match command {
-    :watch(folder) => watch(folder)
+    :watch(folder, listing) => watch(folder, listing.limit())
     :replay(file, listing) => replay(file, listing.limit())
   }
 }

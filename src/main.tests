@@ -575,3 +575,35 @@ test "--worst adds the model's details, and leaves the counts, the log and the e
     }
   })
 }
+
+test "watch gives each trace its own details, as replay does" with scenarios {
+  command = each("watch --worst 1 in", "watch in --worst 1")
+  with_tool(() => {
+    write_file("in/a", two_lines)
+    auditor = start_command(command)
+    scenarios.wait(1m)
+    var expected = run_command("replay --worst 1 in/a").stdout
+
+    // The first trace left line 2 masked, with a loss and a full latch, and ended later than these.
+    for (name, trace) in [
+      ("b", "1 edge 2\n2 mask 2\n3 edge 2\n"),
+      ("run/c", "1 mask 2\n2 edge 2\n3 edge 2\n4 unmask"),
+      ("a", "1 mask 2\n2 edge 2\n3 edge 2\n4 unmask 2\n"),
+    ] {
+      write_file("in/{name}", trace)
+      scenarios.wait(1m)
+      expected += run_command("replay --worst 1 in/{name}").stdout
+    }
+
+    expect auditor.stdout() == expected.replace("trace in/", "trace ")
+    expect auditor.stdout().count("    masked ") == 3 and auditor.stderr().count("edge lost") == 3
+  })
+}
+
+test "watch refuses a bad N before it reports on anything" with scenarios {
+  with_tool(() => {
+    write_file("in/a", two_lines)
+    refused = run_command("watch in --worst -1")
+    expect refused.exit_code == 2 and refused.stdout == ""
+  })
+}
