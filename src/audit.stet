@@ -1,23 +1,17 @@
 // Replays a trace's events on all of its lines. It uses no ports, so nothing but the events can
 // affect what it finds.
+import ./details { Details }
 import ./events { Action, Event, LineNumber, Time }
 import ./lines { FullLatch, Line }
-import ./spans { Spans }
-import ./waits { Waits }
 
 pub data Loss { line: LineNumber, time: Time, cause: FullLatch }
 
 pub data Counts { edges: Int, delivered: Int, pending: Int, lost: Int }
 
-// What `--worst` tells of a line.
-pub data Details { spans: Spans = Spans.new(), waits: Waits = Waits.new() }
-
 pub type Audit {
   pub readonly lines: Map<LineNumber, Line>,
   pub readonly losses: List<Loss>,  // in the trace's order
-  pub readonly worst: u64?,  // how many spans to list for each line, if details were asked for
-  pub readonly details: Map<LineNumber, Details>,  // of each line that's been masked, if so
-  pub readonly end: Time,  // the time of the last event
+  pub readonly details: Details?,   // if they were asked for
   pub readonly history: ProofOnly<List<Event>>,
 }
   // Each edge in the trace is counted as delivered, pending or lost, and as only one of them.
@@ -147,7 +141,7 @@ pub proof fn cause_is_in_the_trace(trace: [Event], number: LineNumber) {
 pub fn Audit.new(worst: u64? = none) -> Audit {
   claim result.history.is_empty() and result.losses.is_empty()
 
-  Audit { lines: Map(), losses: [], worst, details: Map(), end: 0, history: proof_only([]) }
+  Audit { lines: Map(), losses: [], details: worst.map(Details.new), history: proof_only([]) }
 }
 
 // A line that the trace hasn't named is still as it started.
@@ -170,19 +164,11 @@ pub fn Audit.replay(edit self, event: Event) uses nothing {
   claim if not is_masked_after(old @history, event.line) { @losses == old @losses }
 
   edit line = @lines.get_or_insert(event.line, Line.new())
-  was_masked = line.is_masked()
-  lost_to = line.apply(event.action, event.time)
-  if lost_to is some(cause) {
+  if edit @details is some(details) { details.note(event, line.state) }
+  if line.apply(event.action, event.time) is some(cause) {
     @losses.push(Loss { line: event.line, time: event.time, cause })
   }
 
-  if @worst is not none and (was_masked or event.action is :mask) {
-    edit details = @details.get_or_insert(event.line, Details {})
-    details.spans.note(event.action, event.time, is_lost: lost_to is not none)
-    details.waits.note(event.action, event.time, was_masked)
-  }
-
-  @end = event.time
   @history = proof_only(@history + [event])
 }
 

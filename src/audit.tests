@@ -49,17 +49,18 @@ fn expect_details_agree_with_model(trace: [Event]) {
     plain.replay(event)
   }
 
-  expect audit.lines == plain.lines and audit.losses == plain.losses and plain.details.is_empty()
+  expect audit.lines == plain.lines and audit.losses == plain.losses and plain.details is none
+  details = audit.details else panic("they were asked for")
   for number, _ in audit.lines {
     all = model.spans(trace, number)
-    expect audit.details.has(number) == (all.size > 0)
-    details = audit.details.get(number) else continue
-    expect details.spans.count == all.size
-    expect details.spans.longest(audit.end)
+    expect details.lines.has(number) == (all.size > 0)
+    line = details.lines.get(number) else continue
+    expect line.spans.count == all.size
+    expect line.spans.longest(details.end)
       == model.longest(all.map(span => span.stretch)).map(period_of)
-    expect details.spans.ranked(audit.end) == model.ranked(all).map(lossy_span_of)
-    expect details.waits.depth_needed == model.depth_needed(trace, number)
-    expect details.waits.longest(audit.end)
+    expect line.spans.ranked(details.end) == model.ranked(all).map(lossy_span_of)
+    expect line.waits.depth_needed == model.depth_needed(trace, number)
+    expect line.waits.longest(details.end)
       == model.longest(model.waits(trace, number)).map(period_of)
   }
 }

@@ -1,8 +1,9 @@
 // Reports go to standard output, and the log to standard error.
 import io
 import logging
-import ./audit { Audit, Details, Loss }
-import ./events { Time }
+import ./audit { Audit, Loss }
+import ./details { Details }
+import ./events { LineNumber }
 import ./report
 import ./spans
 import ./traces { Verdict }
@@ -53,7 +54,7 @@ fn print_report(name: Str, audit: Audit) {
   claim if succeeds { io.printed() == report.text_of(name, audit) }
 
   var batch = report.heading(name)
-  losses = if audit.worst is none { audit.losses[..] } else { [] }
+  losses = if audit.details is none { audit.losses[..] } else { [] }
   for at, loss in losses {
     invariant io.printed() is some(out)
       and out + batch.bytes
@@ -71,23 +72,22 @@ fn print_report(name: Str, audit: Audit) {
           + numbers[..at].flat_map(each => report.line_text(each, audit.line(each)))
 
     add(edit batch, report.describe_line(number, audit.lines[number]))
-    if audit.worst is some(worst) and audit.details.get(number) is some(details) {
-      add_details(edit batch, details, audit.end, worst)
-    }
+    if audit.details is some(details) { add_details(edit batch, details, number) }
   }
 
   print(batch + report.describe_totals(audit))
 }
 
-fn add_details(edit batch: Text, details: Details, end: Time, worst: u64) {
-  longest = details.spans.longest(end) else panic("a line has no details until it's masked")
-  ranked = details.spans.ranked(end)
-  add(edit batch, report.describe_spans(details.spans.count, ranked.size, longest))
-  if details.waits.longest(end) is some(wait) {
-    add(edit batch, report.describe_waits(details.waits.depth_needed, wait))
+fn add_details(edit batch: Text, details: Details, number: LineNumber) {
+  line = details.lines.get(number) else return
+  longest = line.spans.longest(details.end) else panic("a line has no details until it's masked")
+  ranked = line.spans.ranked(details.end)
+  add(edit batch, report.describe_spans(line.spans.count, ranked.size, longest))
+  if line.waits.longest(details.end) is some(wait) {
+    add(edit batch, report.describe_waits(line.waits.depth_needed, wait))
   }
 
-  (listed, unlisted) = spans.split(ranked, worst)
+  (listed, unlisted) = spans.split(ranked, details.worst)
   for span in listed { add(edit batch, report.describe_span(span)) }
   if not unlisted.is_empty() { add(edit batch, report.describe_unlisted(unlisted)) }
 }

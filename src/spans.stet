@@ -18,7 +18,7 @@ pub type Spans {
 
 pub fn Spans.new() -> Spans { Spans {} }
 
-pub fn Spans.note(edit self, action: Action, time: Time, is_lost: Bool) {
+pub fn Spans.note(edit self, action: Action, time: Time, is_latch_full: Bool) {
   match action {
     :mask => if @open is none {
       @open = OpenSpan { start: time }
@@ -26,7 +26,7 @@ pub fn Spans.note(edit self, action: Action, time: Time, is_lost: Bool) {
     }
     :edge => if edit @open is some(span) {
       span.edges += 1
-      if is_lost {
+      if is_latch_full {
         count = (span.losses?.count else 0) + 1
         span.losses = Losses { count, first: span.losses?.first else time, last: time }
       }

@@ -12,9 +12,9 @@ pub type Waits {
 
 pub fn Waits.new() -> Waits { Waits {} }
 
-pub fn Waits.note(edit self, action: Action, time: Time, was_masked: Bool) {
+pub fn Waits.note(edit self, action: Action, time: Time, is_masked: Bool) {
   match action {
-    :edge => if was_masked {
+    :edge => if is_masked {
       if @since is none { @since = time }
       @held_back += 1
       @depth_needed = max(@depth_needed, @held_back)

@@ -1,0 +1,29 @@
+// What `--worst` tells of each line: its masked spans, and its edges' waits.
+import hint
+import ./events { Event, LineNumber, Time }
+import ./lines { State }
+import ./spans { Spans }
+import ./waits { Waits }
+
+pub data LineDetails { spans: Spans = Spans.new(), waits: Waits = Waits.new() }
+
+pub type Details {
+  pub readonly worst: u64,                           // how many spans to list for each line
+  pub readonly lines: Map<LineNumber, LineDetails>,  // those that have been masked
+  pub readonly end: Time,                            // the time of the last event
+}
+
+pub fn Details.new(worst: u64) -> Details { Details { worst, lines: Map(), end: 0 } }
+
+// `state` is the one that the event finds its line in.
+pub fn Details.note(edit self, event: Event, state: State) {
+  hint.no_inline()  // This keeps a replay without details as fast as it can be.
+
+  @end = event.time
+  is_masked = state is not :unmasked
+  if not is_masked and event.action is not :mask { return }
+
+  edit line = @lines.get_or_insert(event.line, LineDetails {})
+  line.spans.note(event.action, event.time, is_latch_full: state is :holding(_))
+  line.waits.note(event.action, event.time, is_masked)
+}
