@@ -87,9 +87,16 @@ pub fn describe_waits(depth_needed: Size, longest: Period) -> Text {
 
 pub fn describe_span(span: LossySpan) -> Text {
   LossySpan { period, edges, losses } = span
-  end = if period.is_finished { "{period.end}" } else { "the end" }
-  times = "first lost at {losses.first}, last at {losses.last}"
-  "    masked {period.start} to {end} ({describe_length(period)}): edges {edges}, lost {losses.count}, {times}\n"
+  var row = if period.is_finished {
+    "    masked {period.start} to {period.end} ({period.length()}): "
+  } else {
+    "    masked {period.start} to the end (at least {period.length()}): "
+  }
+
+  row.add(
+    "edges {edges}, lost {losses.count}, first lost at {losses.first}, last at {losses.last}\n"
+  )
+  row
 }
 
 pub fn describe_unlisted(unlisted: [LossySpan]) -> Text {
