@@ -140,6 +140,7 @@ pub proof fn cause_is_in_the_trace(trace: [Event], number: LineNumber) {
 
 pub fn Audit.new(worst: u64? = none) -> Audit {
   claim result.history.is_empty() and result.losses.is_empty()
+  claim result.details?.worst == worst
 
   Audit { lines: Map(), losses: [], details: worst.map(Details.new), history: proof_only([]) }
 }
@@ -148,7 +149,7 @@ pub fn Audit.new(worst: u64? = none) -> Audit {
 pub spec fn Audit.line(self, number: LineNumber) -> Line { @lines.get(number) else Line.new() }
 
 pub fn Audit.replay(edit self, event: Event) uses nothing {
-  claim @history == old @history + [event]
+  claim @history == old @history + [event] and @details?.worst == old @details?.worst
 
   // An edge is listed as lost, with its line and its time, exactly when an earlier one is waiting.
   claim if event.action is :edge and edges_held_back(old @history, event.line) >= 1 {

@@ -32,8 +32,7 @@ test "agrees with the model on every trace of six events on one line" {
 }
 
 fn period_of(stretch: model.Stretch) -> Period {
-  end = stretch.start + u64(stretch.length)
-  Period { start: stretch.start, end, is_finished: stretch.end is not none }
+  Period { start: stretch.start, length: u64(stretch.length), is_finished: stretch.end is not none }
 }
 
 fn lossy_span_of(span: model.Span) -> LossySpan {

@@ -2,7 +2,7 @@
 import hint
 import ./events { Event, LineNumber, Time }
 import ./lines { State }
-import ./spans { Spans }
+import ./spans { LossySpan, Spans }
 import ./waits { Waits }
 
 pub data LineDetails { spans: Spans = Spans.new(), waits: Waits = Waits.new() }
@@ -26,4 +26,22 @@ pub fn Details.note(edit self, event: Event, state: State) {
   edit line = @lines.get_or_insert(event.line, LineDetails {})
   line.spans.note(event.action, event.time, is_latch_full: state is :holding(_))
   line.waits.note(event.action, event.time, is_masked)
+}
+
+// A line that has never been masked has no spans and no waits.
+pub spec fn Details.line(self, number: LineNumber) -> LineDetails {
+  @lines.get(number) else LineDetails {}
+}
+
+spec fn Details.ranked(self, number: LineNumber) -> [LossySpan] {
+  spans.worst_first(@line(number).spans.lossy(@end))
+}
+
+// The spans that get a row of their own.
+pub spec fn Details.listed(self, number: LineNumber) -> [LossySpan] {
+  @ranked(number)[..min(@ranked(number).size, @worst)]
+}
+
+pub spec fn Details.unlisted(self, number: LineNumber) -> [LossySpan] {
+  @ranked(number)[@listed(number).size..]
 }

@@ -48,7 +48,7 @@ fn replay(file: cli.File, worst: u64?) -> u8 {
   claim every contents: List<u8> {
     if succeeds and io.holds(file.path().display(), contents) {
       any traces.replay(_, _, _) returned replayed {
-        traces.is_verdict_on(contents, replayed.verdict)
+        traces.is_verdict_on(contents, worst, replayed.verdict)
           and io.printed() == output.text_of(file.text(), replayed.verdict)
           and result == match replayed.verdict {
             :audited(found) => if losses_in(found.history).is_empty() { 0 } else { 1 }

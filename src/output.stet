@@ -5,7 +5,6 @@ import ./audit { Audit, Loss }
 import ./details { Details }
 import ./events { LineNumber }
 import ./report
-import ./spans
 import ./traces { Verdict }
 
 const batch_bytes = 64 * 1024
@@ -69,7 +68,7 @@ fn print_report(name: Str, audit: Audit) {
       and out + batch.bytes
         == report.heading(name).bytes
           + losses.flat_map(each => report.loss_text(each))
-          + numbers[..at].flat_map(each => report.line_text(each, audit.line(each)))
+          + numbers[..at].flat_map(each => report.section_text(audit, each))
 
     add(edit batch, report.describe_line(number, audit.lines[number]))
     if audit.details is some(details) { add_details(edit batch, details, number) }
@@ -79,6 +78,11 @@ fn print_report(name: Str, audit: Audit) {
 }
 
 fn add_details(edit batch: Text, details: Details, number: LineNumber) {
+  claim if succeeds {
+    io.printed() is some(out)
+      and out + batch.bytes == (old batch).bytes + report.details_text(details, number)
+  }
+
   line = details.lines.get(number) else return
   longest = line.spans.longest(details.end) else panic("a line has no details until it's masked")
   ranked = line.spans.ranked(details.end)
@@ -87,9 +91,16 @@ fn add_details(edit batch: Text, details: Details, number: LineNumber) {
     add(edit batch, report.describe_waits(line.waits.depth_needed, wait))
   }
 
-  (listed, unlisted) = spans.split(ranked, details.worst)
-  for span in listed { add(edit batch, report.describe_span(span)) }
-  if not unlisted.is_empty() { add(edit batch, report.describe_unlisted(unlisted)) }
+  listed = Int(min(details.worst, u64(ranked.size)))
+  spec before = (old batch).bytes + report.summary_text(line, details.end)
+  for at, span in ranked[..listed] {
+    invariant io.printed() is some(out)
+      and out + batch.bytes == before + ranked[..at].flat_map(each => report.span_text(each))
+
+    add(edit batch, report.describe_span(span))
+  }
+
+  if listed < ranked.size { add(edit batch, report.describe_unlisted(ranked[listed..])) }
 }
 
 fn add(edit batch: Text, piece: Str) {

@@ -54,6 +54,7 @@ fn Progress.next_row(self, part: [u8]) -> [u8] {
 fn Progress.replay_row(edit self, part: [u8]) fails BadRow {
   spec trace = old (@done + [row_in(part, @done.size)])
   claim if succeeds { @done == trace } else { not are_valid(trace) }
+  claim @audit.details?.worst == old @audit.details?.worst
 
   prove trace[..@done.size] == @done
   event = @parser.parse(@next_row(part)) catch problem {
@@ -74,8 +75,10 @@ pub type Replayer {
   claim @fed.parts('\n') == @ended + [@unfinished]
   claim @progress.done == ended_rows(@ended)
 
+pub spec fn Replayer.worst(self) -> u64? { @progress.audit.details?.worst }
+
 pub fn Replayer.new(worst: u64? = none) -> Replayer {
-  claim result.fed.is_empty()
+  claim result.fed.is_empty() and result.worst() == worst
 
   progress = Progress {
     parser: Parser.new(),
@@ -89,7 +92,9 @@ pub fn Replayer.new(worst: u64? = none) -> Replayer {
 
 // Takes the next bytes of the trace, which may begin or end anywhere in a row.
 pub fn Replayer.feed(take self, chunk: [u8]) -> Replayer fails BadRow uses nothing {
-  claim if succeeds { result.fed == old @fed + chunk }
+  claim if succeeds {
+    result.fed == old @fed + chunk and result.worst() == old @worst()
+  }
 
   // It only fails if no ending could make the trace valid.
   claim if fails {
@@ -115,7 +120,7 @@ pub fn Replayer.feed(take self, chunk: [u8]) -> Replayer fails BadRow uses nothi
   proof parts_join(text, '\n', tail)
   prove fed.parts('\n') == before + text.parts('\n') + [tail]
   for part in text.split('\n') {
-    invariant progress.done == ended_rows(ended)
+    invariant progress.done == ended_rows(ended) and progress.audit.details?.worst == old @worst()
     invariant ended + _rest.remaining() == before + text.parts('\n')
 
     prove ended_rows(ended + [part])
@@ -139,6 +144,7 @@ pub fn Replayer.finish(take self) -> Audit fails BadRow uses nothing {
 
   // Every row's event has been replayed, once and in order.
   claim if succeeds { result.history == events_in(rows_in(old @fed)) }
+  claim if succeeds { result.details?.worst == old @worst() }
 
   progress = take @progress
   rest = progress.next_row(@unfinished)

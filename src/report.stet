@@ -1,16 +1,18 @@
 // Words the report on one trace.
 import printf
 import ./audit { Audit, Loss }
-import ./events { LineNumber }
+import ./details { Details, LineDetails }
+import ./events { LineNumber, Time }
 import ./lines { Line }
 import ./periods { Period }
 import ./spans { LossySpan }
 
 // The whole of a report.
 pub spec fn text_of(name: Str, audit: Audit) -> [u8] {
+  losses = if audit.details is none { audit.losses[..] } else { [] }
   heading(name).bytes
-    + audit.losses.flat_map(loss => loss_text(loss))
-    + audit.lines.keys().sorted().flat_map(number => line_text(number, audit.line(number)))
+    + losses.flat_map(loss => loss_text(loss))
+    + audit.lines.keys().sorted().flat_map(number => section_text(audit, number))
     + totals_text(audit.lines.values())
 }
 
@@ -19,11 +21,63 @@ pub spec fn loss_text(loss: Loss) -> [u8] {
     + "masked since {loss.cause.masked_since}, latch full since {loss.cause.pending_since}\n".bytes
 }
 
-pub spec fn line_text(number: LineNumber, line: Line) -> [u8] {
+// A line's row, and any details.
+pub spec fn section_text(audit: Audit, number: LineNumber) -> [u8] {
+  row = line_text(number, audit.line(number))
+  if audit.details is some(details) { row + details_text(details, number) } else { row }
+}
+
+spec fn line_text(number: LineNumber, line: Line) -> [u8] {
   "  line {number}: ".bytes
     + counts_text(line.edges, line.delivered, line.pending(), line.lost)
     + "; services {line.services}, ends ".bytes
     + if line.is_masked() { "masked\n".bytes } else { "unmasked\n".bytes }
+}
+
+pub spec fn details_text(details: Details, number: LineNumber) -> [u8] {
+  line = details.lines.get(number) else return []
+  unlisted = details.unlisted(number)
+  summary_text(line, details.end)
+    + details.listed(number).flat_map(span => span_text(span))
+    + if unlisted.is_empty() { [] } else { unlisted_text(unlisted) }
+}
+
+pub spec fn summary_text(line: LineDetails, end: Time) -> [u8] {
+  longest = line.spans.longest_until(end) else return []
+  row = spans_text(line.spans.count, line.spans.lossy(end).size, longest)
+  wait = line.waits.longest_until(end) else return row
+  row + waits_text(line.waits.depth_needed, wait)
+}
+
+spec fn spans_text(count: Int, with_losses: Int, longest: Period) -> [u8] {
+  "    spans {count}, with losses {with_losses}; longest ".bytes + longest_text(longest)
+}
+
+spec fn waits_text(depth_needed: Int, longest: Period) -> [u8] {
+  "    latch depth needed {depth_needed}; longest wait ".bytes + longest_text(longest)
+}
+
+spec fn longest_text(period: Period) -> [u8] {
+  length = "{period.length}, from {period.start}\n".bytes
+  if period.is_finished { length } else { "at least ".bytes + length }
+}
+
+pub spec fn span_text(span: LossySpan) -> [u8] {
+  LossySpan { period, edges, losses } = span
+  end = if period.is_finished {
+    "{period.start + period.length} (".bytes
+  } else {
+    "the end (at least ".bytes
+  }
+
+  "    masked {period.start} to ".bytes
+    + end
+    + "{period.length}): edges {edges}, lost {losses.count}, ".bytes
+    + "first lost at {losses.first}, last at {losses.last}\n".bytes
+}
+
+spec fn unlisted_text(unlisted: [LossySpan]) -> [u8] {
+  "    not listed: spans {unlisted.size}, lost {spans.lost_in(unlisted)}\n".bytes
 }
 
 spec fn totals_text(lines: [Line]) -> [u8] {
@@ -41,7 +95,7 @@ spec fn counts_text(edges: Int, delivered: Int, pending: Int, lost: Int) -> [u8]
 }
 
 pub proof fn same_events_give_the_same_report(name: Str, first: Audit, second: Audit) {
-  require first.history == second.history
+  require first.history == second.history and first.details is none and second.details is none
   claim text_of(name, first) == text_of(name, second)
 
   prove every number: LineNumber { first.line(number) == second.line(number) }
@@ -50,8 +104,8 @@ pub proof fn same_events_give_the_same_report(name: Str, first: Audit, second: A
   prove is_permutation(first.lines.keys(), second.lines.keys())
   prove first.lines.keys().sorted() == second.lines.keys().sorted()
   spec numbers = first.lines.keys().sorted()
-  prove numbers.flat_map(number => line_text(number, first.line(number)))
-    == numbers.flat_map(number => line_text(number, second.line(number)))
+  prove numbers.flat_map(number => section_text(first, number))
+    == numbers.flat_map(number => section_text(second, number))
   prove first.losses == second.losses
   prove totals_text(first.lines.values()) == totals_text(second.lines.values())
 }
@@ -78,19 +132,25 @@ pub fn describe_line(number: LineNumber, line: Line) -> Text {
 }
 
 pub fn describe_spans(count: Size, with_losses: Size, longest: Period) -> Text {
-  "    spans {count}, with losses {with_losses}; longest {describe_length(longest)}, from {longest.start}\n"
+  claim result == spans_text(count, with_losses, longest)
+
+  "    spans {count}, with losses {with_losses}; longest {describe_longest(longest)}"
 }
 
 pub fn describe_waits(depth_needed: Size, longest: Period) -> Text {
-  "    latch depth needed {depth_needed}; longest wait {describe_length(longest)}, from {longest.start}\n"
+  claim result == waits_text(depth_needed, longest)
+
+  "    latch depth needed {depth_needed}; longest wait {describe_longest(longest)}"
 }
 
 pub fn describe_span(span: LossySpan) -> Text {
+  claim result == span_text(span)
+
   LossySpan { period, edges, losses } = span
   var row = if period.is_finished {
-    "    masked {period.start} to {period.end} ({period.length()}): "
+    "    masked {period.start} to {period.start + period.length} ({period.length}): "
   } else {
-    "    masked {period.start} to the end (at least {period.length()}): "
+    "    masked {period.start} to the end (at least {period.length}): "
   }
 
   row.add(
@@ -100,11 +160,14 @@ pub fn describe_span(span: LossySpan) -> Text {
 }
 
 pub fn describe_unlisted(unlisted: [LossySpan]) -> Text {
+  claim result == unlisted_text(unlisted)
+
   "    not listed: spans {unlisted.size}, lost {unlisted.sum(span => span.losses.count)}\n"
 }
 
-fn describe_length(period: Period) -> Text {
-  if period.is_finished { "{period.length()}" } else { "at least {period.length()}" }
+fn describe_longest(period: Period) -> Text {
+  at_least = if period.is_finished { "" } else { "at least " }
+  "{at_least}{period.length}, from {period.start}\n"
 }
 
 pub fn describe_totals(audit: Audit) -> Text {

@@ -32,7 +32,7 @@ pub fn Spans.note(edit self, action: Action, time: Time, is_latch_full: Bool) {
       }
     }
     :unmask => if @open.take() is some(span) {
-      period = Period { start: span.start, end: time, is_finished: true }
+      period = Period(span.start, time, is_finished: true)
       @longest_finished = periods.longer(@longest_finished, period)
       if span.losses is some(losses) {
         @finished_lossy.push(LossySpan { period, edges: span.edges, losses })
@@ -42,29 +42,69 @@ pub fn Spans.note(edit self, action: Action, time: Time, is_latch_full: Bool) {
   }
 }
 
+pub spec fn Spans.longest_until(self, end: Time) -> Period? {
+  span = @open else return @longest_finished
+  periods.longer(@longest_finished, periods.from_to(span.start, end, is_finished: false))
+}
+
 // Returns none if the line was never masked. `end` is the time of the trace's last event.
 pub fn Spans.longest(self, end: Time) -> Period? {
+  claim result == @longest_until(end)
+
   span = @open else return @longest_finished
-  periods.longer(@longest_finished, Period { start: span.start, end, is_finished: false })
+  periods.longer(@longest_finished, Period(span.start, end, is_finished: false))
+}
+
+// Every span that lost an edge, in the trace's order.
+pub spec fn Spans.lossy(self, end: Time) -> [LossySpan] {
+  span = @open else return @finished_lossy
+  losses = span.losses else return @finished_lossy
+  period = periods.from_to(span.start, end, is_finished: false)
+  @finished_lossy + [LossySpan { period, edges: span.edges, losses }]
+}
+
+pub spec fn lost_in(lossy: [LossySpan]) -> Int { lossy.sum(span => span.losses.count) }
+
+pub spec fn is_worse(span: LossySpan, other: LossySpan) -> Bool {
+  if span.losses.count != other.losses.count { return span.losses.count > other.losses.count }
+  span.period.length > other.period.length
+}
+
+pub spec fn worst_first(lossy: [LossySpan]) -> [LossySpan] {
+  if lossy.size > Size.max_items() { return lossy }  // No program can hold so many.
+  lossy.sorted_by(span => -i128(span.period.length)).sorted_by(span => -span.losses.count)
 }
 
 // Returns every span that lost an edge, with the worst first.
 pub fn Spans.ranked(self, end: Time) -> List<LossySpan> {
+  claim result == worst_first(@lossy(end))
+  claim is_permutation(result, @lossy(end))
+  claim result.sorted(is_worse)
+
   var lossy = copy @finished_lossy
   if @open is some(span) and span.losses is some(losses) {
-    period = Period { start: span.start, end, is_finished: false }
+    period = Period(span.start, end, is_finished: false)
     lossy.push(LossySpan { period, edges: span.edges, losses })
   }
 
   // The sorts are stable, so losses count most, then length, and then the order in the file. Two
   // radix sorts take about half as long as one that compares.
-  lossy.sort_by_int(span => Int(Int.max_value() - span.period.length()))
+  spec unsorted = lossy
+  prove unsorted == @lossy(end)
+  lossy.sort_by_int(span => Int(Int.max_value() - i128(span.period.length)))
+  spec by_length = lossy
+  prove by_length.sorted((a, b) => a.period.length > b.period.length)
+  prove keeps_ties(by_length, unsorted, (a, b) => a.period.length > b.period.length)
+  spec want = unsorted.sorted_by(span => -i128(span.period.length))
+  prove want.sorted((a, b) => a.period.length > b.period.length)
+  prove keeps_ties(want, unsorted, (a, b) => a.period.length > b.period.length)
+  proof stable_sorts_agree(by_length, want, unsorted, (a, b) => a.period.length > b.period.length)
   lossy.sort_by_int(span => -span.losses.count)
+  proof stable_sorts_agree(
+    lossy,
+    worst_first(unsorted),
+    by_length,
+    (a, b) => a.losses.count > b.losses.count,
+  )
   lossy
-}
-
-// Returns the spans to list, and the rest.
-pub fn split(ranked: [LossySpan], worst: u64) -> ([LossySpan], [LossySpan]) {
-  listed = Int(min(worst, u64(ranked.size)))
-  (ranked[..listed], ranked[listed..])
 }

@@ -16,11 +16,13 @@ pub data Reading { digest: u64, reads: Size }
 
 pub data Replayed { verdict: Verdict, reading: Reading }
 
-// A valid trace has each row's event replayed, once and in order, and any other is refused.
-pub spec fn is_verdict_on(contents: [u8], verdict: Verdict) -> Bool {
+// A valid trace has each row's event replayed, once and in order, and any other is refused. It has
+// details only if they were asked for.
+pub spec fn is_verdict_on(contents: [u8], worst: u64?, verdict: Verdict) -> Bool {
   match verdict {
     :audited(audit) => replayer.is_valid_trace(contents)
       and audit.history == replayer.events_in(replayer.rows_in(contents))
+      and audit.details?.worst == worst
     :refused(_) => not replayer.is_valid_trace(contents)
   }
 }
@@ -29,7 +31,7 @@ pub spec fn is_verdict_on(contents: [u8], verdict: Verdict) -> Bool {
 pub fn replay(file: io.File, at_start: Stat, worst: u64?) -> Replayed {
   claim never uses files except [files.read]
   claim every contents: List<u8> {
-    if succeeds and io.holds(file.name, contents) { is_verdict_on(contents, result.verdict) }
+    if succeeds and io.holds(file.name, contents) { is_verdict_on(contents, worst, result.verdict) }
   }
 
   // No verdict comes from a file until it has read the same twice. A pipe can only be read once.
@@ -65,7 +67,7 @@ fn replay_rows(edit source: Source, file: io.File, worst: u64?) -> Audit {
   claim every contents: List<u8> {
     if io.holds(file.name, contents) {
       if succeeds {
-        is_verdict_on(contents, :audited(result))
+        is_verdict_on(contents, worst, :audited(result))
       } else if fails BadRow(_) {
         not replayer.is_valid_trace(contents)
       }
@@ -74,6 +76,7 @@ fn replay_rows(edit source: Source, file: io.File, worst: u64?) -> Audit {
 
   var replay = Replayer.new(worst)
   while source.next_chunk(file) is some(chunk) {
+    invariant replay.worst() == worst
     invariant every contents: List<u8> {
       if io.holds(file.name, contents) {
         source.at <= contents.size and replay.fed == contents[..source.at]

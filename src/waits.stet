@@ -20,7 +20,7 @@ pub fn Waits.note(edit self, action: Action, time: Time, is_masked: Bool) {
       @depth_needed = max(@depth_needed, @held_back)
     }
     :unmask | :service => if @since.take() is some(start) {
-      period = Period { start, end: time, is_finished: true }
+      period = Period(start, time, is_finished: true)
       @longest_finished = periods.longer(@longest_finished, period)
       @held_back = 0
     }
@@ -28,8 +28,15 @@ pub fn Waits.note(edit self, action: Action, time: Time, is_masked: Bool) {
   }
 }
 
+pub spec fn Waits.longest_until(self, end: Time) -> Period? {
+  start = @since else return @longest_finished
+  periods.longer(@longest_finished, periods.from_to(start, end, is_finished: false))
+}
+
 // Returns none if no edge found the line masked. `end` is the time of the trace's last event.
 pub fn Waits.longest(self, end: Time) -> Period? {
+  claim result == @longest_until(end)
+
   start = @since else return @longest_finished
-  periods.longer(@longest_finished, Period { start, end, is_finished: false })
+  periods.longer(@longest_finished, Period(start, end, is_finished: false))
 }
