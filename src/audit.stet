@@ -1,8 +1,12 @@
 // Replays a trace's events on all of its lines. It uses no ports, so nothing but the events can
 // affect what it finds.
-import ./details { Details }
+part proofs/audit
+
+import ./details { Details, LineDetails }
 import ./events { Action, Event, LineNumber, Time }
 import ./lines { FullLatch, Line }
+import ./periods { Period }
+import ./spans { Losses, LossySpan, OpenSpan }
 
 pub data Loss { line: LineNumber, time: Time, cause: FullLatch }
 
@@ -53,6 +57,19 @@ pub type Audit {
   // Between them, the lines have all of the trace's edges and all of the listed losses.
   claim @lines.values().sum(line => line.edges) == @history.count(event => event.action is :edge)
   claim @lines.values().sum(line => line.lost) == @losses.size
+
+  // The details are the trace's, and a line has some exactly if it has ever been masked.
+  claim if @details is some(details) {
+    details.end == (@history.last()?.time else 0) and every number: LineNumber {
+      are_details_of(details.line(number), @history, number)
+        and details.lines.has(number) == @history.any(event => is_on(event, :mask, number))
+    }
+  }
+
+  // Each lost edge is in exactly one span.
+  claim if @details is some(details) {
+    every number: LineNumber { details.line(number).spans.lost() == @line(number).lost }
+  }
 
 // Whether a line's last mask or unmask event is a mask.
 spec fn is_masked_after(trace: [Event], number: LineNumber) -> Bool {

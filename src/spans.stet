@@ -65,6 +65,8 @@ pub spec fn Spans.lossy(self, end: Time) -> [LossySpan] {
 
 pub spec fn lost_in(lossy: [LossySpan]) -> Int { lossy.sum(span => span.losses.count) }
 
+pub spec fn Spans.lost(self) -> Int { lost_in(@finished_lossy) + (@open?.losses?.count else 0) }
+
 pub spec fn is_worse(span: LossySpan, other: LossySpan) -> Bool {
   if span.losses.count != other.losses.count { return span.losses.count > other.losses.count }
   span.period.length > other.period.length
