@@ -155,6 +155,37 @@ pub proof fn cause_is_in_the_trace(trace: [Event], number: LineNumber) {
   if trace.size > 0 { cause_is_in_the_trace(trace[..trace.size - 1], number) }
 }
 
+// However few spans are listed, no loss is hidden or counted twice, and no worse span is left out.
+pub proof fn listing_hides_nothing(audit: Audit, details: Details, number: LineNumber) {
+  require audit.details is some(kept) and identical(kept, details)
+
+  spec lossy = details.line(number).spans.lossy(details.end)
+  spec listed = details.listed(number)
+  spec unlisted = details.unlisted(number)
+  claim spans.lost_in(listed) + spans.lost_in(unlisted) == audit.line(number).lost
+  claim is_permutation(listed + unlisted, lossy) and listed.size == min(lossy.size, details.worst)
+  claim if lossy.size <= Size.max_items() {
+    every left_out in unlisted {
+      every shown in listed { not spans.is_worse(left_out, shown) }
+    }
+  }
+
+  permutation_sum(listed + unlisted, lossy, span => span.losses.count)
+  prove spans.lost_in(lossy) == details.line(number).spans.lost()
+  prove spans.lost_in(listed + unlisted) == spans.lost_in(listed) + spans.lost_in(unlisted)
+}
+
+// Nobody is told that a line's latch is deep enough if it lost an edge, or too shallow if it
+// didn't.
+pub proof fn one_deep_is_enough_only_without_losses(trace: [Event], number: LineNumber) {
+  claim (most_held_back(trace, number) <= 1)
+    == not losses_in(trace).any(loss => loss.line == number)
+
+  if trace.size > 0 {
+    one_deep_is_enough_only_without_losses(trace[..trace.size - 1], number)
+  }
+}
+
 pub fn Audit.new(worst: u64? = none) -> Audit {
   claim result.history.is_empty() and result.losses.is_empty()
   claim result.details?.worst == worst

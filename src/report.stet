@@ -95,10 +95,17 @@ spec fn counts_text(edges: Int, delivered: Int, pending: Int, lost: Int) -> [u8]
 }
 
 pub proof fn same_events_give_the_same_report(name: Str, first: Audit, second: Audit) {
-  require first.history == second.history and first.details is none and second.details is none
+  require first.history == second.history and first.details?.worst == second.details?.worst
   claim text_of(name, first) == text_of(name, second)
 
   prove every number: LineNumber { first.line(number) == second.line(number) }
+  prove if first.details is some(one) and second.details is some(other) {
+    one.end == other.end and every number: LineNumber {
+      one.line(number) == other.line(number) and one.lines.has(number) == other.lines.has(number)
+    }
+  }
+
+  prove every number: LineNumber { section_text(first, number) == section_text(second, number) }
 
   permutation_of_equal_maps(first.lines, second.lines)
   prove is_permutation(first.lines.keys(), second.lines.keys())

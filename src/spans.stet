@@ -73,6 +73,9 @@ pub spec fn is_worse(span: LossySpan, other: LossySpan) -> Bool {
 }
 
 pub spec fn worst_first(lossy: [LossySpan]) -> [LossySpan] {
+  claim is_permutation(result, lossy)
+  claim if lossy.size <= Size.max_items() { result.sorted(is_worse) }
+
   if lossy.size > Size.max_items() { return lossy }  // No program can hold so many.
   lossy.sorted_by(span => -i128(span.period.length)).sorted_by(span => -span.losses.count)
 }
@@ -80,8 +83,14 @@ pub spec fn worst_first(lossy: [LossySpan]) -> [LossySpan] {
 // Returns every span that lost an edge, with the worst first.
 pub fn Spans.ranked(self, end: Time) -> List<LossySpan> {
   claim result == worst_first(@lossy(end))
-  claim is_permutation(result, @lossy(end))
   claim result.sorted(is_worse)
+
+  // A tie goes to the span that began earlier.
+  claim every j in 0..result.size {
+    every i in 0..j {
+      is_worse(result[i], result[j]) or appears_before(@lossy(end), result[i], result[j])
+    }
+  }
 
   var lossy = copy @finished_lossy
   if @open is some(span) and span.losses is some(losses) {
