@@ -171,12 +171,9 @@ pub proof fn listing_hides_nothing(audit: Audit, details: Details, number: LineN
   }
 
   permutation_sum(listed + unlisted, lossy, span => span.losses.count)
-  prove spans.lost_in(lossy) == details.line(number).spans.lost()
-  prove spans.lost_in(listed + unlisted) == spans.lost_in(listed) + spans.lost_in(unlisted)
 }
 
-// Nobody is told that a line's latch is deep enough if it lost an edge, or too shallow if it
-// didn't.
+// A line is said to need a deeper latch exactly if it lost an edge.
 pub proof fn one_deep_is_enough_only_without_losses(trace: [Event], number: LineNumber) {
   claim (most_held_back(trace, number) <= 1)
     == not losses_in(trace).any(loss => loss.line == number)

@@ -67,9 +67,16 @@ pub spec fn lost_in(lossy: [LossySpan]) -> Int { lossy.sum(span => span.losses.c
 
 pub spec fn Spans.lost(self) -> Int { lost_in(@finished_lossy) + (@open?.losses?.count else 0) }
 
-pub spec fn is_worse(span: LossySpan, other: LossySpan) -> Bool {
-  if span.losses.count != other.losses.count { return span.losses.count > other.losses.count }
+spec fn lost_more(span: LossySpan, other: LossySpan) -> Bool {
+  span.losses.count > other.losses.count
+}
+
+spec fn is_longer(span: LossySpan, other: LossySpan) -> Bool {
   span.period.length > other.period.length
+}
+
+pub spec fn is_worse(span: LossySpan, other: LossySpan) -> Bool {
+  lost_more(span, other) or (span.losses.count == other.losses.count and is_longer(span, other))
 }
 
 pub spec fn worst_first(lossy: [LossySpan]) -> [LossySpan] {
@@ -99,23 +106,11 @@ pub fn Spans.ranked(self, end: Time) -> List<LossySpan> {
   }
 
   // The sorts are stable, so losses count most, then length, and then the order in the file. Two
-  // radix sorts take about half as long as one that compares.
-  spec unsorted = lossy
-  prove unsorted == @lossy(end)
+  // radix sorts are faster than one that compares.
   lossy.sort_by_int(span => Int(Int.max_value() - i128(span.period.length)))
-  spec by_length = lossy
-  prove by_length.sorted((a, b) => a.period.length > b.period.length)
-  prove keeps_ties(by_length, unsorted, (a, b) => a.period.length > b.period.length)
-  spec want = unsorted.sorted_by(span => -i128(span.period.length))
-  prove want.sorted((a, b) => a.period.length > b.period.length)
-  prove keeps_ties(want, unsorted, (a, b) => a.period.length > b.period.length)
-  proof stable_sorts_agree(by_length, want, unsorted, (a, b) => a.period.length > b.period.length)
+  spec by_length = @lossy(end).sorted_by(span => -i128(span.period.length))
+  proof stable_sorts_agree(lossy, by_length, @lossy(end), is_longer)
   lossy.sort_by_int(span => -span.losses.count)
-  proof stable_sorts_agree(
-    lossy,
-    worst_first(unsorted),
-    by_length,
-    (a, b) => a.losses.count > b.losses.count,
-  )
+  proof stable_sorts_agree(lossy, worst_first(@lossy(end)), by_length, lost_more)
   lossy
 }
