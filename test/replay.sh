@@ -24,8 +24,32 @@ cmp first second
 [ "$(grep -c 'lost edge on line' first)" = 400000 ]
 [ "$(tail -n 1 first)" = '  total: edges 1200000, delivered 800000, pending 0, lost 400000' ]
 
+# Each line has 400 spans that tie, and they account for its losses however many are listed.
+for worst in 0 3 400 18446744073709551615; do
+  expect_exit 1 "$PROGRAM" replay --worst $worst large > detailed
+  [ "$(grep -v '^    ' detailed)" = "$(grep -v 'lost edge' first)" ]
+  [ "$(awk '/^    masked/ { n += $9 } /^    not listed/ { n += $6 } END { print n }' detailed)" = 400000 ]
+done
+[ "$(grep -c '^    masked' detailed)" = 400000 ]
+
+# Half a million spans of one line, with mixed losses and lengths, are ranked as sort(1) ranks them.
+awk 'BEGIN {
+  for (span = 0; span < 500000; span++) {
+    start = span * 1000; lost = span % 3 + 1; length_ = span * 31 % 997
+    print start, "mask 1"
+    for (edge = 0; edge <= lost; edge++) print start, "edge 1"
+    print start + length_, "unmask 1"
+    print lost, length_, start > "spans"
+  }
+}' > one_line
+expect_exit 1 "$PROGRAM" replay one_line --worst 499999 > detailed
+awk '/^    masked/ { print $2 }' detailed > ranked
+sort -k1,1nr -k2,2nr -k3,3n spans | cut -d ' ' -f 3 | sed '$d' | cmp - ranked
+grep -qx '    not listed: spans 1, lost 1' detailed
+
 # A report that can't be written mustn't look like a result.
 expect_exit 2 "$PROGRAM" replay large > /dev/full
+expect_exit 2 "$PROGRAM" replay --worst 400 large > /dev/full
 
 # This takes no room on the disk, and wouldn't fit in memory.
 truncate -s 100G reserved
