@@ -6,6 +6,7 @@ which line, at what time and why. It runs on Linux, and only ever reads the fold
     stet release -o out/edge-auditor      # builds it
     out/edge-auditor watch captures       # replays what's in the folder, then each new trace
     out/edge-auditor replay uart.trace    # replays one trace
+    out/edge-auditor replay --worst 5 uart.trace   # shows the worst masked spans; watch takes it too
 
 ## Traces and reports
 A trace is text with one event to a row, as `TIME EVENT LINE`. The events are `edge`, `mask`,
@@ -50,6 +51,38 @@ says that of a file on a local disk that's your own, or anyone's if you're root.
 replayed as far as it goes, so a running capture can pass. So is a pipe, and a file that's given by
 a descriptor, as in `replay /dev/stdin < uart.trace`.
 
+## The worst masked spans
+With `--worst N`, before or after the file or folder, a report has no `lost edge` rows, and each
+line's row is followed by its details. N is an unsigned 64-bit number. The log still has each loss,
+and the exit code is the same.
+
+    trace a.trace
+      line 3: edges 6, delivered 2, pending 1, lost 3; services 0, ends masked
+        spans 3, with losses 2; longest at least 90, from 300
+        latch depth needed 3; longest wait at least 80, from 310
+        masked 100 to 130 (30): edges 3, lost 2, first lost at 120, last at 125
+        not listed: spans 1, lost 1
+      total: edges 6, delivered 2, pending 1, lost 3
+
+A *span* runs from a mask that finds its line unmasked to that line's next unmask. A *wait* runs from
+an edge that fills the latch to the unmask or service that delivers it. One that's unfinished runs
+to the time of the trace's last event, on any line, and its length is given as `at least L`.
+
+- `spans` says how many the line had, how many lost an edge, and which was the longest. A line that
+  was never masked has no details.
+- `latch depth needed` is the most edges that found the line masked with no unmask or service between
+  them, so a latch that held that many would have lost none. The row is left out if no edge did.
+- `masked` rows are the line's N worst spans, of those that lost an edge: the most losses first, and
+  then the longer. `edges` counts all of the line's edges in the span, lost or not. An unfinished
+  one begins like `masked 300 to the end (at least 90):`.
+- `not listed` counts the other spans that lost an edge, and their losses, if there are any.
+
+Any other tie goes to whichever began earlier in the file.
+
+Measured: on traces of 50 million events, listing every span takes 1.5 to 1.9 times as long as a plain
+replay. Every span that lost an edge is kept, whatever N is, so 10 million of them on 1,000 lines take
+1.1 GB of memory, and 12.5 million on one line take 2.5 GB.
+
 ## When a trace has landed
 A file in the folder or a subfolder is replayed when its rig closes it or renames it into place, and
 again each time that it's rewritten. Names that begin with `.` or end in `~`, `.tmp` or `.part` are
@@ -77,6 +110,15 @@ see that it hasn't changed, which adds about 0.2 s to that if the file is still 
   or serviced since the other.
 - Lines start unmasked. Unmasking or servicing a line delivers its pending edge.
 
+**For any trace's details** (src/audit.stet, src/proofs/audit.stet and src/spans.stet):
+- Each line's spans, with their edges and losses, its longest span and wait, and its latch depth are
+  the ones that the events give. A line has details exactly if it was ever masked.
+- For any N, a line's listed and unlisted losses add up to its `lost`. Each span that lost an edge is
+  either listed or counted as not listed, and N are listed if there are that many.
+- The spans are in the order given above, so none that's left out is worse than one that's listed.
+- The depth needed is above 1 exactly if the line lost an edge. That a latch of that depth is the
+  smallest that would have lost none is only tested.
+
 **For any file's bytes,** if they don't change while they're read (src/traces.stet, src/replayer.stet
 and src/rows.stet):
 - Every row's event is replayed, once and in order, wherever the reads happen to end.
@@ -85,15 +127,16 @@ and src/rows.stet):
 
 **For any report that's written without an error** (src/output.stet and src/report.stet):
 - It has each loss in order, the counts of each line that the trace names, and the totals, and
-  nothing else. The totals are the sums of the lines, and account for every edge in the trace.
-- The same events under the same name give the same report.
+  nothing else. With `--worst`, it has each line's details in place of the losses. The totals are
+  the sums of the lines, and account for every edge in the trace.
+- The same events, with the same name and the same N or none, give the same report.
 - A refused trace gets its refusal and no part of a report. The wording of that, and of a trace's
   name, is only tested.
 
 For `replay`, these are joined up: once it has read the file and written its output, that output and
-the exit code are the right ones for the file's bytes (src/main.stet). It prints no report or refusal
-for a regular file before it has asked Linux whether a file is open for writing, or if the answer was
-yes. That it asks about the right file, through links and renames, is only tested.
+the exit code are the right ones for the file's bytes and its N (src/main.stet). It prints no report
+or refusal for a regular file before it has asked Linux whether a file is open for writing, or if
+the answer was yes. That it asks about the right file, through links and renames, is only tested.
 
 For `watch`, the proofs stop at one look at one file (src/watcher.stet and src/landing.stet). It
 prints a replay's result only after the file was judged to have landed and passed a second reading.
@@ -118,5 +161,6 @@ pipe that's given to `replay` is read only once.
   users' files are tested on the fake disk alone.
 - **That the watch stops** when its folder is removed or replaced.
 - **The log,** whose losses are compared with a slow model's, as the report is.
+- **That the watch gives `--worst` to each trace,** and carries nothing over from one to the next.
 - **The command line, the signals,** and the exit code when a file can't be read or a report can't be
   written.
