@@ -1,5 +1,4 @@
 // What `--worst` tells of each line: its masked spans, and its edges' waits.
-import hint
 import ./events { Event, LineNumber, Time }
 import ./lines { State }
 import ./spans { LossySpan, Spans }
@@ -17,8 +16,6 @@ pub fn Details.new(worst: u64) -> Details { Details { worst, lines: Map(), end: 
 
 // `state` is the one that the event finds its line in.
 pub fn Details.note(edit self, event: Event, state: State) {
-  hint.no_inline()  // This keeps a replay without details as fast as it can be.
-
   @end = event.time
   is_masked = state is not :unmasked
   if not is_masked and event.action is not :mask { return }
