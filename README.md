@@ -79,7 +79,7 @@ to the time of the trace's last event, on any line, and its length is given as `
 
 Any other tie goes to whichever began earlier in the file.
 
-Measured: on traces of 50 million events, listing every span takes 1.5 to 1.9 times as long as a plain
+Measured: on traces of 50 million events, listing every span takes 1.1 to 1.9 times as long as a plain
 replay. Every span that lost an edge is kept, whatever N is, so 10 million of them on 1,000 lines take
 1.1 GB of memory, and 12.5 million on one line take 2.5 GB.
 
