@@ -12,6 +12,11 @@ pub data Loss { line: LineNumber, time: Time, cause: FullLatch }
 
 pub data Counts { edges: Int, delivered: Int, pending: Int, lost: Int }
 
+// What the command line asks of each trace's report.
+pub data ReportOptions {
+  worst: u64? = none,  // how many spans to list for each line
+}
+
 pub type Audit {
   pub readonly lines: Map<LineNumber, Line>,
   pub readonly losses: List<Loss>,  // in the trace's order
@@ -183,18 +188,21 @@ pub proof fn one_deep_is_enough_only_without_losses(trace: [Event], number: Line
   }
 }
 
-pub fn Audit.new(worst: u64? = none) -> Audit {
-  claim result.history.is_empty() and result.losses.is_empty()
-  claim result.details?.worst == worst
+pub spec fn Audit.options(self) -> ReportOptions { ReportOptions { worst: @details?.worst } }
 
-  Audit { lines: Map(), losses: [], details: worst.map(Details.new), history: proof_only([]) }
+pub fn Audit.new(options: ReportOptions = ReportOptions {}) -> Audit {
+  claim result.history.is_empty() and result.losses.is_empty()
+  claim result.options() == options
+
+  details = options.worst.map(Details.new)
+  Audit { lines: Map(), losses: [], details, history: proof_only([]) }
 }
 
 // A line that the trace hasn't named is still as it started.
 pub spec fn Audit.line(self, number: LineNumber) -> Line { @lines.get(number) else Line.new() }
 
 pub fn Audit.replay(edit self, event: Event) uses nothing {
-  claim @history == old @history + [event] and @details?.worst == old @details?.worst
+  claim @history == old @history + [event] and @options() == old @options()
 
   // An edge is listed as lost, with its line and its time, exactly when an earlier one is waiting.
   claim if event.action is :edge and edges_held_back(old @history, event.line) >= 1 {

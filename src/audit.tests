@@ -42,7 +42,7 @@ fn lossy_span_of(span: model.Span) -> LossySpan {
 }
 
 fn expect_details_agree_with_model(trace: [Event]) {
-  var audit = Audit.new(worst: 0), plain = Audit.new()
+  var audit = Audit.new(ReportOptions { worst: 0 }), plain = Audit.new()
   for event in trace {
     audit.replay(event)
     plain.replay(event)

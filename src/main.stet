@@ -4,7 +4,7 @@ import cli
 import io
 import logging
 import sockets
-import ./audit { losses_in }
+import ./audit { ReportOptions, losses_in }
 import ./output
 import ./traces
 import ./watcher
@@ -22,7 +22,7 @@ data Listing {
 }
 
 // Each use of the option is kept, so that a bad N is refused even if a good one follows it.
-fn Listing.limit(self) -> u64? { @worst.last() }
+fn Listing.options(self) -> ReportOptions { ReportOptions { worst: @worst.last() } }
 
 Options is cli.Cli { command as "COMMAND" }
 Listing is cli.Cli { worst as "--worst N" }
@@ -34,21 +34,21 @@ const exit_trouble: u8 = 2
 // How long a report that's being printed has to finish after a signal.
 const grace = 10s
 
-fn watch(folder: cli.File, worst: u64?) -> u8 {
+fn watch(folder: cli.File, options: ReportOptions) -> u8 {
   (_, received) =
-    sockets.until_signal([:int, :term], grace, () => watcher.watch(folder.path(), worst))
+    sockets.until_signal([:int, :term], grace, () => watcher.watch(folder.path(), options))
   if received is some(signal) { Signals.exit_with_signal(signal) }
   exit_clean
 }
 
-fn replay(file: cli.File, worst: u64?) -> u8 {
+fn replay(file: cli.File, options: ReportOptions) -> u8 {
   claim never uses files except [files.read]
 
   // What's printed, and the exit code, are the right ones for the file's bytes.
   claim every contents: List<u8> {
     if succeeds and io.holds(file.path().display(), contents) {
       any traces.replay(_, _, _) returned replayed {
-        traces.is_verdict_on(contents, worst, replayed.verdict)
+        traces.is_verdict_on(contents, options, replayed.verdict)
           and io.printed() == output.text_of(file.text(), replayed.verdict)
           and result == match replayed.verdict {
             :audited(found) => if losses_in(found.history).is_empty() { 0 } else { 1 }
@@ -70,7 +70,7 @@ fn replay(file: cli.File, worst: u64?) -> u8 {
   // The Stat comes first, so that whatever is written after Linux's answer shows as a change.
   at_start = opened.stat()
   writers.refuse_if_open(file.path(), at_start)
-  verdict = traces.replay(opened, at_start, worst).verdict
+  verdict = traces.replay(opened, at_start, options).verdict
   prove any traces.replay(_, _, _) returned replayed { identical(replayed.verdict, verdict) }
   output.publish(file.text(), verdict)
   prove io.printed() == output.text_of(file.text(), verdict)
@@ -82,8 +82,8 @@ fn replay(file: cli.File, worst: u64?) -> u8 {
 
 fn run(command: Command) -> u8 {
   match command {
-    :watch(folder, listing) => watch(folder, listing.limit())
-    :replay(file, listing) => replay(file, listing.limit())
+    :watch(folder, listing) => watch(folder, listing.options())
+    :replay(file, listing) => replay(file, listing.options())
   }
 }
 

@@ -1,7 +1,7 @@
 // Cuts a trace's bytes into rows as they arrive, and replays the rows' events.
 part proofs/replayer
 
-import ./audit { Audit }
+import ./audit { Audit, ReportOptions }
 import ./events { Event, Time }
 import ./rows { Parser, Problem }
 
@@ -54,7 +54,7 @@ fn Progress.next_row(self, part: [u8]) -> [u8] {
 fn Progress.replay_row(edit self, part: [u8]) fails BadRow {
   spec trace = old (@done + [row_in(part, @done.size)])
   claim if succeeds { @done == trace } else { not are_valid(trace) }
-  claim @audit.details?.worst == old @audit.details?.worst
+  claim @audit.options() == old @audit.options()
 
   prove trace[..@done.size] == @done
   event = @parser.parse(@next_row(part)) catch problem {
@@ -75,14 +75,14 @@ pub type Replayer {
   claim @fed.parts('\n') == @ended + [@unfinished]
   claim @progress.done == ended_rows(@ended)
 
-pub spec fn Replayer.worst(self) -> u64? { @progress.audit.details?.worst }
+pub spec fn Replayer.options(self) -> ReportOptions { @progress.audit.options() }
 
-pub fn Replayer.new(worst: u64? = none) -> Replayer {
-  claim result.fed.is_empty() and result.worst() == worst
+pub fn Replayer.new(options: ReportOptions = ReportOptions {}) -> Replayer {
+  claim result.fed.is_empty() and result.options() == options
 
   progress = Progress {
     parser: Parser.new(),
-    audit: Audit.new(worst),
+    audit: Audit.new(options),
     row_count: 0,
     done: proof_only([]),
   }
@@ -93,7 +93,7 @@ pub fn Replayer.new(worst: u64? = none) -> Replayer {
 // Takes the next bytes of the trace, which may begin or end anywhere in a row.
 pub fn Replayer.feed(take self, chunk: [u8]) -> Replayer fails BadRow uses nothing {
   claim if succeeds {
-    result.fed == old @fed + chunk and result.worst() == old @worst()
+    result.fed == old @fed + chunk and result.options() == old @options()
   }
 
   // It only fails if no ending could make the trace valid.
@@ -120,7 +120,7 @@ pub fn Replayer.feed(take self, chunk: [u8]) -> Replayer fails BadRow uses nothi
   proof parts_join(text, '\n', tail)
   prove fed.parts('\n') == before + text.parts('\n') + [tail]
   for part in text.split('\n') {
-    invariant progress.done == ended_rows(ended) and progress.audit.details?.worst == old @worst()
+    invariant progress.done == ended_rows(ended) and progress.audit.options() == old @options()
     invariant ended + _rest.remaining() == before + text.parts('\n')
 
     prove ended_rows(ended + [part])
@@ -144,7 +144,7 @@ pub fn Replayer.finish(take self) -> Audit fails BadRow uses nothing {
 
   // Every row's event has been replayed, once and in order.
   claim if succeeds { result.history == events_in(rows_in(old @fed)) }
-  claim if succeeds { result.details?.worst == old @worst() }
+  claim if succeeds { result.options() == old @options() }
 
   progress = take @progress
   rest = progress.next_row(@unfinished)

@@ -95,7 +95,7 @@ spec fn counts_text(edges: Int, delivered: Int, pending: Int, lost: Int) -> [u8]
 }
 
 pub proof fn same_events_give_the_same_report(name: Str, first: Audit, second: Audit) {
-  require first.history == second.history and first.details?.worst == second.details?.worst
+  require first.history == second.history and first.options() == second.options()
   claim text_of(name, first) == text_of(name, second)
 
   prove every number: LineNumber { first.line(number) == second.line(number) }

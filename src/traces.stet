@@ -3,7 +3,7 @@ import io
 import system { Stat }
 import tasks
 import xxh
-import ./audit { Audit }
+import ./audit { Audit, ReportOptions }
 import ./replayer { BadRow, Replayer }
 
 const chunk_bytes = 64 * 1024
@@ -17,28 +17,30 @@ pub data Reading { digest: u64, reads: Size }
 pub data Replayed { verdict: Verdict, reading: Reading }
 
 // A valid trace has each row's event replayed, once and in order, and any other is refused. It has
-// details only if they were asked for.
-pub spec fn is_verdict_on(contents: [u8], worst: u64?, verdict: Verdict) -> Bool {
+// the options that were asked for.
+pub spec fn is_verdict_on(contents: [u8], options: ReportOptions, verdict: Verdict) -> Bool {
   match verdict {
     :audited(audit) => replayer.is_valid_trace(contents)
       and audit.history == replayer.events_in(replayer.rows_in(contents))
-      and audit.details?.worst == worst
+      and audit.options() == options
     :refused(_) => not replayer.is_valid_trace(contents)
   }
 }
 
 // Fails with :changed unless the file stays as it was `at_start`.
-pub fn replay(file: io.File, at_start: Stat, worst: u64?) -> Replayed {
+pub fn replay(file: io.File, at_start: Stat, options: ReportOptions) -> Replayed {
   claim never uses files except [files.read]
   claim every contents: List<u8> {
-    if succeeds and io.holds(file.name, contents) { is_verdict_on(contents, worst, result.verdict) }
+    if succeeds and io.holds(file.name, contents) {
+      is_verdict_on(contents, options, result.verdict)
+    }
   }
 
   // No verdict comes from a file until it has read the same twice. A pipe can only be read once.
   claim if succeeds and at_start.kind is :file { last read_again returned some(_) }
 
   var source = Source { hash: xxh.Xxh64.new() }
-  verdict: Verdict = :audited(replay_rows(edit source, file, worst)) catch BadRow(bad) {
+  verdict: Verdict = :audited(replay_rows(edit source, file, options)) catch BadRow(bad) {
     :refused("row {bad.number}: {bad.problem.message}")
   }
 
@@ -62,21 +64,21 @@ pub fn read_again(file: io.File, reading: Reading) -> Reading? {
   source.reading()
 }
 
-fn replay_rows(edit source: Source, file: io.File, worst: u64?) -> Audit {
+fn replay_rows(edit source: Source, file: io.File, options: ReportOptions) -> Audit {
   require source.at == 0
   claim every contents: List<u8> {
     if io.holds(file.name, contents) {
       if succeeds {
-        is_verdict_on(contents, worst, :audited(result))
+        is_verdict_on(contents, options, :audited(result))
       } else if fails BadRow(_) {
         not replayer.is_valid_trace(contents)
       }
     }
   }
 
-  var replay = Replayer.new(worst)
+  var replay = Replayer.new(options)
   while source.next_chunk(file) is some(chunk) {
-    invariant replay.worst() == worst
+    invariant replay.options() == options
     invariant every contents: List<u8> {
       if io.holds(file.name, contents) {
         source.at <= contents.size and replay.fed == contents[..source.at]

@@ -6,6 +6,7 @@ import logging
 import system
 import tasks
 import unix
+import ./audit { ReportOptions }
 import ./inbox { Arrival, Inbox, Outcome, Version }
 import ./landing { Look }
 import ./output
@@ -28,14 +29,14 @@ const reads_in_full_queue = 70
 const changes_in_full_read = 200  // at the least, when their names are long
 
 // Runs until the task is canceled. Fails if the folder goes away, or a report can't be written.
-pub fn watch(top: Path, worst: u64? = none) {
-  follow_changes(top, worst) catch e {
+pub fn watch(top: Path, options: ReportOptions = ReportOptions {}) {
+  follow_changes(top, options) catch e {
     // Canceling the task also makes its file calls fail, which isn't worth reporting.
     if not tasks.is_canceled() { fail e }
   }
 }
 
-fn follow_changes(top: Path, worst: u64?) {
+fn follow_changes(top: Path, options: ReportOptions) {
   watched = io.Folder.open_to_read(top).stat() else fail io.error(top, :missing)
 
   // The watch begins before the first listing, so that no trace can land unseen between the two.
@@ -48,7 +49,7 @@ fn follow_changes(top: Path, worst: u64?) {
   note_changes(edit inbox, top, edit tree, reads_whole_queue: true)
 
   while not tasks.is_canceled() {
-    look_at_due_files(edit inbox, reopen(top, watched), worst)
+    look_at_due_files(edit inbox, reopen(top, watched), options)
 
     // A close that's in doubt can only be trusted if no write is left in the queue behind it.
     note_changes(edit inbox, top, edit tree, reads_whole_queue: inbox.has_doubtful_close())
@@ -164,10 +165,10 @@ fn reopen(top: Path, watched: system.Stat) -> io.Folder {
   fail io.error(top, :missing)
 }
 
-fn look_at_due_files(edit inbox: Inbox, folder: io.Folder, worst: u64?) {
+fn look_at_due_files(edit inbox: Inbox, folder: io.Folder, options: ReportOptions) {
   inbox.look_at_due(Clock.monotonic(), (name, edit arrival, reported) => {
     if not tasks.yield_now() { fail folder.error(name, :canceled) }
-    look_at(folder, name, edit arrival, reported, worst) catch io.Error(e) {
+    look_at(folder, name, edit arrival, reported, options) catch io.Error(e) {
       handle_failure(name, edit arrival, reported, e)
     }
   })
@@ -178,7 +179,7 @@ fn look_at(
   name: Str,
   edit arrival: Arrival,
   reported: Version?,
-  worst: u64?,
+  options: ReportOptions,
 ) -> Outcome {
   // Only a replay's own verdict is published, and only once the file has landed and read the same.
   claim before output.publish(published_name, verdict) {
@@ -246,7 +247,7 @@ fn look_at(
     return :reported(Version { ..known, touched: settled })
   }
 
-  replayed = traces.replay(file, stat, worst)
+  replayed = traces.replay(file, stat, options)
 
   // A signal doesn't cut a report short.
   tasks.uncanceled(forever, () => output.publish(name, replayed.verdict))
