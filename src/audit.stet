@@ -14,13 +14,16 @@ pub data Counts { edges: Int, delivered: Int, pending: Int, lost: Int }
 
 // What the command line asks of each trace's report.
 pub data ReportOptions {
+  from: Time? = none,  // the time of the first events to report on
   worst: u64? = none,  // how many spans to list for each line
 }
 
 pub type Audit {
-  pub readonly lines: Map<LineNumber, Line>,
-  pub readonly losses: List<Loss>,  // in the trace's order
-  pub readonly details: Details?,   // if they were asked for
+  pub readonly from: Time?,
+  early_lines: Map<LineNumber, Line>,         // as the events before `from` left them
+  pub readonly lines: Map<LineNumber, Line>,  // those with an event since then
+  pub readonly losses: List<Loss>,            // in the trace's order
+  pub readonly details: Details?,             // if they were asked for
   pub readonly history: ProofOnly<List<Event>>,
 }
   // Each edge in the trace is counted as delivered, pending or lost, and as only one of them.
@@ -45,7 +48,7 @@ pub type Audit {
     match @line(number).state {
       :unmasked => true
       :masked(since) => masked_since(@history, number) == since
-      :holding(latch) => full_latch(@history, number) == latch
+      :holding(latch) | :holding_uncounted(latch) => full_latch(@history, number) == latch
     }
   }
 
@@ -188,14 +191,26 @@ pub proof fn one_deep_is_enough_only_without_losses(trace: [Event], number: Line
   }
 }
 
-pub spec fn Audit.options(self) -> ReportOptions { ReportOptions { worst: @details?.worst } }
+pub spec fn Audit.options(self) -> ReportOptions {
+  ReportOptions { from: @from, worst: @details?.worst }
+}
 
 pub fn Audit.new(options: ReportOptions = ReportOptions {}) -> Audit {
   claim result.history.is_empty() and result.losses.is_empty()
   claim result.options() == options
 
-  details = options.worst.map(Details.new)
-  Audit { lines: Map(), losses: [], details, history: proof_only([]) }
+  Audit {
+    from: options.from,
+    early_lines: Map(),
+    lines: Map(),
+    losses: [],
+    details: options.worst.map(Details.new),
+    history: proof_only([]),
+  }
+}
+
+fn line_at_start(early_lines: Map<LineNumber, Line>, number: LineNumber) -> Line {
+  if early_lines.get(number) is some(line) { line.carried_over() } else { Line.new() }
 }
 
 // A line that the trace hasn't named is still as it started.
@@ -217,13 +232,20 @@ pub fn Audit.replay(edit self, event: Event) uses nothing {
   // An edge on an unmasked line is never listed as lost.
   claim if not is_masked_after(old @history, event.line) { @losses == old @losses }
 
-  edit line = @lines.get_or_insert(event.line, Line.new())
+  @history = proof_only(@history + [event])
+
+  // An early event isn't reported on, but the mask or the edge that it leaves can lose a later
+  // edge.
+  if @from is some(from) and event.time < from {
+    _ = @early_lines.get_or_insert(event.line, Line.new()).apply(event.action, event.time)
+    return
+  }
+
+  edit line = @lines.get_or_insert_by(event.line, () => line_at_start(@early_lines, event.line))
   if edit @details is some(details) { details.note(event, line.state) }
   if line.apply(event.action, event.time) is some(cause) {
     @losses.push(Loss { line: event.line, time: event.time, cause })
   }
-
-  @history = proof_only(@history + [event])
 }
 
 pub fn Audit.totals(self) -> Counts {

@@ -2,10 +2,12 @@ import ./model
 import ./periods { Period }
 import ./spans { Losses, LossySpan }
 
-fn expect_agrees_with_model(trace: [Event]) {
-  var audit = Audit.new(), losses = List<Loss>()
+fn expect_agrees_with_model(trace: [Event], from: Time? = none) {
+  start = from else 0
+  var audit = Audit.new(ReportOptions { from }), losses = List<Loss>()
   for at, event in trace {
     audit.replay(event)
+    if event.time < start { continue }
     if event.action is :edge and model.fate(trace, at) is :lost(masked_since, pending_since) {
       cause = FullLatch { masked_since, pending_since }
       losses.push(Loss { line: event.line, time: event.time, cause })
@@ -13,9 +15,10 @@ fn expect_agrees_with_model(trace: [Event]) {
   }
 
   expect audit.losses == losses
-  expect Set.of(audit.lines.keys()) == Set.of(trace.map(event => event.line))
+  covered = trace.filter(event => event.time >= start)
+  expect Set.of(audit.lines.keys()) == Set.of(covered.map(event => event.line))
   for number, line in audit.lines {
-    fates = model.fates(trace, number)
+    fates = model.fates(trace, number, start)
     expect line.edges == fates.size
     expect line.delivered == fates.count(fate => fate is :delivered)
     expect line.pending() == fates.count(fate => fate is :pending)
@@ -29,6 +32,17 @@ test "agrees with the model on generated traces" (steps: List<model.Step>) {
 
 test "agrees with the model on every trace of six events on one line" {
   for trace in model.every_trace(6) { expect_agrees_with_model(trace) }
+}
+
+test "agrees with the model from any time" (steps: List<model.Step>, choice: u8) {
+  trace = model.trace_of(steps)
+  expect_agrees_with_model(trace, model.time_in(trace, choice))
+}
+
+test "agrees with the model from each time, on every trace of six events on one line" {
+  for trace in model.every_trace(6) {
+    for from in 0..=6 { expect_agrees_with_model(trace, u64(from)) }
+  }
 }
 
 fn period_of(stretch: model.Stretch) -> Period {

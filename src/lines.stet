@@ -5,7 +5,15 @@ import ./events { Action, Time }
 pub data FullLatch { masked_since: Time, pending_since: Time }
 
 // Only a masked line can hold an edge, and there's no way to write that it holds two.
-pub type State = unmasked | masked(since: Time) | holding(FullLatch)
+pub type State =
+  | unmasked
+  | masked(since: Time)
+  | holding(FullLatch)
+  | holding_uncounted(FullLatch)  // an edge from before the counts began
+
+pub fn State.full_latch(self) -> FullLatch? {
+  if self is :holding(latch) | :holding_uncounted(latch) { latch } else { none }
+}
 
 pub type Line {
   pub readonly state: State = :unmasked,
@@ -23,9 +31,14 @@ pub fn Line.new() -> Line {
   Line {}
 }
 
+// Returns the line with its mask and its latch as they are, and nothing counted.
+pub fn Line.carried_over(self) -> Line {
+  Line { state: if @state is :holding(latch) { :holding_uncounted(latch) } else { @state } }
+}
+
 pub fn Line.is_masked(self) -> Bool { @state is not :unmasked }
 
-// Returns how many edges are in the latch.
+// Returns how many of the counted edges are in the latch.
 pub fn Line.pending(self) -> Size {
   if @state is :holding(_) { 1 } else { 0 }
 }
@@ -38,7 +51,7 @@ pub fn Line.apply(edit self, action: Action, time: Time) -> FullLatch? {
   }
 
   // A second edge is lost, and the first one stays in the latch.
-  claim if action is :edge and old @state is :holding(latch) {
+  claim if action is :edge and old @state.full_latch() is some(latch) {
     result == latch and @lost == old @lost + 1 and @state == old @state
   } else {
     result is none and @lost == old @lost
@@ -70,7 +83,7 @@ fn Line.receive_edge(edit self, time: Time) -> FullLatch? {
   match @state {
     :unmasked => @delivered += 1
     :masked(since) => @state = :holding(FullLatch { masked_since: since, pending_since: time })
-    :holding(latch) => {
+    :holding(latch) | :holding_uncounted(latch) => {
       @lost += 1
       return latch
     }
@@ -80,8 +93,8 @@ fn Line.receive_edge(edit self, time: Time) -> FullLatch? {
 }
 
 fn Line.deliver_pending(edit self) {
-  if @state is :holding(latch) {
-    @delivered += 1
+  if @state.full_latch() is some(latch) {
+    @delivered += @pending()
     @state = :masked(latch.masked_since)
   }
 }

@@ -31,3 +31,11 @@ test "masking a masked line changes nothing" {
   expect line_after([:mask, :mask]) == line_after([:mask])
   expect line_after([:mask, :edge, :mask]) == line_after([:mask, :edge])
 }
+
+test "an edge that's carried over fills the latch, and is never counted" {
+  var line = line_after([:mask, :edge, :edge]).carried_over()
+  expect line.pending() == 0 and line.is_masked()
+  expect line.apply(:edge, 7) == FullLatch { masked_since: 0, pending_since: 1 }
+  _ = line.apply(:unmask, 8)
+  expect line == Line { edges: 1, lost: 1 }
+}

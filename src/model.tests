@@ -27,6 +27,12 @@ pub fn every_trace(size: Size) -> List<List<Event>> {
   }))
 }
 
+// Returns a time for `--from` at the event that `choice` picks, or just after it.
+pub fn time_in(trace: [Event], choice: u8) -> Time {
+  if trace.is_empty() { return 0 }
+  trace[Int(choice / 2) % trace.size].time + u64(choice % 2)
+}
+
 pub type Fate = delivered | pending | lost(masked_since: Time, pending_since: Time)
 
 // Returns the fate of the edge at that position.
@@ -46,10 +52,11 @@ pub fn fate(trace: [Event], at: Int) -> Fate {
   if after.any(event => event.action is :unmask | :service) { :delivered } else { :pending }
 }
 
-// Returns the fate of each edge on a line.
-pub fn fates(trace: [Event], number: LineNumber) -> List<Fate> {
+// Returns the fate of each edge on a line, from that time on.
+pub fn fates(trace: [Event], number: LineNumber, from: Time = 0) -> List<Fate> {
   var found = List<Fate>()
   for at, event in trace {
+    if event.time < from { continue }
     if event.line == number and event.action is :edge { found.push(fate(trace, at)) }
   }
 
