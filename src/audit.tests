@@ -55,8 +55,9 @@ fn lossy_span_of(span: model.Span) -> LossySpan {
   LossySpan { period: period_of(span.stretch), edges: span.edges, losses }
 }
 
-fn expect_details_agree_with_model(trace: [Event]) {
-  var audit = Audit.new(ReportOptions { worst: 0 }), plain = Audit.new()
+fn expect_details_agree_with_model(trace: [Event], from: Time? = none) {
+  start = from else 0
+  var audit = Audit.new(ReportOptions { from, worst: 0 }), plain = Audit.new(ReportOptions { from })
   for event in trace {
     audit.replay(event)
     plain.replay(event)
@@ -65,16 +66,16 @@ fn expect_details_agree_with_model(trace: [Event]) {
   expect audit.lines == plain.lines and audit.losses == plain.losses and plain.details is none
   details = audit.details else panic("they were asked for")
   for number, _ in audit.lines {
-    all = model.spans(trace, number)
+    all = model.spans(trace, number, start)
     expect details.lines.has(number) == (all.size > 0)
     line = details.lines.get(number) else continue
     expect line.spans.count == all.size
     expect line.spans.longest(details.end)
       == model.longest(all.map(span => span.stretch)).map(period_of)
     expect line.spans.ranked(details.end) == model.ranked(all).map(lossy_span_of)
-    expect line.waits.depth_needed == model.depth_needed(trace, number)
+    expect line.waits.depth_needed == model.depth_needed(trace, number, start)
     expect line.waits.longest(details.end)
-      == model.longest(model.waits(trace, number)).map(period_of)
+      == model.longest(model.waits(trace, number, start)).map(period_of)
   }
 }
 
@@ -84,4 +85,15 @@ test "the details agree with the model on generated traces" (steps: List<model.S
 
 test "the details agree with the model on every trace of seven events on one line" {
   for trace in model.every_trace(7) { expect_details_agree_with_model(trace) }
+}
+
+test "the details agree with the model from any time" (steps: List<model.Step>, choice: u8) {
+  trace = model.trace_of(steps)
+  expect_details_agree_with_model(trace, model.time_in(trace, choice))
+}
+
+test "the details agree with the model from each time, on every trace of six events on one line" {
+  for trace in model.every_trace(6) {
+    for from in 0..=6 { expect_details_agree_with_model(trace, u64(from)) }
+  }
 }

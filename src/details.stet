@@ -6,6 +6,18 @@ import ./waits { Waits }
 
 pub data LineDetails { spans: Spans = Spans.new(), waits: Waits = Waits.new() }
 
+// A span or a wait that's under way when the details begin keeps the time at which it really began.
+pub fn LineDetails.carried_over(state: State) -> LineDetails {
+  match state {
+    :unmasked => LineDetails {}
+    :masked(since) => LineDetails { spans: Spans.open_since(since) }
+    :holding(latch) | :holding_uncounted(latch) => LineDetails {
+      spans: Spans.open_since(latch.masked_since),
+      waits: Waits.open_since(latch.pending_since),
+    }
+  }
+}
+
 pub type Details {
   pub readonly worst: u64,                           // how many spans to list for each line
   pub readonly lines: Map<LineNumber, LineDetails>,  // those that have been masked
@@ -20,8 +32,8 @@ pub fn Details.note(edit self, event: Event, state: State) {
   is_masked = state is not :unmasked
   if not is_masked and event.action is not :mask { return }
 
-  edit line = @lines.get_or_insert(event.line, LineDetails {})
-  line.spans.note(event.action, event.time, is_latch_full: state is :holding(_))
+  edit line = @lines.get_or_insert_by(event.line, () => LineDetails.carried_over(state))
+  line.spans.note(event.action, event.time, is_latch_full: state.full_latch() is not none)
   line.waits.note(event.action, event.time, is_masked)
 }
 

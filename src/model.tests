@@ -75,6 +75,8 @@ fn stretch_from(trace: [Event], at: Int, endings: [Action]) -> Stretch {
   Stretch { at, start, end, length: Int((end else trace[trace.size - 1].time) - start) }
 }
 
+fn Stretch.is_over_before(self, from: Time) -> Bool { @end is some(end) and end < from }
+
 pub fn longest(stretches: [Stretch]) -> Stretch? {
   stretches.sorted_by(stretch => (-stretch.length, stretch.at)).first()
 }
@@ -90,12 +92,14 @@ fn span_around(trace: [Event], at: Int) -> Int? {
 
 pub data Span { stretch: Stretch, edges: Int, losses: List<Time> }
 
-pub fn spans(trace: [Event], number: LineNumber) -> List<Span> {
+pub fn spans(trace: [Event], number: LineNumber, from: Time = 0) -> List<Span> {
   var found = List<Span>()
   for at, event in trace {
     if event.line != number or span_around(trace, at) != at { continue }
     var span = Span { stretch: stretch_from(trace, at, [:unmask]), edges: 0, losses: [] }
+    if span.stretch.is_over_before(from) { continue }
     for edge_at, edge in trace {
+      if edge.time < from { continue }
       if edge.action is not :edge or span_around(trace, edge_at) != at { continue }
       span.edges += 1
       if fate(trace, edge_at) is :lost(_, _) { span.losses.push(edge.time) }
@@ -118,21 +122,29 @@ fn is_masked_edge(trace: [Event], at: Int, number: LineNumber) -> Bool {
   trace[at].line == number and trace[at].action is :edge and span_around(trace, at) is not none
 }
 
-pub fn waits(trace: [Event], number: LineNumber) -> List<Stretch> {
+pub fn waits(trace: [Event], number: LineNumber, from: Time = 0) -> List<Stretch> {
   var found = List<Stretch>()
   for at in 0..trace.size {
     if is_masked_edge(trace, at, number) and fate(trace, at) is not :lost(_, _) {
-      found.push(stretch_from(trace, at, [:unmask, :service]))
+      wait = stretch_from(trace, at, [:unmask, :service])
+      if not wait.is_over_before(from) { found.push(wait) }
     }
   }
 
   found
 }
 
-// Returns the smallest latch that would have lost no edge, by trying each in turn.
-pub fn depth_needed(trace: [Event], number: LineNumber) -> Int {
+// Returns the smallest latch that would have lost no edge, by trying each in turn. Of the edges
+// before `from`, it only has to hold one that's still waiting then.
+pub fn depth_needed(trace: [Event], number: LineNumber, from: Time = 0) -> Int {
+  waiting = waits(trace, number, from).map(wait => wait.at)
+  var kept = List<Event>()
+  for at, event in trace {
+    if event.action is not :edge or event.time >= from or waiting.has(at) { kept.push(event) }
+  }
+
   var depth = 0
-  while loses_an_edge(trace, number, depth) { depth += 1 }
+  while loses_an_edge(kept, number, depth) { depth += 1 }
   depth
 }
 

@@ -18,6 +18,8 @@ pub type Spans {
 
 pub fn Spans.new() -> Spans { Spans {} }
 
+pub fn Spans.open_since(start: Time) -> Spans { Spans { count: 1, open: OpenSpan { start } } }
+
 pub fn Spans.note(edit self, action: Action, time: Time, is_latch_full: Bool) {
   match action {
     :mask => if @open is none {

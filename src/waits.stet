@@ -12,6 +12,8 @@ pub type Waits {
 
 pub fn Waits.new() -> Waits { Waits {} }
 
+pub fn Waits.open_since(since: Time) -> Waits { Waits { held_back: 1, depth_needed: 1, since } }
+
 pub fn Waits.note(edit self, action: Action, time: Time, is_masked: Bool) {
   match action {
     :edge => if is_masked {
