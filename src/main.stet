@@ -1,5 +1,5 @@
-// edge-auditor watch [--worst N] FOLDER
-// edge-auditor replay [--worst N] FILE
+// edge-auditor watch [--from T] [--worst N] FOLDER
+// edge-auditor replay [--from T] [--worst N] FILE
 import cli
 import io
 import logging
@@ -18,14 +18,17 @@ type Command =
   | replay(file: cli.File, Listing)   // replay one trace, and exit with 1 if it lost an edge
 
 data Listing {
+  from: List<u64>,   // report only on the events at time T or later
   worst: List<u64>,  // list each line's N worst masked spans, in place of its lost edges
 }
 
-// Each use of the option is kept, so that a bad N is refused even if a good one follows it.
-fn Listing.options(self) -> ReportOptions { ReportOptions { worst: @worst.last() } }
+// Each use of an option is kept, so that a bad value is refused even if a good one follows it.
+fn Listing.options(self) -> ReportOptions {
+  ReportOptions { from: @from.last(), worst: @worst.last() }
+}
 
 Options is cli.Cli { command as "COMMAND" }
-Listing is cli.Cli { worst as "--worst N" }
+Listing is cli.Cli { from as "--from T", worst as "--worst N" }
 
 const exit_clean: u8 = 0
 const exit_edges_lost: u8 = 1

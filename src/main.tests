@@ -347,7 +347,7 @@ test "another user's trace is replayed as far as it goes, since Linux can't say 
   })
 }
 
-fn expect_details(options: Str, trace: Str, exit_code: Int, expected: Str) {
+fn expect_report(options: Str, trace: Str, exit_code: Int, expected: Str) {
   command = each("replay {options} a.trace", "replay a.trace {options}")
   with_tool(() => {
     write_file("a.trace", trace)
@@ -370,7 +370,7 @@ test "with --worst, a line's details take the place of its lost edges" with scen
       total: edges 6, delivered 2, pending 1, lost 3
 
     """
-  expect_details("--worst 1", trace, 1, expected)
+  expect_report("--worst 1", trace, 1, expected)
 }
 
 test "a span goes on through a service and another mask" with scenarios {
@@ -386,7 +386,7 @@ test "a span goes on through a service and another mask" with scenarios {
       total: edges 6, delivered 3, pending 0, lost 3
 
     """
-  expect_details("--worst 5", trace, 1, expected)
+  expect_report("--worst 5", trace, 1, expected)
 }
 
 test "the most losses come first, then the longer span, and then the earlier one" with scenarios {
@@ -409,7 +409,7 @@ test "the most losses come first, then the longer span, and then the earlier one
       total: edges 12, delivered 5, pending 1, lost 6
 
     """
-  expect_details("--worst 4", trace, 1, expected)
+  expect_report("--worst 4", trace, 1, expected)
 }
 
 test "spans that begin at the same time are separate" with scenarios {
@@ -427,7 +427,7 @@ test "spans that begin at the same time are separate" with scenarios {
       total: edges 7, delivered 2, pending 1, lost 4
 
     """
-  expect_details("--worst 9", trace, 1, expected)
+  expect_report("--worst 9", trace, 1, expected)
 }
 
 test "a line has only the rows of details that apply to it" with scenarios {
@@ -446,7 +446,7 @@ test "a line has only the rows of details that apply to it" with scenarios {
       total: edges 3, delivered 3, pending 0, lost 0
 
     """
-  expect_details("--worst 3", trace, 0, expected)
+  expect_report("--worst 3", trace, 0, expected)
 }
 
 test "--worst 0 lists no span, and a length can take all 64 bits" with scenarios {
@@ -465,12 +465,12 @@ test "--worst 0 lists no span, and a length can take all 64 bits" with scenarios
       total: edges 4, delivered 1, pending 1, lost 2
 
     """
-  expect_details("--worst 0", trace, 1, expected)
+  expect_report("--worst 0", trace, 1, expected)
 }
 
 test "--worst doesn't change a refusal" with scenarios {
   trace = "1 mask 3\n2 edge 3\n3 edge 3\n4 unmask 3"
-  expect_details("--worst 2", trace, 2, "trace a.trace\n  not replayed: row 4: {cut_short}\n")
+  expect_report("--worst 2", trace, 2, "trace a.trace\n  not replayed: row 4: {cut_short}\n")
 }
 
 test "an N that isn't an unsigned 64-bit number is a usage error" with scenarios {
@@ -605,5 +605,146 @@ test "watch refuses a bad N before it reports on anything" with scenarios {
     write_file("in/a", two_lines)
     refused = run_command("watch in --worst -1")
     expect refused.exit_code == 2 and refused.stdout == ""
+  })
+}
+
+const start_up = "0 mask 3\n10 edge 3\n20 edge 3\n30 edge 3\n90 unmask 3\n95 service 3\n"
+
+test "--from leaves out the losses before T, and prints times as the trace gives them"
+    with scenarios {
+  trace = "{start_up}300 mask 3\n310 edge 3\n320 edge 3\n330 unmask 3\n"
+  expected = """
+    trace a.trace
+      from 200
+      lost edge on line 3 at 320: masked since 300, latch full since 310
+      line 3: edges 2, delivered 1, pending 0, lost 1; services 0, ends unmasked
+      total: edges 2, delivered 1, pending 0, lost 1
+
+    """
+  expect_report("--from 200", trace, 1, expected)
+}
+
+test "the events at T count, and a line with only earlier ones has no row" with scenarios {
+  trace = "{start_up}99 edge 7\n100 edge 3\n100 service 3\n140 mask 5\n150 edge 5\n"
+  expected = """
+    trace a.trace
+      from 100
+      line 3: edges 1, delivered 1, pending 0, lost 0; services 1, ends unmasked
+      line 5: edges 1, delivered 0, pending 1, lost 0; services 0, ends masked
+      total: edges 2, delivered 1, pending 1, lost 0
+
+    """
+  expect_report("--from 100", trace, 0, expected)
+}
+
+test "with --from, the details cover the same stretch as the counts" with scenarios {
+  trace = "{start_up}96 mask 4\n97 unmask 4\n"
+    + "100 mask 3\n102 edge 3\n104 edge 3\n110 unmask 3\n120 edge 4\n"
+    + "200 mask 3\n205 edge 3\n206 edge 3\n220 unmask 3\n"
+  expected = """
+    trace a.trace
+      from 100
+      line 3: edges 4, delivered 2, pending 0, lost 2; services 0, ends unmasked
+        spans 2, with losses 2; longest 20, from 200
+        latch depth needed 2; longest wait 15, from 205
+        masked 200 to 220 (20): edges 2, lost 1, first lost at 206, last at 206
+        not listed: spans 1, lost 1
+      line 4: edges 1, delivered 1, pending 0, lost 0; services 0, ends unmasked
+      total: edges 5, delivered 3, pending 0, lost 2
+
+    """
+  expect_report("--worst 1 --from 100", trace, 1, expected)
+}
+
+test "a T after the last event gives a total of zeros" with scenarios {
+  trace = "{start_up}18446744073709551614 edge 3\n"
+  expected = """
+    trace a.trace
+      from 18446744073709551615
+      total: edges 0, delivered 0, pending 0, lost 0
+
+    """
+  expect_report("--from 18446744073709551615", trace, 0, expected)
+}
+
+test "the last --from counts, and has its row even if it's 0" with scenarios {
+  expected = """
+    trace a.trace
+      from 0
+      lost edge on line 3 at 20: masked since 0, latch full since 10
+      lost edge on line 3 at 30: masked since 0, latch full since 10
+      line 3: edges 3, delivered 1, pending 0, lost 2; services 1, ends unmasked
+      total: edges 3, delivered 1, pending 0, lost 2
+
+    """
+  expect_report("--from 500 --from 0", start_up, 1, expected)
+}
+
+test "--from doesn't change a refusal, even of a row before T" with scenarios {
+  reason = "row 8: the event isn't edge, mask, unmask or service"
+  trace = "{start_up}100 edge 3\n110 edg 3\n"
+  expect_report("--from {each(100, 200)}", trace, 2, "trace a.trace\n  not replayed: {reason}\n")
+}
+
+test "a T that isn't an unsigned 64-bit number is a usage error" with scenarios {
+  command = each("replay in/t", "watch in")
+  with_tool(() => {
+    write_file("in/t", start_up)
+    for t in ["1.5", "-1", "+1", "18446744073709551616", "0x1", "1_0", "1e3", "", "x --from 1"] {
+      refused = run_command("{command} --from {t}")
+      expect refused.exit_code == 2 and refused.stdout == "" and refused.stderr.contains("--from")
+    }
+  })
+}
+
+const masked_across_100 = "0 mask 3\n10 edge 3\n20 edge 3\n30 edge 3\n150 edge 3\n160 unmask 3\n"
+
+test "a latch that was filled before T still loses an edge after it" with scenarios {
+  expected = """
+    trace a.trace
+      from 100
+      lost edge on line 3 at 150: masked since 0, latch full since 10
+      line 3: edges 1, delivered 0, pending 0, lost 1; services 0, ends unmasked
+      total: edges 1, delivered 0, pending 0, lost 1
+
+    """
+  expect_report("--from 100", masked_across_100, 1, expected)
+}
+
+test "a span that's under way at T keeps its start, and none of its earlier losses" with scenarios {
+  expected = """
+    trace a.trace
+      from 100
+      line 3: edges 1, delivered 0, pending 0, lost 1; services 0, ends unmasked
+        spans 1, with losses 1; longest 160, from 0
+        latch depth needed 2; longest wait 150, from 10
+        masked 0 to 160 (160): edges 1, lost 1, first lost at 150, last at 150
+      total: edges 1, delivered 0, pending 0, lost 1
+
+    """
+  expect_report("--from 100 --worst 1", masked_across_100, 1, expected)
+}
+
+test "watch applies the same T to each trace, as replay does" with scenarios {
+  command = each("watch --from 100 in", "watch in --from 100")
+  with_tool(() => {
+    write_file("in/a", "{masked_across_100}170 mask 3\n180 edge 3\n")
+    auditor = start_command(command)
+    scenarios.wait(1m)
+    var expected = run_command("replay --from 100 in/a").stdout
+
+    // The first two traces leave line 3 masked with a full latch, one after T and one before it.
+    for (name, trace) in [
+      ("b", "0 mask 3\n10 edge 3\n20 edge 3\n"),
+      ("run/c", "100 edge 3\n"),
+      ("a", "{start_up}100 edge 3\n"),
+    ] {
+      write_file("in/{name}", trace)
+      scenarios.wait(1m)
+      expected += run_command("replay --from 100 in/{name}").stdout
+    }
+
+    expect auditor.stdout() == expected.replace("trace in/", "trace ")
+    expect auditor.stdout().count("  from 100\n") == 4 and auditor.stderr().count("edge lost") == 1
   })
 }

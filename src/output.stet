@@ -52,12 +52,13 @@ fn log_loss(name: Str, loss: Loss) {
 fn print_report(name: Str, audit: Audit) {
   claim if succeeds { io.printed() == report.text_of(name, audit) }
 
-  var batch = report.heading(name)
+  var batch = report.describe_opening(name, audit.from)
   losses = if audit.details is none { audit.losses[..] } else { [] }
   for at, loss in losses {
     invariant io.printed() is some(out)
       and out + batch.bytes
-        == report.heading(name).bytes + losses[..at].flat_map(each => report.loss_text(each))
+        == report.opening_text(name, audit.from)
+          + losses[..at].flat_map(each => report.loss_text(each))
 
     add(edit batch, report.describe_loss(loss))
   }
@@ -66,7 +67,7 @@ fn print_report(name: Str, audit: Audit) {
   for at, number in numbers {
     invariant io.printed() is some(out)
       and out + batch.bytes
-        == report.heading(name).bytes
+        == report.opening_text(name, audit.from)
           + losses.flat_map(each => report.loss_text(each))
           + numbers[..at].flat_map(each => report.section_text(audit, each))
 

@@ -10,10 +10,14 @@ import ./spans { LossySpan }
 // The whole of a report.
 pub spec fn text_of(name: Str, audit: Audit) -> [u8] {
   losses = if audit.details is none { audit.losses[..] } else { [] }
-  heading(name).bytes
+  opening_text(name, audit.from)
     + losses.flat_map(loss => loss_text(loss))
     + audit.lines.keys().sorted().flat_map(number => section_text(audit, number))
     + totals_text(audit.lines.values())
+}
+
+pub spec fn opening_text(name: Str, from: Time?) -> [u8] {
+  heading(name).bytes + if from is some(time) { "  from {time}\n".bytes } else { [] }
 }
 
 pub spec fn loss_text(loss: Loss) -> [u8] {
@@ -120,7 +124,13 @@ pub proof fn same_events_give_the_same_report(name: Str, first: Audit, second: A
 // What's printed in place of a report, for a trace that couldn't be replayed.
 pub fn refusal(name: Str, reason: Str) -> Text { "{heading(name)}  not replayed: {reason}\n" }
 
-pub fn heading(name: Str) -> Text { "trace {printf.replace_control_chars(name)}\n" }
+fn heading(name: Str) -> Text { "trace {printf.replace_control_chars(name)}\n" }
+
+pub fn describe_opening(name: Str, from: Time?) -> Text {
+  claim result == opening_text(name, from)
+
+  if from is some(time) { "{heading(name)}  from {time}\n" } else { heading(name) }
+}
 
 pub fn describe_loss(loss: Loss) -> Text {
   claim result == loss_text(loss)
