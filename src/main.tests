@@ -2,14 +2,14 @@
 import file_details
 import sim
 import server/scenarios { CommandResult, run_command, start_command, write_file }
-import ./events { Action, Event, LineNumber }
+import ./events { Action, Event, LineNumber, Time }
 import ./model
 
 fn with_tool(scene: fn()) { scenarios.run(main, autostart: false, scene) }
 
-fn replay_text(trace: [u8]) -> CommandResult {
+fn replay_text(trace: [u8], options: Str = "") -> CommandResult {
   write_file("t", trace)
-  run_command("replay t")
+  run_command("replay t {options}")
 }
 
 const two_lines = """
@@ -73,12 +73,14 @@ fn model_counts(fates: [model.Fate]) -> Text {
   "edges {fates.size}, delivered {delivered}, pending {pending}, lost {lost}"
 }
 
-test "the report and the log match the model's, and a second replay's" (steps: List<model.Step>)
-    with scenarios {
-  trace = model.trace_of(steps)
-  var expected = "trace t\n", all_fates = List<model.Fate>(), exit_code = 0
+fn expect_matches_model(trace: [Event], from: Time?) {
+  start = from else 0
+  option = if from is none { "" } else { "--from {start}" }
+  var expected = if from is none { "trace t\n" } else { "trace t\n  from {start}\n" }
+  var all_fates = List<model.Fate>(), exit_code = 0
   var expected_log = List<Text>()
   for at, event in trace {
+    if event.time < start { continue }
     if event.action is :edge and model.fate(trace, at) is :lost(masked, pending) {
       expected += "  lost edge on line {event.line} at {event.time}: "
       expected += "masked since {masked}, latch full since {pending}\n"
@@ -93,11 +95,12 @@ test "the report and the log match the model's, and a second replay's" (steps: L
   }
 
   for line in model.FewLines.all {
-    actions = trace.filter(event => event.line == line.number).map(event => event.action)
+    events = trace.filter(event => event.line == line.number)
+    actions = events.filter(event => event.time >= start).map(event => event.action)
     if actions.is_empty() { continue }
-    fates = model.fates(trace, line.number)
+    fates = model.fates(trace, line.number, start)
     services = actions.count(action => action is :service)
-    is_masked = actions.last_where(action => action is :mask | :unmask) is some(:mask)
+    is_masked = events.last_where(event => event.action is :mask | :unmask)?.action is some(:mask)
     expected += "  line {line.number}: {model_counts(fates)}; services {services}, "
     expected += if is_masked { "ends masked\n" } else { "ends unmasked\n" }
     all_fates.extend(fates)
@@ -106,11 +109,22 @@ test "the report and the log match the model's, and a second replay's" (steps: L
   expected += "  total: {model_counts(all_fates)}\n"
   text = trace.map(event => "{event.time} {event.action.name} {event.line}\n").join("")
   with_tool(() => {
-    first = replay_text(text)
+    first = replay_text(text, option)
     expect first.stdout == expected and first.exit_code == exit_code
     expect log_entries(first.stderr) == expected_log
-    expect replay_text(text).stdout == first.stdout
+    expect replay_text(text, option).stdout == first.stdout
   })
+}
+
+test "the report and the log match the model's, and a second replay's" (steps: List<model.Step>)
+    with scenarios {
+  expect_matches_model(model.trace_of(steps), none)
+}
+
+test "the report and the log match the model's from any time" (steps: List<model.Step>, choice: u8)
+    with scenarios {
+  trace = model.trace_of(steps)
+  expect_matches_model(trace, model.time_in(trace, choice))
 }
 
 test "a row may be longer than a read, and a bad row is numbered across reads" with scenarios {
@@ -498,18 +512,19 @@ fn model_length(stretch: model.Stretch) -> Text {
   if stretch.end is none { "at least {stretch.length}" } else { "{stretch.length}" }
 }
 
-fn model_details(trace: [Event], number: LineNumber, worst: u64) -> Text {
-  all = model.spans(trace, number)
+fn model_details(trace: [Event], number: LineNumber, worst: u64, from: Time) -> Text {
+  all = model.spans(trace, number, from)
   longest = model.longest(all.map(span => span.stretch)) else return ""
   ranked = model.ranked(all)
   var text = "    spans {all.size}, with losses {ranked.size}; "
   text += "longest {model_length(longest)}, from {longest.start}\n"
-  if model.longest(model.waits(trace, number)) is some(wait) {
-    text += "    latch depth needed {model.depth_needed(trace, number)}; "
+  if model.longest(model.waits(trace, number, from)) is some(wait) {
+    text += "    latch depth needed {model.depth_needed(trace, number, from)}; "
     text += "longest wait {model_length(wait)}, from {wait.start}\n"
   }
 
-  var unlisted = 0, unlisted_lost = model.fates(trace, number).count(fate => fate is :lost(_, _))
+  var unlisted = 0
+  var unlisted_lost = model.fates(trace, number, from).count(fate => fate is :lost(_, _))
   for rank, span in ranked {
     if u64(rank) >= worst {
       unlisted += 1
@@ -550,30 +565,40 @@ fn steps_of(burst: Burst) -> List<model.Step> {
   steps
 }
 
-test "--worst adds the model's details, and leaves the counts, the log and the exit code alone" (
-  start: FewSteps,
-  bursts: FewBursts,
-) with scenarios {
-  trace = model.trace_of(start + bursts.flat_map(steps_of))
+fn expect_worst_adds_details(trace: [Event], from: Time?) {
+  option = if from is some(time) { "--from {time}" } else { "" }
   text = trace.map(event => "{event.time} {event.action.name} {event.line}\n").join("")
   with_tool(() => {
-    plain = replay_text(text)
+    plain = replay_text(text, option)
     for worst in [0, 1, 2, u64.max_value()] {
       var expected = ""
       for row in plain.stdout.lines() {
         if not row.starts_with("  lost edge") { expected += "{row}\n" }
         for line in model.FewLines.all {
           if row.starts_with("  line {line.number}:") {
-            expected += model_details(trace, line.number, worst)
+            expected += model_details(trace, line.number, worst, from else 0)
           }
         }
       }
 
-      detailed = run_command("replay --worst {worst} t")
+      detailed = run_command("replay --worst {worst} t {option}")
       expect detailed.stdout == expected and detailed.exit_code == plain.exit_code
       expect log_entries(detailed.stderr) == log_entries(plain.stderr)
     }
   })
+}
+
+test "--worst adds the model's details, and leaves the counts, the log and the exit code alone" (
+  start: FewSteps,
+  bursts: FewBursts,
+) with scenarios {
+  expect_worst_adds_details(model.trace_of(start + bursts.flat_map(steps_of)), none)
+}
+
+test "--worst adds the model's details from any time" (bursts: FewBursts, choice: u8)
+    with scenarios {
+  trace = model.trace_of(bursts.flat_map(steps_of))
+  expect_worst_adds_details(trace, model.time_in(trace, choice))
 }
 
 test "watch gives each trace its own details, as replay does" with scenarios {

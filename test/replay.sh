@@ -32,6 +32,17 @@ for worst in 0 3 400 18446744073709551615; do
 done
 [ "$(grep -c '^    masked' detailed)" = 400000 ]
 
+# --from 0 only adds its row.
+expect_exit 1 "$PROGRAM" replay --from 0 large > later
+sed '1a\  from 0' first | cmp - later
+
+# This T falls between an edge that fills a latch and the one that's lost behind it.
+LOG_LEVEL=warn expect_exit 1 "$PROGRAM" replay large --from 1000002 > later
+[ "$(grep -c '"msg":"edge lost"' log)" = 200000 ]
+[ "$(grep 'lost edge' later)" = "$(grep 'lost edge' first | tail -n 200000)" ]
+[ "$(tail -n 1 later)" = '  total: edges 599999, delivered 399999, pending 0, lost 200000' ]
+expect_exit 0 "$PROGRAM" replay large --from 1999998 > later
+
 # Half a million spans of one line, with mixed losses and lengths, are ranked as sort(1) ranks them.
 awk 'BEGIN {
   for (span = 0; span < 500000; span++) {
