@@ -7,6 +7,7 @@ import ./events { Action, Event, LineNumber, Time }
 import ./lines { FullLatch, Line }
 import ./periods { Period }
 import ./spans { Losses, LossySpan, OpenSpan }
+import ./start_up { StartUp }
 
 pub data Loss { line: LineNumber, time: Time, cause: FullLatch }
 
@@ -20,8 +21,8 @@ pub data ReportOptions {
 
 pub type Audit {
   pub readonly from: Time?,
-  early_lines: Map<LineNumber, Line>,         // as the events before `from` left them
-  pub readonly lines: Map<LineNumber, Line>,  // those with an event since then
+  start_up: StartUp,                          // the lines that only have events before `from`
+  pub readonly lines: Map<LineNumber, Line>,  // the others that the trace names
   pub readonly losses: List<Loss>,            // in the trace's order
   pub readonly details: Details?,             // if they were asked for
   pub readonly history: ProofOnly<List<Event>>,
@@ -201,16 +202,12 @@ pub fn Audit.new(options: ReportOptions = ReportOptions {}) -> Audit {
 
   Audit {
     from: options.from,
-    early_lines: Map(),
+    start_up: StartUp.new(),
     lines: Map(),
     losses: [],
     details: options.worst.map(Details.new),
     history: proof_only([]),
   }
-}
-
-fn line_at_start(early_lines: Map<LineNumber, Line>, number: LineNumber) -> Line {
-  if early_lines.get(number) is some(line) { line.carried_over() } else { Line.new() }
 }
 
 // A line that the trace hasn't named is still as it started.
@@ -234,14 +231,18 @@ pub fn Audit.replay(edit self, event: Event) uses nothing {
 
   @history = proof_only(@history + [event])
 
-  // An early event isn't reported on, but the mask or the edge that it leaves can lose a later
-  // edge.
+  // An early event isn't reported on, but the mask or the latch that it leaves can lose an edge.
   if @from is some(from) and event.time < from {
-    _ = @early_lines.get_or_insert(event.line, Line.new()).apply(event.action, event.time)
+    @start_up.note(event)
     return
   }
 
-  edit line = @lines.get_or_insert_by(event.line, () => line_at_start(@early_lines, event.line))
+  edit line = @lines.get_or_insert(event.line, Line.new())
+  if not @start_up.is_empty() and @start_up.hand_over(event.line) is some(state) {
+    line = Line.in_state(state)
+    if edit @details is some(details) { details.carry_over(event.line, state) }
+  }
+
   if edit @details is some(details) { details.note(event, line.state) }
   if line.apply(event.action, event.time) is some(cause) {
     @losses.push(Loss { line: event.line, time: event.time, cause })

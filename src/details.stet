@@ -6,18 +6,6 @@ import ./waits { Waits }
 
 pub data LineDetails { spans: Spans = Spans.new(), waits: Waits = Waits.new() }
 
-// A span or a wait that's under way when the details begin keeps the time at which it really began.
-pub fn LineDetails.carried_over(state: State) -> LineDetails {
-  match state {
-    :unmasked => LineDetails {}
-    :masked(since) => LineDetails { spans: Spans.open_since(since) }
-    :holding(latch) | :holding_uncounted(latch) => LineDetails {
-      spans: Spans.open_since(latch.masked_since),
-      waits: Waits.open_since(latch.pending_since),
-    }
-  }
-}
-
 pub type Details {
   pub readonly worst: u64,                           // how many spans to list for each line
   pub readonly lines: Map<LineNumber, LineDetails>,  // those that have been masked
@@ -26,14 +14,27 @@ pub type Details {
 
 pub fn Details.new(worst: u64) -> Details { Details { worst, lines: Map(), end: 0 } }
 
+// A span or a wait that's under way when a line's details begin keeps the time that it began.
+pub fn Details.carry_over(edit self, number: LineNumber, state: State) {
+  @lines[number] = match state {
+    :unmasked => return
+    :masked(since) => LineDetails { spans: Spans.open_since(since) }
+    :holding(latch) | :holding_uncounted(latch) => LineDetails {
+      spans: Spans.open_since(latch.masked_since),
+      waits: Waits.open_since(latch.pending_since),
+    }
+  }
+}
+
 // `state` is the one that the event finds its line in.
-pub fn Details.note(edit self, event: Event, state: State) {
+pub inline fn Details.note(edit self, event: Event, state: State) {
   @end = event.time
   is_masked = state is not :unmasked
   if not is_masked and event.action is not :mask { return }
 
-  edit line = @lines.get_or_insert_by(event.line, () => LineDetails.carried_over(state))
-  line.spans.note(event.action, event.time, is_latch_full: state.full_latch() is not none)
+  edit line = @lines.get_or_insert(event.line, LineDetails {})
+  is_latch_full = state is :holding(_) | :holding_uncounted(_)
+  line.spans.note(event.action, event.time, is_latch_full)
   line.waits.note(event.action, event.time, is_masked)
 }
 

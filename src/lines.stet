@@ -31,9 +31,9 @@ pub fn Line.new() -> Line {
   Line {}
 }
 
-// Returns the line with its mask and its latch as they are, and nothing counted.
-pub fn Line.carried_over(self) -> Line {
-  Line { state: if @state is :holding(latch) { :holding_uncounted(latch) } else { @state } }
+// Returns a line with that mask and latch, and nothing counted.
+pub fn Line.in_state(state: State) -> Line {
+  Line { state: if state is :holding(latch) { :holding_uncounted(latch) } else { state } }
 }
 
 pub fn Line.is_masked(self) -> Bool { @state is not :unmasked }

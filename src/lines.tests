@@ -33,7 +33,7 @@ test "masking a masked line changes nothing" {
 }
 
 test "an edge that's carried over fills the latch, and is never counted" {
-  var line = line_after([:mask, :edge, :edge]).carried_over()
+  var line = Line.in_state(line_after([:mask, :edge, :edge]).state)
   expect line.pending() == 0 and line.is_masked()
   expect line.apply(:edge, 7) == FullLatch { masked_since: 0, pending_since: 1 }
   _ = line.apply(:unmask, 8)
