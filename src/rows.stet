@@ -74,5 +74,11 @@ pub fn Parser.parse(edit self, row: [u8]) -> Event? {
 fn parse_action(word: [u8]) -> Action? {
   claim result == action_in(word)
 
-  Action.from_name(try word.utf8())
+  match word {
+    "edge" => :edge
+    "mask" => :mask
+    "unmask" => :unmask
+    "service" => :service
+    else => none
+  }
 }
