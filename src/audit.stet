@@ -27,9 +27,9 @@ pub type Audit {
   pub readonly details: Details?,             // if they were asked for
   pub readonly history: ProofOnly<List<Event>>,
 }
-  // Each edge in the trace is counted as delivered, pending or lost, and as only one of them.
+  // Each edge from the start on is counted as delivered, pending or lost, and as only one of them.
   claim every number: LineNumber {
-    @history.count(event => event.line == number and event.action is :edge)
+    @history.count(event => is_on(event, :edge, number) and event.time >= @start())
       == @line(number).delivered + @line(number).pending() + @line(number).lost
   }
 
@@ -41,37 +41,61 @@ pub type Audit {
   // Each line is in the state that the trace put it in, and holds at most one edge.
   claim every number: LineNumber {
     @line(number).is_masked() == is_masked_after(@history, number)
-      and @line(number).pending() == min(edges_held_back(@history, number), 1)
+      and (@line(number).state.full_latch() is not none) == (edges_held_back(@history, number) >= 1)
   }
 
-  // The times that a line remembers are the trace's.
+  // The times that a line remembers are the trace's, and its edge is counted unless it's early.
   claim every number: LineNumber {
     match @line(number).state {
       :unmasked => true
       :masked(since) => masked_since(@history, number) == since
-      :holding(latch) | :holding_uncounted(latch) => full_latch(@history, number) == latch
+      :holding(latch) => full_latch(@history, number) == latch and latch.pending_since >= @start()
+      :holding_uncounted(latch) =>
+        full_latch(@history, number) == latch and latch.pending_since < @start()
     }
   }
 
-  // The list has each of the trace's losses, with its cause, once and in order.
-  claim @losses == losses_in(@history)
+  // The list has each of the trace's losses from the start on, with its cause, once and in order.
+  claim @losses == losses_since(@history, @start())
 
-  // The lines are the ones that the trace names, and each has the trace's edges and services.
+  // The lines are the ones that the trace names from the start on, and each has its edges and
+  // services since then.
   claim every number: LineNumber {
-    @lines.has(number) == @history.any(event => event.line == number)
-      and @line(number).edges == @history.count(event => is_on(event, :edge, number))
-      and @line(number).services == @history.count(event => is_on(event, :service, number))
+    @lines.has(number) == @history.any(event => event.line == number and event.time >= @start())
+      and @line(number).edges
+        == @history.count(event => is_on(event, :edge, number) and event.time >= @start())
+      and @line(number).services
+        == @history.count(event => is_on(event, :service, number) and event.time >= @start())
   }
 
-  // Between them, the lines have all of the trace's edges and all of the listed losses.
-  claim @lines.values().sum(line => line.edges) == @history.count(event => event.action is :edge)
+  // No line is in both places, and none is counted until the start-up is over.
+  claim every number: LineNumber {
+    if @lines.has(number) { not @start_up.states.has(number) and @latest() >= @start() }
+  }
+
+  // Between them, the lines have all of those edges and all of the listed losses.
+  claim @lines.values().sum(line => line.edges)
+    == @history.count(event => event.action is :edge and event.time >= @start())
   claim @lines.values().sum(line => line.lost) == @losses.size
 
-  // The details are the trace's, and a line has some exactly if it has ever been masked.
+  // The details are the trace's, and a line has some exactly if it has a span since the start.
   claim if @details is some(details) {
-    details.end == (@history.last()?.time else 0) and every number: LineNumber {
-      are_details_of(details.line(number), @history, number)
-        and details.lines.has(number) == @history.any(event => is_on(event, :mask, number))
+    details.end == if @latest() >= @start() { @latest() } else { 0 }
+  }
+
+  claim if @details is some(details) {
+    every number: LineNumber {
+      details.lines.has(number) == has_span(@history, number, @start())
+    }
+  }
+
+  claim if @details is some(details) {
+    every number: LineNumber {
+      if @lines.has(number) {
+        are_details_of(details.line(number), @history, number, @start())
+      } else {
+        not details.lines.has(number)
+      }
     }
   }
 
@@ -90,6 +114,7 @@ spec fn is_masked_after(trace: [Event], number: LineNumber) -> Bool {
 // How many edges have found a line masked since it was last unmasked or serviced.
 spec fn edges_held_back(trace: [Event], number: LineNumber) -> Int {
   claim result >= 0
+  claim if result > 0 { is_masked_after(trace, number) }
 
   last = trace.last() else return 0
   before = trace[..trace.size - 1]
@@ -121,13 +146,26 @@ spec fn full_latch(trace: [Event], number: LineNumber) -> FullLatch? {
   FullLatch { masked_since: try masked_since(before, number), pending_since: last.time }
 }
 
-pub spec fn losses_in(trace: [Event]) -> [Loss] {
+spec fn losses_in(trace: [Event]) -> [Loss] {
   last = trace.last() else return []
   before = trace[..trace.size - 1]
   if last.action is :edge and full_latch(before, last.line) is some(cause) {
     losses_in(before) + [Loss { line: last.line, time: last.time, cause }]
   } else {
     losses_in(before)
+  }
+}
+
+// They're the whole trace's losses, with the same causes, apart from those before `from`.
+pub spec fn losses_since(trace: [Event], from: Time) -> [Loss] {
+  claim result == losses_in(trace).filter(loss => loss.time >= from)
+
+  last = trace.last() else return []
+  before = trace[..trace.size - 1]
+  if last.time >= from and last.action is :edge and full_latch(before, last.line) is some(cause) {
+    losses_since(before, from) + [Loss { line: last.line, time: last.time, cause }]
+  } else {
+    losses_since(before, from)
   }
 }
 
@@ -183,12 +221,16 @@ pub proof fn listing_hides_nothing(audit: Audit, details: Details, number: LineN
 }
 
 // A line is said to need a deeper latch exactly if it lost an edge.
-pub proof fn one_deep_is_enough_only_without_losses(trace: [Event], number: LineNumber) {
-  claim (most_held_back(trace, number) <= 1)
-    == not losses_in(trace).any(loss => loss.line == number)
+pub proof fn one_deep_is_enough_only_without_losses(
+  trace: [Event],
+  number: LineNumber,
+  from: Time,
+) {
+  claim (depth_needed(trace, number, from) <= 1)
+    == not losses_in(trace).any(loss => loss.line == number and loss.time >= from)
 
   if trace.size > 0 {
-    one_deep_is_enough_only_without_losses(trace[..trace.size - 1], number)
+    one_deep_is_enough_only_without_losses(trace[..trace.size - 1], number, from)
   }
 }
 
@@ -210,14 +252,26 @@ pub fn Audit.new(options: ReportOptions = ReportOptions {}) -> Audit {
   }
 }
 
-// A line that the trace hasn't named is still as it started.
-pub spec fn Audit.line(self, number: LineNumber) -> Line { @lines.get(number) else Line.new() }
+// The time of the first events that count.
+pub spec fn Audit.start(self) -> Time { @from else 0 }
+
+pub spec fn Audit.latest(self) -> Time { @history.last()?.time else 0 }
+
+// A line with no event since the start is as the start-up left it.
+pub spec fn Audit.line(self, number: LineNumber) -> Line {
+  @lines.get(number) else Line.in_state(@start_up.states.get(number) else :unmasked)
+}
 
 pub fn Audit.replay(edit self, event: Event) uses nothing {
+  // Time never goes back into the start-up.
+  proved require event.time >= @start() or @latest() < @start()
   claim @history == old @history + [event] and @options() == old @options()
 
-  // An edge is listed as lost, with its line and its time, exactly when an earlier one is waiting.
-  claim if event.action is :edge and edges_held_back(old @history, event.line) >= 1 {
+  // From the start on, an edge is listed as lost, with its line and its time, exactly when an
+  // earlier one is waiting.
+  claim if event.time >= @start()
+      and event.action is :edge
+      and edges_held_back(old @history, event.line) >= 1 {
     @losses.last() is some(loss)
       and loss.line == event.line
       and loss.time == event.time
@@ -229,6 +283,8 @@ pub fn Audit.replay(edit self, event: Event) uses nothing {
   // An edge on an unmasked line is never listed as lost.
   claim if not is_masked_after(old @history, event.line) { @losses == old @losses }
 
+  spec before = @history
+  spec start = @start()
   @history = proof_only(@history + [event])
 
   // An early event isn't reported on, but the mask or the latch that it leaves can lose an edge.
@@ -237,16 +293,37 @@ pub fn Audit.replay(edit self, event: Event) uses nothing {
     return
   }
 
+  proof nothing_before_first_event(before, event.line, start)
+  spec found = @line(event.line)
   edit line = @lines.get_or_insert(event.line, Line.new())
   if not @start_up.is_empty() and @start_up.hand_over(event.line) is some(state) {
+    prove line == Line.new()
     line = Line.in_state(state)
     if edit @details is some(details) { details.carry_over(event.line, state) }
   }
 
-  if edit @details is some(details) { details.note(event, line.state) }
+  prove line == found
+  prove (line.state is not :unmasked) == is_masked_after(before, event.line)
+  prove line.state.full_latch() == full_latch(before, event.line)
+  if edit @details is some(details) {
+    prove are_details_of(details.line(event.line), before, event.line, start)
+    details.note(event, line.state)
+    prove are_details_of(details.line(event.line), before + [event], event.line, start)
+    prove every number: LineNumber {
+      if number != event.line and are_details_of(details.line(number), before, number, start) {
+        are_details_of(details.line(number), before + [event], number, start)
+      }
+    }
+  }
+
   if line.apply(event.action, event.time) is some(cause) {
     @losses.push(Loss { line: event.line, time: event.time, cause })
   }
+
+  prove @lines.values().sum(each => each.edges)
+    == (old @lines).values().sum(each => each.edges) + if event.action is :edge { 1 } else { 0 }
+  prove @lines.values().sum(each => each.lost)
+    == (old @lines).values().sum(each => each.lost) + @losses.size - old @losses.size
 }
 
 pub fn Audit.totals(self) -> Counts {
@@ -256,8 +333,8 @@ pub fn Audit.totals(self) -> Counts {
   claim result.pending == @lines.values().sum(line => line.pending())
   claim result.lost == @lines.values().sum(line => line.lost)
 
-  // The totals account for every edge in the trace once, and for every loss that's listed.
-  claim result.edges == @history.count(event => event.action is :edge)
+  // The totals account for every edge from the start on once, and for every loss that's listed.
+  claim result.edges == @history.count(event => event.action is :edge and event.time >= @start())
   claim result.edges == result.delivered + result.pending + result.lost
   claim result.lost == @losses.size
 

@@ -4,7 +4,7 @@ import cli
 import io
 import logging
 import sockets
-import ./audit { ReportOptions, losses_in }
+import ./audit { ReportOptions, losses_since }
 import ./output
 import ./traces
 import ./watcher
@@ -54,7 +54,11 @@ fn replay(file: cli.File, options: ReportOptions) -> u8 {
         traces.is_verdict_on(contents, options, replayed.verdict)
           and io.printed() == output.text_of(file.text(), replayed.verdict)
           and result == match replayed.verdict {
-            :audited(found) => if losses_in(found.history).is_empty() { 0 } else { 1 }
+            :audited(found) => if losses_since(found.history, options.from else 0).is_empty() {
+              0
+            } else {
+              1
+            }
             :refused(_) => 2
           }
       }

@@ -9,9 +9,12 @@ import ./spans { LossySpan }
 
 // The whole of a report.
 pub spec fn text_of(name: Str, audit: Audit) -> [u8] {
+  opening_text(name, audit.from) + findings_text(audit)
+}
+
+spec fn findings_text(audit: Audit) -> [u8] {
   losses = if audit.details is none { audit.losses[..] } else { [] }
-  opening_text(name, audit.from)
-    + losses.flat_map(loss => loss_text(loss))
+  losses.flat_map(loss => loss_text(loss))
     + audit.lines.keys().sorted().flat_map(number => section_text(audit, number))
     + totals_text(audit.lines.values())
 }
@@ -99,8 +102,15 @@ spec fn counts_text(edges: Int, delivered: Int, pending: Int, lost: Int) -> [u8]
 }
 
 pub proof fn same_events_give_the_same_report(name: Str, first: Audit, second: Audit) {
-  require first.history == second.history and first.options() == second.options()
-  claim text_of(name, first) == text_of(name, second)
+  require first.history == second.history and first.details?.worst == second.details?.worst
+  require first.start() == second.start()
+  claim if first.from == second.from { text_of(name, first) == text_of(name, second) }
+
+  // `--from 0` only adds its row.
+  claim if first.from is none and second.from is some(0) {
+    text_of(name, first) == heading(name).bytes + findings_text(first)
+      and text_of(name, second) == heading(name).bytes + "  from 0\n".bytes + findings_text(first)
+  }
 
   prove every number: LineNumber { first.line(number) == second.line(number) }
   prove if first.details is some(one) and second.details is some(other) {

@@ -2,7 +2,8 @@
 import ./events { Event, LineNumber }
 import ./lines { FullLatch, State }
 
-pub type StartUp { states: Map<LineNumber, State> }
+pub type StartUp { pub readonly states: Map<LineNumber, State> }
+  claim every number: LineNumber { @states.get(number) is not some(:holding(_)) }
 
 pub fn StartUp.new() -> StartUp { StartUp { states: Map() } }
 
