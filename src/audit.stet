@@ -159,6 +159,7 @@ spec fn losses_in(trace: [Event]) -> [Loss] {
 // They're the whole trace's losses, with the same causes, apart from those before `from`.
 pub spec fn losses_since(trace: [Event], from: Time) -> [Loss] {
   claim result == losses_in(trace).filter(loss => loss.time >= from)
+  claim if from == 0 { result == losses_in(trace) }
 
   last = trace.last() else return []
   before = trace[..trace.size - 1]
@@ -218,6 +219,20 @@ pub proof fn listing_hides_nothing(audit: Audit, details: Details, number: LineN
   }
 
   permutation_sum(listed + unlisted, lossy, span => span.losses.count)
+}
+
+// `--from` hides the earlier losses and no others, and never changes how a line ends.
+pub proof fn from_hides_only_early_losses(whole: Audit, later: Audit, number: LineNumber) {
+  require whole.history == later.history and whole.from is none
+  claim later.losses == whole.losses.filter(loss => loss.time >= later.start())
+  claim later.line(number).is_masked() == whole.line(number).is_masked()
+
+  // Nor does an earlier loss show in a span.
+  claim if later.details is some(details) {
+    every span in details.line(number).spans.lossy(details.end) {
+      span.losses.first >= later.start() and span.losses.last >= later.start()
+    }
+  }
 }
 
 // A line is said to need a deeper latch exactly if it lost an edge.

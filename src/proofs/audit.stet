@@ -53,6 +53,8 @@ spec fn edges_in_span(trace: [Event], number: LineNumber, from: Time) -> [Time] 
 
 // The times of those of them that were lost.
 spec fn losses_in_span(trace: [Event], number: LineNumber, from: Time) -> [Time] {
+  claim every time in result { time >= from }
+
   last = trace.last() else return []
   before = trace[..trace.size - 1]
   if not is_masked_after(trace, number) { return [] }
@@ -83,6 +85,8 @@ spec fn finished_spans(trace: [Event], number: LineNumber, from: Time) -> [Perio
 }
 
 spec fn finished_lossy_spans(trace: [Event], number: LineNumber, from: Time) -> [LossySpan] {
+  claim every span in result { span.losses.first >= from and span.losses.last >= from }
+
   last = trace.last() else return []
   before = trace[..trace.size - 1]
   if last.time >= from
