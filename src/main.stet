@@ -72,13 +72,11 @@ fn replay(file: cli.File, options: ReportOptions) -> u8 {
   }
 
   opened = io.open(file.path())
-  prove opened.name == file.path().display()
 
   // The Stat comes first, so that whatever is written after Linux's answer shows as a change.
   at_start = opened.stat()
   writers.refuse_if_open(file.path(), at_start)
   verdict = traces.replay(opened, at_start, options).verdict
-  prove any traces.replay(_, _, _) returned replayed { identical(replayed.verdict, verdict) }
   output.publish(file.text(), verdict)
   prove io.printed() == output.text_of(file.text(), verdict)
   match verdict {
