@@ -317,6 +317,7 @@ pub fn Audit.replay(edit self, event: Event) uses nothing {
     if edit @details is some(details) { details.carry_over(event.line, state) }
   }
 
+  // Whether it's new, carried over or already counted, the line is as the earlier events left it.
   prove line == found
   prove (line.state is not :unmasked) == is_masked_after(before, event.line)
   prove line.state.full_latch() == full_latch(before, event.line)

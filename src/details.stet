@@ -26,7 +26,7 @@ pub fn Details.carry_over(edit self, number: LineNumber, state: State) {
   }
 }
 
-// `state` is the one that the event finds its line in.
+// `state` is the one that the event finds its line in. A call for each event would be slower.
 pub inline fn Details.note(edit self, event: Event, state: State) {
   @end = event.time
   is_masked = state is not :unmasked
