@@ -7,6 +7,7 @@ which line, at what time and why. It runs on Linux, and only ever reads the fold
     out/edge-auditor watch captures       # replays what's in the folder, then each new trace
     out/edge-auditor replay uart.trace    # replays one trace
     out/edge-auditor replay --worst 5 uart.trace   # shows the worst masked spans; watch takes it too
+    out/edge-auditor replay --from 200 uart.trace  # leaves out the start-up; so does watch
 
 ## Traces and reports
 A trace is text with one event to a row, as `TIME EVENT LINE`. The events are `edge`, `mask`,
@@ -83,6 +84,34 @@ Measured: on traces of 50 million events, listing every span takes 1.1 to 1.9 ti
 replay. Every span that lost an edge is kept, whatever N is, so 10 million of them on 1,000 lines take
 1.1 GB of memory, and 12.5 million on one line take 2.5 GB.
 
+## Leaving out a rig's start-up
+With `--from T`, before or after the file or folder, the report covers the events at T or later, and
+its second row is `from T`. T is an unsigned 64-bit number in the trace's own unit, and `watch`
+applies it to every trace. A loss before T isn't reported or logged, and doesn't change the exit code.
+A line with no event at T or later has no row. Times are printed as the trace gives them.
+
+**Each line keeps the mask and the latch that the earlier events left it with,** so a later edge has
+the same fate as without the option. With `--from 100`, this trace:
+
+    0 mask 3
+    10 edge 3      # fills the latch, but is in no count
+    20 edge 3      # lost before T, so left out
+    150 edge 3     # lost
+    160 unmask 3
+
+gets this report:
+
+    trace a.trace
+      from 100
+      lost edge on line 3 at 150: masked since 0, latch full since 10
+      line 3: edges 1, delivered 0, pending 0, lost 1; services 0, ends unmasked
+      total: edges 1, delivered 0, pending 0, lost 1
+
+With `--worst`, the spans and waits that ended before T are left out. One that's under way at T has
+its real start and its whole length, but only the edges and losses from T on, as in
+`masked 0 to 160 (160): edges 1, lost 1`. The latch depth counts the edge that's in the latch at T,
+and no other earlier one.
+
 ## When a trace has landed
 A file in the folder or a subfolder is replayed when its rig closes it or renames it into place, and
 again each time that it's rewritten. Names that begin with `.` or end in `~`, `.tmp` or `.part` are
@@ -100,7 +129,8 @@ memory, or 19 s with every loss logged. A file is read a second time before its 
 see that it hasn't changed, which adds about 0.2 s to that if the file is still in Linux's cache.
 
 ## What's proved
-**For any sequence of events** (src/audit.stet and src/lines.stet):
+**For any sequence of events in time's order** (src/audit.stet and src/lines.stet). With `--from T`,
+the edges that are counted or listed are those at T or later.
 - Each edge is counted as delivered, still pending or lost, and as only one of them.
 - No line holds more than one pending edge.
 - An edge is listed as lost, with its line and its time, exactly when its line is masked and already
@@ -109,10 +139,14 @@ see that it hasn't changed, which adds about 0.2 s to that if the file is still 
   since" is the time of the edge that filled the latch. The line hasn't been unmasked since the one,
   or serviced since the other.
 - Lines start unmasked. Unmasking or servicing a line delivers its pending edge.
+- With `--from T`, the losses are exactly the whole trace's losses at T or later, with the same
+  causes. A line has a row exactly if it has an event at T or later.
 
 **For any trace's details** (src/audit.stet, src/proofs/audit.stet and src/spans.stet):
 - Each line's spans, with their edges and losses, its longest span and wait, and its latch depth are
   the ones that the events give. A line has details exactly if it was ever masked.
+- With `--from T`, they cover the stretch that's described above, and no span has a loss from before
+  T. A line has details exactly if one of its events at T or later masks it or finds it masked.
 - For any N, a line's listed and unlisted losses add up to its `lost`. Each span that lost an edge is
   either listed or counted as not listed, and N are listed if there are that many.
 - The spans are in the order given above, so none that's left out is worse than one that's listed.
@@ -128,15 +162,18 @@ and src/rows.stet):
 **For any report that's written without an error** (src/output.stet and src/report.stet):
 - It has each loss in order, the counts of each line that the trace names, and the totals, and
   nothing else. With `--worst`, it has each line's details in place of the losses. The totals are
-  the sums of the lines, and account for every edge in the trace.
-- The same events, with the same name and the same N or none, give the same report.
+  the sums of the lines, and account for every edge in the trace. With `--from T`, it has the `from`
+  row too, and the losses, lines and edges are those from T on.
+- The same events, with the same name and the same options, give the same report. `--from 0` only
+  adds its row.
 - A refused trace gets its refusal and no part of a report. The wording of that, and of a trace's
   name, is only tested.
 
 For `replay`, these are joined up: once it has read the file and written its output, that output and
-the exit code are the right ones for the file's bytes and its N (src/main.stet). It prints no report
-or refusal for a regular file before it has asked Linux whether a file is open for writing, or if
-the answer was yes. That it asks about the right file, through links and renames, is only tested.
+the exit code are the right ones for the file's bytes and its options (src/main.stet). It prints no
+report or refusal for a regular file before it has asked Linux whether a file is open for writing,
+or if the answer was yes. That it asks about the right file, through links and renames, is only
+tested.
 
 For `watch`, the proofs stop at one look at one file (src/watcher.stet and src/landing.stet). It
 prints a replay's result only after the file was judged to have landed and passed a second reading.
@@ -160,7 +197,9 @@ pipe that's given to `replay` is read only once.
   away behind thousands of other changes, and an overflow of the kernel's queue of changes. Other
   users' files are tested on the fake disk alone.
 - **That the watch stops** when its folder is removed or replaced.
-- **The log,** whose losses are compared with a slow model's, as the report is.
-- **That the watch gives `--worst` to each trace,** and carries nothing over from one to the next.
+- **The log,** whose losses are compared with a slow model's, as the report is. So it's only tested
+  that it has no loss from before T.
+- **That the watch gives `--worst` and `--from` to each trace,** and carries nothing over from one to
+  the next.
 - **The command line, the signals,** and the exit code when a file can't be read or a report can't be
   written.
