@@ -110,7 +110,8 @@ gets this report:
 With `--worst`, the spans and waits that ended before T are left out. One that's under way at T has
 its real start and its whole length, but only the edges and losses from T on, as in
 `masked 0 to 160 (160): edges 1, lost 1`. The latch depth counts the edge that's in the latch at T,
-and no other earlier one.
+and no other earlier one. **So if that span lost edges before T too, a latch of that depth may not be
+enough.** Size a latch from a report without `--from`.
 
 ## When a trace has landed
 A file in the folder or a subfolder is replayed when its rig closes it or renames it into place, and
@@ -129,6 +130,9 @@ memory, or 19 s with every loss logged. A file is read a second time before its 
 see that it hasn't changed, which adds about 0.2 s to that if the file is still in Linux's cache.
 
 ## What's proved
+The proofs say that an answer is right, and not that there will be one. It's only tested that a good
+file doesn't crash the auditor, and isn't mistaken for one that changed or is still being written.
+
 **For any sequence of events in time's order** (src/audit.stet and src/lines.stet). With `--from T`,
 the edges that are counted or listed are those at T or later.
 - Each edge is counted as delivered, still pending or lost, and as only one of them.
@@ -145,13 +149,13 @@ the edges that are counted or listed are those at T or later.
 **For any trace's details** (src/audit.stet, src/proofs/audit.stet and src/spans.stet):
 - Each line's spans, with their edges and losses, its longest span and wait, and its latch depth are
   the ones that the events give. A line has details exactly if it was ever masked.
-- With `--from T`, they cover the stretch that's described above, and no span has a loss from before
-  T. A line has details exactly if one of its events at T or later masks it or finds it masked.
+- With `--from T`, spans and waits that ended before T are left out, and no span has a loss from
+  before T. A line has details exactly if one of its events at T or later masks it or finds it masked.
 - For any N, a line's listed and unlisted losses add up to its `lost`. Each span that lost an edge is
   either listed or counted as not listed, and N are listed if there are that many.
-- The spans are in the order given above, so none that's left out is worse than one that's listed.
-- The depth needed is above 1 exactly if the line lost an edge. That a latch of that depth is the
-  smallest that would have lost none is only tested.
+- The spans are listed worst first, and none that's left out is worse than one that's listed.
+- The depth needed is above 1 exactly if the line lost an edge. That it's the smallest latch that would
+  have lost none is only tested, and with `--from` it can be too small.
 
 **For any file's bytes,** if they don't change while they're read (src/traces.stet, src/replayer.stet
 and src/rows.stet):
@@ -169,19 +173,25 @@ and src/rows.stet):
 - A refused trace gets its refusal and no part of a report. The wording of that, and of a trace's
   name, is only tested.
 
-For `replay`, these are joined up: once it has read the file and written its output, that output and
-the exit code are the right ones for the file's bytes and its options (src/main.stet). It prints no
-report or refusal for a regular file before it has asked Linux whether a file is open for writing,
-or if the answer was yes. That it asks about the right file, through links and renames, is only
-tested.
+**For `replay`** (src/main.stet):
+- Once it has read the file and written its output, that output and the exit code are the right ones
+  for the file's bytes, T and N. Reading T and N from the command line is only tested.
+- It asks Linux whether a regular file is open for writing before it prints a report or a refusal,
+  and prints neither if the answer is yes. That it asks about the right file, through links and
+  renames, is only tested.
 
-For `watch`, the proofs stop at one look at one file (src/watcher.stet and src/landing.stet). It
-prints a replay's result only after the file was judged to have landed and passed a second reading.
-It records a file as reported only if it printed that, or the file passed as the one that it had
-reported. It prints no replay's result before it has asked Linux whether that name is open for
-writing, or if the answer was yes. The rule for landing has no wait for a trace that was closed or
-moved in, and that Linux says nobody has open. That the name still led to the same file, what that
-rule is told, the other waits, and the second reading itself are only tested.
+**For `watch`,** the proofs cover only what it does with one file that it has already found
+(src/watcher.stet and src/landing.stet):
+- It asks Linux whether that name is open for writing before it prints a replay's result, and prints
+  none if the answer is yes.
+- It prints that result only after it has judged the trace finished, and read it a second time.
+- It remembers a trace as reported only if it has printed its result, or has judged it the same as
+  the last one that it reported under that name.
+- A trace is judged finished with no wait if it was closed or moved in, and Linux says that nobody is
+  writing it.
+
+It's only tested that the watch sees those closes and moves, waits long enough in other cases, and
+notices a file that's changed or replaced in the meantime.
 
 ## What's checked at run time
 Both commands check each file for a change during its replay, by its size, its time and a 64-bit
