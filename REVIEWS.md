@@ -103,3 +103,91 @@ Or:
    million tries. Reopening each of 3,000 new traces once never did.
 
 Known limits 1, 3 and 4 were tried too, and miss a trace as NOTES.md says. They're already accepted.
+
+## 2027-01-07, second review, of commit b0c8e1b
+Two more bugs, both in `watch`, and none in `replay`. The code is as it was for the review above, so
+its four bugs are still open.
+
+### What was tried
+- Unreadable files and subfolders, and files of another owner. The auditor ran as root with no
+  capabilities, so that modes and owners applied to it.
+- Rigs that write without a pause, in folders of 100 to 300,000 traces.
+- About 800 random runs against the real kernel, in which nested subfolders were made, renamed,
+  swapped, moved in and out, and removed, some behind an overflow. Each trace that was left had the
+  last report under its name, and each subfolder was still watched.
+- Traces that come by `cp -a`, `cp -al`, `install`, `git clone`, a zip file, Python's `shutil` and `mv`
+  from another disk. Subfolders 1,900 deep, and odd names for the folder and its subfolders.
+- Failed listings and watches (by `strace`), a lease on a trace, closed and full outputs, both outputs
+  in one pipe, and bad values of `LOG_LEVEL`. Memory and descriptors don't grow over large traces.
+- Rule 15, on 11 shapes of 50 million events: `--worst` took at most 2.1 times as long. Rule 19: a
+  replay without `--from` runs up to 4% fewer instructions than before that ticket.
+- Not tried: mounts, and running as another user.
+
+### Bugs
+Each begins with this, in an empty folder:
+
+    bad() { printf '1 mask 3\n2 edge 3\n3 edge 3\n' > $1; }   # loses an edge
+
+**5. A subfolder that's made while its parent can't be read is still not watched once it can be.** Here
+the rig's folder is private for a second. Run it as root.
+
+    mkdir -p cap/rig; chown 12345:12345 cap/rig
+    setpriv --bounding-set=-all --inh-caps=-all edge-auditor watch cap > out 2> log &
+    sleep 1
+    chmod 700 cap/rig; mkdir cap/rig/run; bad cap/rig/run/a; sleep 1
+    chmod 755 cap/rig; sleep 1
+    bad cap/rig/run/b; bad cap/rig/c
+
+- Right: reports for `rig/run/a`, `rig/run/b` and `rig/c`. NOTES.md says that an unreadable subfolder's
+  "traces are replayed once its mode allows that". `b` lands when everything is readable, so rule 6
+  covers it, and no known limit fits.
+- Seen: only `rig/c` has a report, in 3 tries of 3, one of which waited 70 s. The log has one
+  `can't read a subfolder` for `rig/run`, from before the mode was put right, and nothing about `a` or
+  `b`. So the fault looks mended, while each later trace in or below `rig/run` is missed in silence.
+  `chmod 755 cap/rig/run`, which leaves its mode as it was, brings both reports.
+- The same happens to a subfolder that's renamed while its parent can't be read, and to an unreadable
+  one whose own mode is put right before its parent's.
+
+**6. In a large folder with two busy rigs, one long replay makes every later report up to a minute
+late, until the rigs stop.**
+
+    python3 -c 'import os
+    for run in range(30000):
+        os.makedirs(f"cap/{run}")
+        for t in range(10): open(f"cap/{run}/{t}", "w").write("1 edge 3\n")'
+    edge-auditor watch cap > out 2> log &
+    until [ $(grep -c total out) = 300000 ]; do sleep 1; done
+    for r in 1 2; do timeout 330 bash -c 'while :; do echo 1 edge 1; done' > cap/rig$r.part & done
+    probe() { s=$SECONDS; bad cap/$1; until grep -q "^trace $1" out; do sleep 0.2; done; echo $((SECONDS-s)); }
+    sleep 3; probe before
+    yes '1 edge 1' | head -n 30000000 > long; ln long cap/long
+    until grep -q '^trace long' out; do sleep 1; done; sleep 5
+    probe t1; probe t2
+
+- Right: once `long` has its report, a three-row trace gets one within a few seconds. SPEC.md says "as
+  soon as it appears", and the watch kept up with the same rigs in the same folder before `long`.
+- Seen: under 1 s for `before`, and then 54, 58, 42 and 57 s for four traces in turn. The log had
+  `the system dropped some changes` 116 times in about four minutes. A trace that was archived 20 s
+  after its close got no report, only the warning that it was gone. When the rigs stopped, the delay
+  went back to under 1 s.
+- Each rig wrote about 150,000 rows a second, a row to a write. With 100,000 traces, the delay was 17
+  to 19 s in 10,000 subfolders, and 6 to 11 s in 1,000. With 10,000 traces, or one rig, it was 0.2 s
+  at most.
+
+### For the owner to decide
+6. **A copy that sets the time after its close can look like a lost trace.** Of 300 traces that came by
+   Python's `shutil.copy2`, 5 ms apart, 21 to 26 got `a trace changed before it could be replayed`.
+   No byte had changed, and each had its one right report. Should a new time alone give that warning?
+7. **The watch ends for causes that README.md doesn't list.** It exits with 2 if the folder itself is
+   unreadable for a moment, or if Linux has no watch left for a new subfolder. The second is logged as
+   `too many files are open`, which points to the wrong limit (it's `fs.inotify.max_user_watches`).
+8. **Another program's write lease on one trace holds up the whole watch,** with nothing in the log,
+   while that program keeps it. `replay` waits too. A file server may hold such a lease.
+9. **Names that aren't UTF-8 can share a heading.** Traces named `r\xe8` and `r\xe9`, one clean and one
+   not, both print as `trace r�`. The log does tell them apart.
+10. **A running capture can exit with 0,** as README.md warns. That was seen for a file of another owner,
+    and for `replay /dev/stdin < t`. The log doesn't say that Linux couldn't be asked. Should it? The
+    watch also gave a partial report of another owner's open trace, after a `touch` or a rename.
+
+Known limit 2 was tried too. It begins a few bytes sooner than NOTES.md says: below `cap`, a subfolder
+with a path of 4,088 bytes was watched, and one of 4,090 wasn't.
