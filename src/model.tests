@@ -134,26 +134,22 @@ pub fn waits(trace: [Event], number: LineNumber, from: Time = 0) -> List<Stretch
   found
 }
 
-// Returns the smallest latch that would have lost no edge, by trying each in turn. Of the edges
-// before `from`, it only has to hold one that's still waiting then.
+// Returns the smallest latch that would have lost no edge from that time on, by trying each in turn.
+// It's 0 only if the line has no wait to report.
 pub fn depth_needed(trace: [Event], number: LineNumber, from: Time = 0) -> Int {
-  waiting = waits(trace, number, from).map(wait => wait.at)
-  var kept = List<Event>()
-  for at, event in trace {
-    if event.action is not :edge or event.time >= from or waiting.has(at) { kept.push(event) }
-  }
+  if waits(trace, number, from).is_empty() { return 0 }
 
-  var depth = 0
-  while loses_an_edge(kept, number, depth) { depth += 1 }
+  var depth = 1
+  while loses_an_edge(trace, number, from, depth) { depth += 1 }
   depth
 }
 
-fn loses_an_edge(trace: [Event], number: LineNumber, depth: Int) -> Bool {
+fn loses_an_edge(trace: [Event], number: LineNumber, from: Time, depth: Int) -> Bool {
   var room = depth
   for at, event in trace {
     if event.line == number and event.action is :unmask | :service { room = depth }
-    if is_masked_edge(trace, at, number) { room -= 1 }
-    if room < 0 { return true }
+    if not is_masked_edge(trace, at, number) { continue }
+    if room > 0 { room -= 1 } else if event.time >= from { return true }
   }
 
   false

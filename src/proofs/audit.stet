@@ -153,3 +153,14 @@ spec fn most_held_back(trace: [Event], number: LineNumber, from: Time) -> Int {
   if last.line != number or last.time < from { return earlier }
   max(earlier, max(edges_to_hold(before, number, from), edges_to_hold(trace, number, from)))
 }
+
+proof fn only_a_shallower_latch_loses(trace: [Event], number: LineNumber, from: Time, depth: Int) {
+  require depth >= 1
+  claim edges_in_latch(trace, number, depth) == min(edges_held_back(trace, number), depth)
+  claim would_lose_an_edge(trace, number, from, depth)
+    == (depth < depth_needed(trace, number, from))
+
+  if trace.size > 0 {
+    only_a_shallower_latch_loses(trace[..trace.size - 1], number, from, depth)
+  }
+}
