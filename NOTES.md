@@ -1,15 +1,7 @@
 # Notes
 
 ## Open questions about the spec
-1. **Should a line's mask and latch carry over `--from T`?** The ticket says that events before T are
-   left out, and none of its cases has a line that's masked at T. If they weren't replayed, that line
-   would look unmasked, and an edge that it lost after T would be called delivered, against rule 2.
-   So they're replayed, and only left out of the report. With `0 mask 3`, `10 edge 3`, `150 edge 3`
-   and `--from 100`, the edge at 150 is lost, "masked since 0, latch full since 10". The edge at 10
-   is in no count, so the row has `edges 1, delivered 0, pending 0, lost 1`.
-2. **Should a span or a wait that's under way at T be cut at T?** It isn't: it has its real start and
-   its whole length, since times are printed as the trace gives them. Only its edges and losses are
-   counted from T. So one that began in the start-up can be a line's longest.
+None.
 
 ## Rules that must always hold
 1. Every edge is counted once: as delivered, as still pending at the end, or as lost. With
@@ -36,10 +28,12 @@
 14. No span that's left out is worse than one that's listed for its line.
 15. Without `--worst`, the spans cost no time. With it, 50 million events take no more than about
     twice as long, however large N is.
-16. With `--from T`, no loss from before T shows in the report, the log or the exit code.
+16. With `--from T`, no loss from before T shows in the report, the log or the exit code. Counting
+    it in a later edge's latch depth isn't showing it.
 17. `--from T` changes no edge's fate: each loss at T or later is reported as it is without it.
 18. `--from 0` gives the same report as no `--from`, with the `from` row added.
 19. Without `--from`, the option costs no time.
+20. A latch of the reported depth would have lost no edge that the report covers.
 
 ### Known limits of rule 6
 In each of these a trace is missed in silence. The owner has accepted all five.
@@ -60,8 +54,6 @@ In each of these a trace is missed in silence. The owner has accepted all five.
   as a trace's numbers are. If one is given twice, both values are checked, and the last one counts.
 - With `--from T`, a bad row before T still refuses the trace.
 - A span or a wait that ends exactly at T is in the details, since the event that ends it is at T.
-- With `--from T`, the latch depth counts the edge that's in the latch at T, but none that was lost
-  before T.
 - Spans that begin at the same time are still separate, and a span or a wait may have a length of 0.
 - An empty trace, or one with only a byte-order mark, gets a report of zeros.
 - A refusal names the first bad row. For a last row with no newline, the reason is that the trace may

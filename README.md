@@ -109,9 +109,15 @@ gets this report:
 
 With `--worst`, the spans and waits that ended before T are left out. One that's under way at T has
 its real start and its whole length, but only the edges and losses from T on, as in
-`masked 0 to 160 (160): edges 1, lost 1`. The latch depth counts the edge that's in the latch at T,
-and no other earlier one. **So if that span lost edges before T too, a latch of that depth may not be
-enough.** Size a latch from a report without `--from`.
+`masked 0 to 160 (160): edges 1, lost 1`. So the start-up can still be a line's longest span or
+wait, and hide a later one's length.
+
+The latch depth is that of the smallest latch that would have lost no edge at T or later, and at least
+1. An edge from T on counts with all the edges since its latch was last cleared, even those before T,
+so the trace above needs 3.
+
+An edge from before T is in no count, so a line whose latch is full at the end can say `pending 0`.
+One that's stuck masked since the start-up, with no later event, doesn't show at all.
 
 ## When a trace has landed
 A file in the folder or a subfolder is replayed when its rig closes it or renames it into place, and
@@ -154,8 +160,8 @@ the edges that are counted or listed are those at T or later.
 - For any N, a line's listed and unlisted losses add up to its `lost`. Each span that lost an edge is
   either listed or counted as not listed, and N are listed if there are that many.
 - The spans are listed worst first, and none that's left out is worse than one that's listed.
-- The depth needed is above 1 exactly if the line lost an edge. That it's the smallest latch that would
-  have lost none is only tested, and with `--from` it can be too small.
+- A latch of the depth needed would have lost no edge that the report covers, and any smaller one
+  would have lost one. So the depth is above 1 exactly if the line lost an edge.
 
 **For any file's bytes,** if they don't change while they're read (src/traces.stet, src/replayer.stet
 and src/rows.stet):

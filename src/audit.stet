@@ -70,7 +70,14 @@ pub type Audit {
 
   // No line is in both places, and none is counted until the start-up is over.
   claim every number: LineNumber {
-    if @lines.has(number) { not @start_up.states.has(number) and @latest() >= @start() }
+    if @lines.has(number) { not @start_up.lines.has(number) and @latest() >= @start() }
+  }
+
+  // Until then, the start-up knows how many edges each line is holding back.
+  claim every number: LineNumber {
+    if not @lines.has(number) {
+      @start_up.line(number).held_back == edges_held_back(@history, number)
+    }
   }
 
   // Between them, the lines have all of those edges and all of the listed losses.
@@ -308,7 +315,7 @@ pub spec fn Audit.latest(self) -> Time { @history.last()?.time else 0 }
 
 // A line with no event since the start is as the start-up left it.
 pub spec fn Audit.line(self, number: LineNumber) -> Line {
-  @lines.get(number) else Line.in_state(@start_up.states.get(number) else :unmasked)
+  @lines.get(number) else Line.in_state(@start_up.line(number).state)
 }
 
 pub fn Audit.replay(edit self, event: Event) uses nothing {
@@ -345,10 +352,10 @@ pub fn Audit.replay(edit self, event: Event) uses nothing {
   proof nothing_before_first_event(before, event.line, start)
   spec found = @line(event.line)
   edit line = @lines.get_or_insert(event.line, Line.new())
-  if not @start_up.is_empty() and @start_up.hand_over(event.line) is some(state) {
+  if not @start_up.is_empty() and @start_up.hand_over(event.line) is some(early) {
     prove line == Line.new()
-    line = Line.in_state(state)
-    if edit @details is some(details) { details.carry_over(event.line, state) }
+    line = Line.in_state(early.state)
+    if edit @details is some(details) { details.carry_over(event.line, early) }
   }
 
   // Whether it's new, carried over or already counted, the line is as the earlier events left it.

@@ -2,6 +2,7 @@
 import ./events { Event, LineNumber, Time }
 import ./lines { State }
 import ./spans { LossySpan, Spans }
+import ./start_up { EarlyLine }
 import ./waits { Waits }
 
 pub data LineDetails { spans: Spans = Spans.new(), waits: Waits = Waits.new() }
@@ -15,13 +16,13 @@ pub type Details {
 pub fn Details.new(worst: u64) -> Details { Details { worst, lines: Map(), end: 0 } }
 
 // A span or a wait that's under way when a line's details begin keeps the time that it began.
-pub fn Details.carry_over(edit self, number: LineNumber, state: State) {
-  @lines[number] = match state {
+pub fn Details.carry_over(edit self, number: LineNumber, early: EarlyLine) {
+  @lines[number] = match early.state {
     :unmasked => return
     :masked(since) => LineDetails { spans: Spans.open_since(since) }
     :holding(latch) | :holding_uncounted(latch) => LineDetails {
       spans: Spans.open_since(latch.masked_since),
-      waits: Waits.open_since(latch.pending_since),
+      waits: Waits.open_since(latch.pending_since, early.held_back),
     }
   }
 }

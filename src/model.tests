@@ -134,8 +134,8 @@ pub fn waits(trace: [Event], number: LineNumber, from: Time = 0) -> List<Stretch
   found
 }
 
-// Returns the smallest latch that would have lost no edge from that time on, by trying each in turn.
-// It's 0 only if the line has no wait to report.
+// Returns the smallest latch that would have lost no edge from that time on, by trying each in
+// turn. It's 0 only if the line has no wait to report.
 pub fn depth_needed(trace: [Event], number: LineNumber, from: Time = 0) -> Int {
   if waits(trace, number, from).is_empty() { return 0 }
 

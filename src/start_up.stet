@@ -1,29 +1,37 @@
-// The masks and latches that the events before `--from` leave behind. Nothing is counted here.
+// The masks and latches that the events before `--from` leave behind.
 import ./events { Event, LineNumber }
 import ./lines { FullLatch, State }
 
-pub type StartUp { pub readonly states: Map<LineNumber, State> }
-  claim every number: LineNumber { @states.get(number) is not some(:holding(_)) }
-
-pub fn StartUp.new() -> StartUp { StartUp { states: Map() } }
-
-pub fn StartUp.is_empty(self) -> Bool { @states.is_empty() }
-
-pub fn StartUp.note(edit self, event: Event) {
-  edit state = @states.get_or_insert(event.line, :unmasked)
-  state = state_after(state, event)
+pub data EarlyLine {
+  state: State = :unmasked,
+  held_back: Size = 0,  // the edges that a latch with no limit would hold
 }
 
-fn state_after(state: State, event: Event) -> State {
-  match (state, event.action) {
-    (_, :unmask) => :unmasked
-    (:unmasked, :mask) => :masked(event.time)
-    (:masked(since), :edge) =>
-      :holding_uncounted(FullLatch { masked_since: since, pending_since: event.time })
-    (:holding_uncounted(latch), :service) => :masked(latch.masked_since)
-    else => state
+pub type StartUp { pub readonly lines: Map<LineNumber, EarlyLine> }
+  claim every number: LineNumber { @lines.get(number)?.state is not some(:holding(_)) }
+
+pub fn StartUp.new() -> StartUp { StartUp { lines: Map() } }
+
+pub fn StartUp.is_empty(self) -> Bool { @lines.is_empty() }
+
+pub spec fn StartUp.line(self, number: LineNumber) -> EarlyLine {
+  @lines.get(number) else EarlyLine {}
+}
+
+pub fn StartUp.note(edit self, event: Event) {
+  edit line = @lines.get_or_insert(event.line, EarlyLine {})
+  match (line.state, event.action) {
+    (_, :unmask) => line = EarlyLine {}
+    (:unmasked, :mask) => line.state = :masked(event.time)
+    (:masked(since), :edge) => {
+      latch = FullLatch { masked_since: since, pending_since: event.time }
+      line = EarlyLine { state: :holding_uncounted(latch), held_back: 1 }
+    }
+    (:holding_uncounted(_), :edge) => line.held_back += 1
+    (:holding_uncounted(latch), :service) => line = EarlyLine { state: :masked(latch.masked_since) }
+    else => {}
   }
 }
 
-// Returns the state that the start-up left a line in, and forgets the line.
-pub fn StartUp.hand_over(edit self, number: LineNumber) -> State? { @states.swap_remove(number) }
+// Returns a line as the start-up left it, and forgets it.
+pub fn StartUp.hand_over(edit self, number: LineNumber) -> EarlyLine? { @lines.swap_remove(number) }

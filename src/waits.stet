@@ -5,14 +5,17 @@ import ./periods { Period }
 
 pub type Waits {
   pub readonly held_back: Size = 0,     // the edges that a latch with no limit would hold now
-  pub readonly depth_needed: Size = 0,  // the most that it has ever held
+  pub readonly depth_needed: Size = 0,  // the most that it has held after an edge that's counted
   pub readonly since: Time? = none,     // when the open wait began
   pub readonly longest_finished: Period? = none,
 }
 
 pub fn Waits.new() -> Waits { Waits {} }
 
-pub fn Waits.open_since(since: Time) -> Waits { Waits { held_back: 1, depth_needed: 1, since } }
+// Edges that aren't counted need only a depth of 1, but they take up room until they're delivered.
+pub fn Waits.open_since(since: Time, held_back: Size) -> Waits {
+  Waits { held_back, depth_needed: 1, since }
+}
 
 pub fn Waits.note(edit self, action: Action, time: Time, is_masked: Bool) {
   match action {

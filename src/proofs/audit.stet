@@ -11,7 +11,7 @@ spec fn are_details_of(line: LineDetails, trace: [Event], number: LineNumber, fr
     and line.spans.count == finished.size + if is_masked_after(trace, number) { 1 } else { 0 }
     and line.spans.longest_finished == longest_of(finished)
     and line.spans.finished_lossy == finished_lossy_spans(trace, number, from)
-    and line.waits.held_back == edges_to_hold(trace, number, from)
+    and line.waits.held_back == edges_held_back(trace, number)
     and line.waits.depth_needed == depth_needed(trace, number, from)
     and line.waits.since == full_latch(trace, number)?.pending_since
     and line.waits.longest_finished == longest_of(finished_waits(trace, number, from))
@@ -25,7 +25,6 @@ proof fn nothing_before_first_event(trace: [Event], number: LineNumber, from: Ti
       and finished_spans(trace, number, from).is_empty()
       and finished_lossy_spans(trace, number, from).is_empty()
       and finished_waits(trace, number, from).is_empty()
-      and edges_to_hold(trace, number, from) == min(edges_held_back(trace, number), 1)
       and most_held_back(trace, number, from) == 0
   }
 
@@ -126,32 +125,21 @@ spec fn longest_of(all: [Period]) -> Period? {
   periods.longer(longest_of(all[..all.size - 1]), last)
 }
 
-// The edges that a line is holding back, without those that it lost before `from`.
-spec fn edges_to_hold(trace: [Event], number: LineNumber, from: Time) -> Int {
-  claim min(edges_held_back(trace, number), 1) <= result <= edges_held_back(trace, number)
-  claim if from == 0 { result == edges_held_back(trace, number) }
-
-  last = trace.last() else return 0
-  before = trace[..trace.size - 1]
-  if edges_held_back(trace, number) <= 1 { return edges_held_back(trace, number) }
-  is_lost = is_on(last, :edge, number) and last.time >= from
-  edges_to_hold(before, number, from) + if is_lost { 1 } else { 0 }
-}
-
 spec fn depth_needed(trace: [Event], number: LineNumber, from: Time) -> Int {
-  max(most_held_back(trace, number, from), edges_to_hold(trace, number, from))
+  max(most_held_back(trace, number, from), min(edges_held_back(trace, number), 1))
 }
 
-// The most that any of a line's events found it holding back, or left it holding back.
+// The most that any of a line's edges left it holding back, including those from before `from`. Any
+// other event that finds an edge waiting counts as 1.
 spec fn most_held_back(trace: [Event], number: LineNumber, from: Time) -> Int {
   claim result >= 0
-  claim if edges_to_hold(trace, number, from) > 1 { result >= edges_to_hold(trace, number, from) }
 
   last = trace.last() else return 0
   before = trace[..trace.size - 1]
   earlier = most_held_back(before, number, from)
   if last.line != number or last.time < from { return earlier }
-  max(earlier, max(edges_to_hold(before, number, from), edges_to_hold(trace, number, from)))
+  if last.action is :edge { return max(earlier, edges_held_back(trace, number)) }
+  max(earlier, min(edges_held_back(before, number), 1))
 }
 
 proof fn only_a_shallower_latch_loses(trace: [Event], number: LineNumber, from: Time, depth: Int) {
