@@ -1001,3 +1001,56 @@ test "no run is logged if it's cleared away after its report, however that's don
   is_new = run.place is :temporary and run.ending is :renamed_and_removed
   expect is_new or folder_warnings().is_empty()
 }
+
+// Returns the name in each warning that a trace was gone or changed.
+fn trace_warnings() -> List<Text> {
+  Log.lines
+    .filter(line => line.contains("before it could be replayed"))
+    .map(line => copy line.split('"').get(1) else "")
+}
+
+fn archive(path: Str, to: Str) {
+  must(() => io.Folder.open_to_edit(".").rename("in/{path}", to, durable: false))
+}
+
+fn make_folder(path: Str) {
+  must(() => io.Folder.open_to_edit("in").make_folders(path, durable: false))
+}
+
+fn link(name: Str, trace: Str) {
+  must(() => {
+    io.save("spare", trace, durable: false)
+    file_details.make_hard_link_in(io.Folder.open_to_edit("."), "spare", "in/{name}")
+  })
+}
+
+test "a new subfolder's trace that's taken away is logged, though its name had a report" {
+  make_folder("current")
+  watch_while(() => {
+    land("current/t", edges(1))
+    pause(1s)
+    behind_a_long_trace(() => {
+      archive("current", "run1")
+      make_folder("current")
+      land("current/t", edges(2))
+    })
+
+    archive("current", "run2")
+  })
+
+  expect reports() == "current/t=1 first=0 second=0" and trace_warnings() == ["current/t"]
+}
+
+test "a hard link that's removed before its turn is logged, though its name had a report" {
+  watch_while(() => {
+    land("t", edges(1))
+    pause(1s)
+    while_busy(() => must(() => {
+      io.remove("in/t", durable: false)
+      link("t", edges(2))
+      io.remove("in/t", durable: false)
+    }))
+  })
+
+  expect reports() == "t=1 busy=0" and trace_warnings() == ["t"]
+}
