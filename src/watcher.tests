@@ -1054,3 +1054,63 @@ test "a hard link that's removed before its turn is logged, though its name had 
 
   expect reports() == "t=1 busy=0" and trace_warnings() == ["t"]
 }
+
+// The ways in which a trace can come to be run/t, and stop being it.
+type Coming = closed | moved_in | linked | in_new_folder | in_folder_moved_in
+type Going = removed | moved_out | folder_removed | folder_moved_out | folder_hidden
+
+// Each trace is told from the others by its number of edges. A new folder replaces any old one.
+fn come(how: Coming, number: Int) {
+  must(() => {
+    here = io.Folder.open_to_edit(".")
+    if how is :in_new_folder | :in_folder_moved_in and here.exists("in/run") {
+      archive("run", "replaced{number}")
+    }
+
+    if how is not :in_folder_moved_in { make_folder("run") }
+    match how {
+      :closed | :in_new_folder => land("run/t", edges(number))
+      :moved_in => {
+        here.save("staged", edges(number), durable: false)
+        here.rename("staged", "in/run/t", durable: false)
+      }
+      :linked => {
+        here.remove("in/run/t", durable: false)
+        link("run/t", edges(number))
+      }
+      :in_folder_moved_in => {
+        here.make_folders("staged", durable: false)
+        here.save("staged/t", edges(number), durable: false)
+        here.rename("staged", "in/run", durable: false)
+      }
+    }
+  })
+}
+
+fn go(how: Going, number: Int) {
+  match how {
+    :removed => must(() => io.remove("in/run/t", durable: false))
+    :moved_out => archive("run/t", "archived{number}")
+    :folder_removed => must(() => io.remove_tree("in/run", durable: false))
+    :folder_moved_out => archive("run", "archived{number}")
+    :folder_hidden => archive("run", "in/.archived{number}")
+  }
+}
+
+fn has_report(number: Int) -> Bool { reports().split(' ').has("run/t={number}") }
+
+test "a trace that goes before its turn is logged, however it came and whatever had its name" {
+  had_report = each(true, false)
+  coming = each(Coming.all)
+  going = each(Going.all)
+  make_folder("run")
+  watch_while(() => {
+    if had_report { come(:closed, 1) }
+    pause(1s)
+    behind_a_long_trace(() => come(coming, 2))
+    go(going, 2)
+  })
+
+  expect has_report(1) == had_report and not has_report(2)
+  expect trace_warnings() == ["run/t"]
+}
