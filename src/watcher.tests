@@ -17,10 +17,28 @@ with Fs, Disk, Disks, FileInfo, FileControl = disk_with_folder(),
 
 fn pause(time: Duration) { _ = tasks.sleep(time) }
 
+// Keeps the watch busy with a trace's report, for as long as held/ has a file of that name.
+type SlowReader {}
+
+SlowReader is Stdout {
+  fn write(self, data: [u8]) { Stdout.write(data) }
+
+  fn flush(self) -> Stdout.flush { Stdout.flush() }
+
+  fn write_unbuffered(self, data: [u8], more_ms: Int) -> Stdout.write_unbuffered {
+    written = Stdout.write_unbuffered(data, more_ms)
+    heading = data.cut('\n').0.utf8_lossy()
+    while Fs.files.has(heading.replace("trace ", "held/")) { pause(1ms) }
+    written
+  }
+}
+
 // Watches until the rigs are done.
 fn watch_while(rigs: concurrent fn()) {
   tasks.cancel_when(
-    () => watch("in"),
+    () => {
+      with Stdout = SlowReader {} { watch("in") }
+    },
     () => {
       pause(1s)
       rigs()
@@ -654,30 +672,48 @@ fn give_to_another_user(paths: [Str], contents: Str) {
 // Takes many reads, and has no edges.
 fn long_comment() -> Text { "#".repeat(2_000_000) + "\n" }
 
-fn wait_for_reads(count: Int) {
-  before = reads()
-  while reads() < before + count { _ = tasks.yield_now() }
+// Lands a trace with no edges, whose report the watch can't finish until `release`.
+fn land_slow(name: Str) {
+  Fs.files["held/{name}"] = []
+  land("{name}.part", "# slow\n")
+  must(() => io.rename("in/{name}.part", "in/{name}", durable: false))
 }
 
-// Returns when the watch has heard what the rigs did, and is busy with a trace that came before it.
-fn behind_a_long_trace(rigs: fn()) {
-  for name in ["first", "second"] { land("{name}.part", long_comment()) }
-  must(() => io.rename("in/first.part", "in/first", durable: false))
-  wait_for_reads(2)
-  must(() => io.rename("in/second.part", "in/second", durable: false))
+fn wait_until_busy_with(name: Str) {
+  while not reports().ends_with("{name}=0") { pause(1ms) }
+}
+
+fn release(name: Str) { must(() => io.remove("held/{name}", durable: false)) }
+
+// When `later` runs, the watch has heard what `rigs` did, and is busy with a trace that came
+// before.
+fn behind_a_long_trace(rigs: fn(), later: fn()) {
+  land_slow("first")
+  wait_until_busy_with("first")
+  land_slow("second")
   rigs()
-  while not reports().contains("first=") { _ = tasks.yield_now() }
-  wait_for_reads(2)
+  release("first")
+  wait_until_busy_with("second")
+  later()
+  release("second")
 }
 
 test "another user's trace that's begun again before its turn waits for the new close" {
   give_to_another_user(["in/a"], "# old\n")
   watch_while(() => must(() => {
     pause(2s)
-    behind_a_long_trace(() => land("a", edges(2)))
-    file = io.Folder.open_to_edit("in").open_to_write("a")
-    file.resize(0)
-    file.add(edges(1))
+    var reopened: io.File? = none
+    behind_a_long_trace(
+      () => land("a", edges(2)),
+      () => must(() => {
+        begun = io.Folder.open_to_edit("in").open_to_write("a")
+        begun.resize(0)
+        begun.add(edges(1))
+        reopened = begun
+      }),
+    )
+
+    file = take reopened else panic("it was opened")
     pause(10s)
     file.add(edges(2))
     file.close()
@@ -784,12 +820,13 @@ test "a trace that's overwritten before its turn is logged, however the later on
   is_moved_in = each(true, false)
   land("a.part", edges(2))
   watch_while(() => {
-    behind_a_long_trace(() => {
-      land("a", edges(1))
-      if is_heard_first { overwrite_a(is_moved_in) }
-    })
-
-    if not is_heard_first { overwrite_a(is_moved_in) }
+    behind_a_long_trace(
+      () => {
+        land("a", edges(1))
+        if is_heard_first { overwrite_a(is_moved_in) }
+      },
+      () => if not is_heard_first { overwrite_a(is_moved_in) },
+    )
   })
 
   expect reports() == "first=0 second=0 a=2" and overwrites_logged() == 1
@@ -838,12 +875,10 @@ test "a trace that's cut short is refused, and gets its report once it's whole" 
 
 // The watch reads no changes until the rigs are done.
 fn while_busy(rigs: fn()) {
-  before = reports()
-  land("busy.part", long_comment())
-  must(() => io.rename("in/busy.part", "in/busy", durable: false))
-  wait_for_reads(2)
+  land_slow("busy")
+  wait_until_busy_with("busy")
   rigs()
-  expect reports() == before
+  release("busy")
 }
 
 fn folder_warnings() -> List<Text> {
@@ -1029,13 +1064,14 @@ test "a new subfolder's trace that's taken away is logged, though its name had a
   watch_while(() => {
     land("current/t", edges(1))
     pause(1s)
-    behind_a_long_trace(() => {
-      archive("current", "run1")
-      make_folder("current")
-      land("current/t", edges(2))
-    })
-
-    archive("current", "run2")
+    behind_a_long_trace(
+      () => {
+        archive("current", "run1")
+        make_folder("current")
+        land("current/t", edges(2))
+      },
+      () => archive("current", "run2"),
+    )
   })
 
   expect reports() == "current/t=1 first=0 second=0" and trace_warnings() == ["current/t"]
@@ -1107,8 +1143,7 @@ test "a trace that goes before its turn is logged, however it came and whatever 
   watch_while(() => {
     if had_report { come(:closed, 1) }
     pause(1s)
-    behind_a_long_trace(() => come(coming, 2))
-    go(going, 2)
+    behind_a_long_trace(() => come(coming, 2), () => go(going, 2))
   })
 
   expect has_report(1) == had_report and not has_report(2)
