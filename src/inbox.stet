@@ -20,6 +20,7 @@ pub data Version {
 pub data Arrival {
   sign: Sign,
   look_at: MonotonicTime,
+  is_owed: Bool = false,  // whether a trace came, so that a report or a warning has to follow
   last_seen: Sighting? = none,
   has_new_contents: Bool = false,  // as announced since the last look
   // These keep a file that's looked at many times from filling the log.
@@ -54,6 +55,7 @@ pub fn Inbox.note(edit self, name: Str, sign: Sign, now: MonotonicTime) {
     :finished => arrival = Arrival {
       sign,
       look_at: now,
+      is_owed: arrival.is_owed,
       has_new_contents: arrival.has_new_contents,
     }
     :growing => arrival.sign = sign  // A busy rig would otherwise cause a look at every write.
@@ -61,6 +63,13 @@ pub fn Inbox.note(edit self, name: Str, sign: Sign, now: MonotonicTime) {
     :found => if arrival.sign is :finished { arrival.sign = sign }
   }
 }
+
+// Notes that a trace has come under that name.
+pub fn Inbox.note_trace(edit self, name: Str, now: MonotonicTime) {
+  @waiting.get_or_insert(name, Arrival { sign: :found, look_at: now }).is_owed = true
+}
+
+pub fn Inbox.was_reported(self, name: Str, stat: Stat) -> Bool { @reported.get(name)?.stat == stat }
 
 // Notes that a file was written, created or moved in. Returns true if a finished trace was still
 // waiting under that name.

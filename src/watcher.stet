@@ -110,6 +110,7 @@ fn note_whole_folder(edit inbox: Inbox, top: Path) {
   for entry in entries {
     if entry.stat.kind is :folder or landing.is_temporary(entry.name) { continue }
     inbox.note(entry.name, :found, now)
+    if not inbox.was_reported(entry.name, entry.stat) { inbox.note_trace(entry.name, now) }
   }
 
   inbox.doubt("", now)
@@ -136,6 +137,10 @@ fn note_change(
   is_new_contents = change.kind is :written | :created | :moved_here and not change.is_folder
   if is_new_contents and not change.was_listed and inbox.note_new_contents(name, now) {
     log_overwritten(name)
+  }
+
+  if change.kind is :created | :moved_here | :closed_after_write and not change.is_folder {
+    inbox.note_trace(name, now)
   }
 
   match change.kind {
@@ -264,7 +269,7 @@ fn handle_failure(
 ) -> Outcome {
   match failure.reason {
     :missing => {
-      if arrival.sign is :finished or reported is none {
+      if arrival.is_owed or reported is none {
         logging.warn("a trace was gone before it could be replayed", [("trace", "{name}")])
       }
 
