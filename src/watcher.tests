@@ -1091,6 +1091,28 @@ test "a hard link that's removed before its turn is logged, though its name had 
   expect reports() == "t=1 busy=0" and trace_warnings() == ["t"]
 }
 
+test "an archived run's trace is logged, though the next run has the same names" {
+  is_heard_first = each(true, false)
+  make_folder("current")
+  watch_while(
+    () => behind_a_long_trace(
+      () => {
+        land("current/t", edges(1))
+        if is_heard_first { begin_next_run() }
+      },
+      () => if not is_heard_first { begin_next_run() },
+    )
+  )
+
+  expect reports() == "first=0 second=0 current/t=2" and trace_warnings() == ["current/t"]
+}
+
+fn begin_next_run() {
+  archive("current", "run1")
+  make_folder("current")
+  land("current/t", edges(2))
+}
+
 // The ways in which a trace can come to be run/t, and stop being it.
 type Coming = closed | moved_in | linked | in_new_folder | in_folder_moved_in
 type Going = removed | moved_out | folder_removed | folder_moved_out | folder_hidden

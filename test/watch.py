@@ -192,6 +192,26 @@ def removal_is_far_back_in_the_queue(folder, suffix, is_name_reused):
         assert folder_warnings(folder) == ["run"], folder_warnings(folder)
 
 
+def runs_are_archived_under_one_name():
+    """An idle watch races the rig, so it may look at the next run's trace for this one's close."""
+    runs = range(1, 151)
+    with watching("archiving"):
+        os.mkdir("archiving/current")
+        for run in runs:
+            time.sleep(0.03)
+            write("archiving/current/t", EDGE * run)
+            os.rename("archiving/current", f"archive{run}")
+            os.mkdir("archiving/current")
+            write("archiving/current/t", EDGE * (1000 + run))
+            wait_until(lambda: ("current/t", 1000 + run) in reports("archiving"), "the next run")
+            wait_until(lambda: accounts_for("archiving", 2 * run), f"a word of run {run}")
+
+
+def accounts_for(folder, traces):
+    warnings = read(f"{folder}.log").count("before it could be")
+    return len(set(reports(folder))) + warnings >= traces
+
+
 def large_tree_arrives_while_polling():
     """Watching the tree takes longer than the time between two looks at the open file."""
     for number in range(3000):
@@ -303,6 +323,7 @@ new_subfolder_is_taken_away("run_moved_out", lambda path: os.rename(path, "archi
 for name, suffix in [("behind_traces", ""), ("behind_drafts", "x" * 200 + ".tmp")]:
     removal_is_far_back_in_the_queue(name, suffix, is_name_reused=False)
     removal_is_far_back_in_the_queue(f"{name}_reused", suffix, is_name_reused=True)
+runs_are_archived_under_one_name()
 large_tree_arrives_while_polling()
 for name, rewritten in [("shorter", EDGE * 3), ("same_size", "1 mask 1\n" * 4_000_000)]:
     assert any(rewrite_during_a_replay(f"{name}{attempt}", rewritten) for attempt in range(10))
