@@ -1056,6 +1056,9 @@ fn link(name: Str, trace: Str) {
   must(() => {
     io.save("spare", trace, durable: false)
     file_details.make_hard_link_in(io.Folder.open_to_edit("."), "spare", "in/{name}")
+
+    // The fake disk announces a write under only one of a file's names.
+    io.remove("spare", durable: false)
   })
 }
 
@@ -1170,4 +1173,189 @@ test "a trace that goes before its turn is logged, however it came and whatever 
 
   expect has_report(1) == had_report and not has_report(2)
   expect trace_warnings() == ["run/t"]
+}
+
+type Stranger = folder | symlink | file_for_its_folder | symlink_for_its_folder
+
+// What takes a trace's name, or its folder's.
+type Successor = trace(Coming) | stranger(Stranger)
+
+fn succeed(successor: Successor, number: Int) {
+  must(() => {
+    here = io.Folder.open_to_edit(".")
+    kind = match successor {
+      :trace(coming) => return come(coming, number)
+      :stranger(stranger) => stranger
+    }
+
+    make_folder("run")
+    here.remove_tree(if kind is :folder | :symlink { "in/run/t" } else { "in/run" }, durable: false)
+    match kind {
+      :folder => make_folder("run/t")
+      :symlink => file_details.make_symlink("elsewhere", "in/run/t")
+      :file_for_its_folder => land("run", "")
+      :symlink_for_its_folder => file_details.make_symlink("elsewhere", "in/run")
+    }
+  })
+}
+
+fn successors() -> List<Successor> {
+  Coming.all.map(Successor.trace) + Stranger.all.map(Successor.stranger)
+}
+
+test "a trace that loses its name before its turn is logged once, whatever takes the name" {
+  had_report = each(true, false)
+  coming = each(Coming.all)
+  going = each([none] + Going.all.map(how => some(how)))
+  successor = each(successors())
+  is_heard_first = each(true, false)
+
+  // Known limits 3 and 4.
+  is_listed = coming is :in_new_folder | :in_folder_moved_in
+  if is_listed and is_heard_first { return }
+  if going is none and successor is :trace(next) {
+    if is_listed and next is :closed | :moved_in { return }
+    if coming is :linked and next is :closed { return }
+  }
+
+  make_folder("run")
+  watch_while(() => {
+    if had_report { come(:closed, 1) }
+    pause(1s)
+    behind_a_long_trace(
+      () => {
+        come(coming, 2)
+        if is_heard_first { replace_second(going, successor) }
+      },
+      () => if not is_heard_first { replace_second(going, successor) },
+    )
+  })
+
+  expect not has_report(2) and has_report(3) == (successor is :trace(_))
+  expect trace_warnings() == ["run/t"]
+}
+
+fn replace_second(going: Going?, successor: Successor) {
+  if going is some(how) { go(how, 2) }
+  succeed(successor, 3)
+}
+
+test "a trace that had its report isn't logged, whatever takes its name" {
+  coming = each(Coming.all)
+  going = each([none] + Going.all.map(how => some(how)))
+  successor = each(successors())
+
+  // The watch may not have read the changes since that report.
+  is_report_recent = each(true, false)
+  make_folder("run")
+  watch_while(() => {
+    while_busy(() => {
+      come(coming, 2)
+      if is_report_recent { land_slow("later") }
+    })
+
+    if not is_report_recent {
+      pause(1s)
+      land_slow("later")
+    }
+
+    wait_until_busy_with("later")
+    expect has_report(2)
+    replace_second(going, successor)
+    release("later")
+  })
+
+  expect has_report(3) == (successor is :trace(_))
+  expect trace_warnings().is_empty()
+}
+
+test "a subfolder that leaves and comes back after its trace's report isn't a missed trace" {
+  away = each("archived", "in/renamed")
+  watch_while(() => {
+    come(:in_new_folder, 1)
+    pause(1s)
+    while_busy(() => {
+      archive("run", away)
+      must(() => io.Folder.open_to_edit(".").rename(away, "in/run", durable: false))
+    })
+  })
+
+  expect reports() == "run/t=1 busy=0" and trace_warnings().is_empty()
+}
+
+test "a run that's archived inside the folder is reported there, or logged if it goes again" {
+  going = each(none, some(Going.removed), some(Going.folder_moved_out))
+  make_folder("current")
+  watch_while(() => while_busy(() => {
+    land("current/t", edges(1))
+    archive("current", "in/run")
+    make_folder("current")
+    land("current/t", edges(2))
+    if going is some(how) { go(how, 1) }
+  }))
+
+  expect reports().contains("current/t=2") and has_report(1) == (going is none)
+  expect trace_warnings().size == if going is none { 0 } else { 1 }
+}
+
+type Turn =
+  | come(Coming)
+  | go(Going)
+  | get_busy  // the watch hears of what's been done, and then of nothing more for now
+  | get_free
+  | wait_briefly
+
+type Turns = List<Turn> where it.size <= 10
+
+fn could_meet_a_known_limit(turn: Turn, since_rest: [Turn]) -> Bool {
+  is_folder_new = since_rest.any(earlier => {
+    earlier is :come(:in_new_folder | :in_folder_moved_in)
+      | :go(:folder_removed | :folder_moved_out | :folder_hidden)
+  })
+
+  match turn {
+    :come(:closed) => is_folder_new or since_rest.has(:come(:linked))
+    :come(:moved_in | :linked) | :go(:removed | :moved_out) => is_folder_new
+    else => false
+  }
+}
+
+fn expect_each_trace_is_reported_or_logged(turns: [Turn]) {
+  make_folder("run")
+  watch_while(() => must(() => {
+    var rested_at = 0, busy_with = "nothing"
+    for number, turn in turns {
+      if could_meet_a_known_limit(turn, turns[rested_at..number]) {
+        release(busy_with)
+        make_folder("run")
+        pause(1s)
+        rested_at = number
+      }
+
+      match turn {
+        :come(how) => come(how, number + 1)
+        :go(how) => if io.exists("in/run/t") { go(how, number + 1) }
+        :get_busy => {
+          land_slow("slow{number}")
+          release(replace(edit busy_with, "slow{number}"))
+          wait_until_busy_with(busy_with)
+        }
+        :get_free => release(busy_with)
+        :wait_briefly => pause(3ms)
+      }
+    }
+
+    release(busy_with)
+  }))
+
+  var missed = 0
+  for number, turn in turns {
+    if turn is :come(_) and not has_report(number + 1) { missed += 1 }
+  }
+
+  expect missed <= trace_warnings().size + folder_warnings().size
+}
+
+test "whatever rigs do with one name, each trace gets its own report or a warning" (turns: Turns) {
+  expect_each_trace_is_reported_or_logged(turns)
 }
