@@ -1,7 +1,14 @@
 # Notes
 
 ## Open questions about the spec
-None.
+1. **May these two cases join the known limits of rule 6?** In each, Linux announces two traces
+   exactly as it would announce one, so the first is missed in silence. A warning would have to be
+   given for every ordinary trace too.
+   - A trace comes by a hard link, and is rewritten in place before its turn. That looks like a new
+     file that's written and closed.
+   - Two traces are moved to the same name from outside the folder, before the auditor has heard of
+     the first and with no other change between them. Linux merges the two announcements. Traces
+     that are renamed from a temporary name inside the folder aren't affected.
 
 ## Rules that must always hold
 1. Every edge is counted once: as delivered, as still pending at the end, or as lost. With
@@ -11,8 +18,8 @@ None.
 3. An edge that arrives while its line is unmasked and its latch is clear is never reported as lost.
 4. Unmasking a line delivers its pending edge.
 5. Replaying the same trace twice gives the same report.
-6. No trace that lands is passed over in silence, apart from the known limits below, and a bad one
-   doesn't stop the others.
+6. Each trace that lands gets its own report or a warning, whatever had its name before or takes it
+   afterwards, apart from the known limits below. A bad one doesn't stop the others.
 7. A damaged trace is refused whole. It never gets a report that looks complete. That includes one
    that ends in the middle of a row, wherever the cut falls, but not one that's cut between rows.
 8. Servicing a masked line delivers its pending edge and clears the latch, as a polling handler does.
@@ -63,9 +70,12 @@ In each of these a trace is missed in silence. The owner has accepted all five.
 - A trace that's renamed is replayed again, under its new name. One that's closed again with the same
   bytes and modification time isn't. Bytes after a NUL, which refuses the trace, may not be compared.
 - A trace that changes while it's read gets no report until it has landed again.
-- A trace that's removed before its turn is logged. So is one that's closed or moved in, and then
-  changed before its report, and only the later one is replayed. A rig that closes or renames a
-  trace before it has finished can cause that warning too.
+- A trace that's taken away before its turn, alone or with its subfolder, is logged as gone, or as
+  changed if something else has its name by then. So is one that's closed or moved in, and then
+  changed before its report, and only the later one is replayed.
+- The auditor warns when it can't be sure, so a trace that has a report may have a warning too. That
+  can happen if it's renamed before its turn, if a rig closes or renames it before it has finished, or
+  if it leaves and comes back before the auditor has caught up with the changes since its report.
 - `replay` asks once, before it reads, whether its file is open for writing. It exits with 2, as for
   a change, if the name has stopped leading to that file by the time of the answer.
 - `watch` doesn't replay a file while Linux says that it's open for writing. It logs that it's

@@ -1,6 +1,7 @@
 // Remembers which files still need a look, and which version of each has had its report.
 import sorted { SortedMap }
 import system { FileTime, FsError, Stat }
+import ./debts { Debt, News }
 import ./landing { Sign }
 import ./traces { Reading }
 
@@ -20,7 +21,11 @@ pub data Version {
 pub data Arrival {
   sign: Sign,
   look_at: MonotonicTime,
-  is_owed: Bool = false,  // whether a trace came, so that a report or a warning has to follow
+  turn: Size = 0,
+  debt: Debt? = none,  // none if it's only being checked on
+  // It took the name of a trace that had just had its look, so that look may have seen this
+  // instead.
+  follows_a_look: Bool = false,
   last_seen: Sighting? = none,
   has_new_contents: Bool = false,  // as announced since the last look
   // These keep a file that's looked at many times from filling the log.
@@ -45,18 +50,32 @@ pub type Outcome =
   | look_again(at: MonotonicTime)
   | unreadable(retry_at: MonotonicTime)  // its refusal takes the place of any earlier report
 
-pub type Inbox { waiting: Map<Text, Arrival>, reported: SortedMap<Text, Version> }
+pub type Inbox {
+  waiting: SortedMap<Text, Arrival> = SortedMap.new(),
+  turns_given: Size = 0,
+  reported: SortedMap<Text, Version> = SortedMap.new(),
+  // The debts that looks have settled since the queue of changes was last found empty. A look goes
+  // by name, so the queue may yet show that it came too late.
+  just_settled: SortedMap<Text, Debt> = SortedMap.new(),
+}
 
-pub fn Inbox.new() -> Inbox { Inbox { waiting: Map(), reported: SortedMap.new() } }
+pub fn Inbox.new() -> Inbox { Inbox {} }
+
+fn Inbox.arrival(edit self, name: Str, sign: Sign, now: MonotonicTime) -> edit Arrival {
+  @turns_given += 1
+  @waiting.get_or_insert(name, Arrival { sign, look_at: now, turn: @turns_given })
+}
 
 pub fn Inbox.note(edit self, name: Str, sign: Sign, now: MonotonicTime) {
-  edit arrival = @waiting.get_or_insert(name, Arrival { sign, look_at: now })
+  edit arrival = @arrival(name, sign, now)
   match sign {
     :finished => arrival = Arrival {
+      ..arrival,
       sign,
       look_at: now,
-      is_owed: arrival.is_owed,
-      has_new_contents: arrival.has_new_contents,
+      last_seen: none,
+      last_failure: none,
+      was_wait_logged: false,
     }
     :growing => arrival.sign = sign  // A busy rig would otherwise cause a look at every write.
     // It may be a new file under the old name, which an earlier close says nothing about.
@@ -64,9 +83,13 @@ pub fn Inbox.note(edit self, name: Str, sign: Sign, now: MonotonicTime) {
   }
 }
 
-// Notes that a trace has come under that name.
-pub fn Inbox.note_trace(edit self, name: Str, now: MonotonicTime) {
-  @waiting.get_or_insert(name, Arrival { sign: :found, look_at: now }).is_owed = true
+// Notes that a trace has that name. Returns true if it has displaced one that had no report.
+pub fn Inbox.note_trace(edit self, name: Str, news: News, now: MonotonicTime) -> Bool {
+  follows_a_look = @just_settled.get(name) is some(settled) and settled.is_displaced_by(news)
+  edit arrival = @arrival(name, :found, now)
+  if follows_a_look { arrival.follows_a_look = true }
+  earlier = replace(edit arrival.debt, debts.after(arrival.debt, news))
+  earlier is some(debt) and debt.is_displaced_by(news)
 }
 
 pub fn Inbox.was_reported(self, name: Str, stat: Stat) -> Bool { @reported.get(name)?.stat == stat }
@@ -74,30 +97,78 @@ pub fn Inbox.was_reported(self, name: Str, stat: Stat) -> Bool { @reported.get(n
 // Notes that a file was written, created or moved in. Returns true if a finished trace was still
 // waiting under that name.
 pub fn Inbox.note_new_contents(edit self, name: Str, now: MonotonicTime) -> Bool {
-  edit arrival = @waiting.get_or_insert(name, Arrival { sign: :found, look_at: now })
+  edit arrival = @arrival(name, :found, now)
   arrival.has_new_contents = true
   arrival.sign is :finished
 }
 
+// Notes that a file was removed or moved away.
+pub fn Inbox.note_leaving(edit self, name: Str, now: MonotonicTime) {
+  if edit @waiting.get(name) is some(arrival) and edit arrival.debt is some(debt) {
+    debt.has_left = true
+  }
+
+  if edit @just_settled.get(name) is some(settled) { settled.has_left = true }
+  @doubt_file(name, now)
+}
+
+// Notes that a subfolder has left, or been renamed `to` another path in the folder. Returns the
+// names of the traces that this shows were missed.
+pub fn Inbox.note_folder_leaving(edit self, path: Str, to: Str?, now: MonotonicTime) -> List<Text> {
+  var missed = List<Text>()
+  for name in names_below(@just_settled, "{path}/") {
+    edit settled = @just_settled.get(name) else panic("it was just listed")
+
+    // If its own folder had left before, the look may have been in this one.
+    if replace(edit settled.has_left, true) and to is not none { missed.push(name) }
+  }
+
+  for name in names_below(@waiting, "{path}/") {
+    edit arrival = @waiting.get(name) else panic("it was just listed")
+    debt = arrival.debt else continue
+
+    // NewSubfolders answers for a folder that leaves so soon after its listing.
+    if debt.has_left or debt.news is :listed_with_folder { continue }
+    if to is some(new_path) {
+      arrival.debt = none
+      new_name = new_path + name[path.size..]
+      if @note_trace(new_name, debt.news, now) { missed.push(new_name) }
+    } else {
+      arrival.debt = Debt { ..debt, has_left: true }
+    }
+  }
+
+  @doubt("{path}/", now)
+  missed
+}
+
+// Whether there's been a look at a trace since the queue of changes was last found empty.
+pub fn Inbox.has_unconfirmed_look(self) -> Bool { not @just_settled.is_empty() }
+
+pub fn Inbox.note_empty_queue(edit self) { @just_settled.clear() }
+
+fn names_below<V>(files: SortedMap<Text, V>, prefix: Str) -> List<Text> {
+  sorted.with_prefix(files.iter(), prefix).map((name, _) => copy name)
+}
+
 // Asks for a look at each reported file whose path begins so, to forget those that are gone.
 pub fn Inbox.doubt(edit self, prefix: Str, now: MonotonicTime) {
-  names = sorted.with_prefix(@reported.iter(), prefix).map((name, _) => copy name)
-  for name in names { @doubt_file(name, now) }
+  for name in names_below(@reported, prefix) { @doubt_file(name, now) }
 }
 
 // Asks for a look at a file that may be gone, if there's a report of it to forget.
-pub fn Inbox.doubt_file(edit self, name: Str, now: MonotonicTime) {
+fn Inbox.doubt_file(edit self, name: Str, now: MonotonicTime) {
   if @reported.has(name) and not @waiting.has(name) { @note(name, :found, now) }
 }
 
 // Whether a file was closed, and a look since then couldn't tell that it's finished.
 pub fn Inbox.has_doubtful_close(self) -> Bool {
-  @waiting.any((_, arrival) => arrival.sign is :finished and arrival.last_seen is not none)
+  @waiting.iter().any((_, arrival) => arrival.sign is :finished and arrival.last_seen is not none)
 }
 
 // Returns none if no file is waiting.
 pub fn Inbox.next_look(self) -> MonotonicTime? {
-  @waiting.map((_, arrival) => arrival.look_at).min()
+  @waiting.iter().map((_, arrival) => arrival.look_at).min()
 }
 
 // Calls `look` for each file that's due, in the order that they came, with its reported version.
@@ -106,26 +177,29 @@ pub fn Inbox.look_at_due<E>(
   now: MonotonicTime,
   look: fn(Str, edit Arrival, Version?) -> Outcome fails E,
 ) {
-  var settled = Set<Text>()
-  for name in @waiting.filter_map((name, arrival) => if arrival.look_at <= now {
-    copy name
-  } else {
-    none
-  }) {
-    outcome = look(name, edit @waiting[name], @reported.get(name))
+  var due = List<(Size, Text)>()
+  @waiting.update_all((name, edit arrival) => {
+    // Any news from before its listing has been read by now.
+    if edit arrival.debt is some(debt) and debt.news is :listed_with_folder { debt.news = :listed }
+    if arrival.look_at <= now { due.push((arrival.turn, copy name)) }
+  })
+
+  due.sort_by_int(((turn, _)) => turn)
+  for (_, name) in due {
+    edit arrival = @waiting.get(name) else panic("it was just listed")
+    outcome = look(name, edit arrival, @reported.get(name))
     match outcome {
       :reported(version) => _ = @reported.put(name, version)
       :no_file => _ = @reported.remove(name)
-      :look_again(at) => @waiting[name].look_at = at
+      :look_again(at) => arrival.look_at = at
       :unreadable(at) => {
         _ = @reported.remove(name)
-        @waiting[name].look_at = at
+        arrival.look_at = at
       }
       :nothing_new => {}
     }
 
-    if outcome is not :look_again(_) | :unreadable(_) { settled.add(name) }
+    if outcome is :look_again(_) | :unreadable(_) { continue }
+    if @waiting.remove(name)?.debt is some(debt) { _ = @just_settled.put(name, debt) }
   }
-
-  @waiting.retain((name, _) => not settled.has(name))
 }

@@ -7,6 +7,7 @@ import system
 import tasks
 import unix
 import ./audit { ReportOptions }
+import ./debts { News }
 import ./inbox { Arrival, Inbox, Outcome, Version }
 import ./landing { Look }
 import ./output
@@ -65,11 +66,20 @@ fn note_changes(
 ) {
   var patience = folder_check_interval
   if inbox.next_look() is some(at) { patience = min(patience, at - Clock.monotonic()) }
+  if inbox.has_unconfirmed_look() { patience = 0s }
 
   var new_subfolders = NewSubfolders.new(), reads_on = reads_whole_queue
   for _ in 0..reads_in_full_queue {
-    changes = read_changes(edit tree, max(patience, time_to_read_changes)) else break
-    for change in changes { note_change(edit inbox, edit new_subfolders, top, change) }
+    changes = read_changes(edit tree, max(patience, time_to_read_changes)) else {
+      inbox.note_empty_queue()
+      break
+    }
+
+    arrived = changes.filter(change => change.is_folder and change.kind is :moved_here)
+    new_paths = Map.of(arrived, change => (change.move_id, system.decode_file_name(change.name)))
+    for change in changes {
+      note_change(edit inbox, edit new_subfolders, top, change, new_paths)
+    }
 
     // What became of a subfolder, or of one that a listing found, may be further back in the queue.
     if changes.any(change => change.is_folder or change.kind is :events_lost) { reads_on = true }
@@ -110,7 +120,8 @@ fn note_whole_folder(edit inbox: Inbox, top: Path) {
   for entry in entries {
     if entry.stat.kind is :folder or landing.is_temporary(entry.name) { continue }
     inbox.note(entry.name, :found, now)
-    if not inbox.was_reported(entry.name, entry.stat) { inbox.note_trace(entry.name, now) }
+    is_new = not inbox.was_reported(entry.name, entry.stat)
+    if is_new and inbox.note_trace(entry.name, :listed, now) { log_overwritten(entry.name) }
   }
 
   inbox.doubt("", now)
@@ -124,24 +135,40 @@ fn log_overwritten(name: Str) {
   logging.warn("a trace changed before it could be replayed", [("trace", "{name}")])
 }
 
+fn log_gone(name: Str) {
+  logging.warn("a trace was gone before it could be replayed", [("trace", "{name}")])
+}
+
+// Returns none unless the change says that a trace has its name.
+fn news_in(change: unix.Change) -> News? {
+  match change.kind {
+    _ if change.is_folder => none
+    :created | :closed_after_write => if change.was_listed {
+      :listed_with_folder
+    } else {
+      :announced
+    }
+    :moved_here => :moved_in
+    else => none
+  }
+}
+
+// `new_paths` has where subfolders were moved to, by the id of each move.
 fn note_change(
   edit inbox: Inbox,
   edit new_subfolders: NewSubfolders,
   top: Path,
   change: unix.Change,
+  new_paths: Map<Int, Text>,
 ) {
   name = system.decode_file_name(change.name)
   if change.is_folder { new_subfolders.note(name, change) }
 
   now = Clock.monotonic()
   is_new_contents = change.kind is :written | :created | :moved_here and not change.is_folder
-  if is_new_contents and not change.was_listed and inbox.note_new_contents(name, now) {
-    log_overwritten(name)
-  }
-
-  if change.kind is :created | :moved_here | :closed_after_write and not change.is_folder {
-    inbox.note_trace(name, now)
-  }
+  was_overwritten = is_new_contents and not change.was_listed and inbox.note_new_contents(name, now)
+  was_displaced = news_in(change) is some(news) and inbox.note_trace(name, news, now)
+  if was_overwritten or was_displaced { log_overwritten(name) }
 
   match change.kind {
     :watch_ended => fail io.error(top, :missing)
@@ -151,8 +178,11 @@ fn note_change(
     }
     :unreadable => log_unreadable_folder(name)
     :metadata_changed => {}
-    :removed | :moved_away if change.is_folder => inbox.doubt("{name}/", now)
-    :removed | :moved_away => inbox.doubt_file(name, now)
+    :removed | :moved_away if change.is_folder => {
+      to = if change.kind is :moved_away { new_paths.get(change.move_id) } else { none }
+      for missed in inbox.note_folder_leaving(name, to, now) { log_overwritten(missed) }
+    }
+    :removed | :moved_away => inbox.note_leaving(name, now)
     _ if change.is_folder => {}
     // The watch makes up a write and a close for each file in a new subfolder, finished or not.
     _ if change.was_listed => inbox.note(name, :found, now)
@@ -211,15 +241,17 @@ fn look_at(
   }
 
   stat = folder.stat(name) else fail folder.error(name, :missing)
-  if stat.kind is :folder { return :no_file }
+  if stat.kind is :folder { fail folder.error(name, :missing) }
   if stat.kind is not :file { fail folder.error(name, :not_file) }
 
   touched = file_details.metadata_in(folder, name)?.changed else fail folder.error(name, :missing)
 
-  // If the news is of contents that the last replay already read, that replay's close was for an
-  // earlier trace.
+  // If the news is of a file or contents that the last replay already read, that replay was meant
+  // for an earlier trace.
+  follows_a_look = replace(edit arrival.follows_a_look, false)
   has_new_contents = replace(edit arrival.has_new_contents, false)
-  if has_new_contents and reported?.stat == stat and reported?.taken_as_closed == touched {
+  if reported?.stat == stat
+      and (follows_a_look or (has_new_contents and reported?.taken_as_closed == touched)) {
     log_overwritten(name)
   }
 
@@ -269,14 +301,20 @@ fn handle_failure(
 ) -> Outcome {
   match failure.reason {
     :missing => {
-      if arrival.is_owed or reported is none {
-        logging.warn("a trace was gone before it could be replayed", [("trace", "{name}")])
-      }
-
+      if arrival.debt.take() is not none or reported is none { log_gone(name) }
       :no_file
     }
     :link | :not_file => {
       logging.warn("ignoring what isn't a regular file", [("name", "{name}")])
+
+      // A link on the way has taken its folder's place, or the last look met this and no trace.
+      is_trace_gone = if failure.reason is :link {
+        arrival.debt.take() is not none
+      } else {
+        arrival.follows_a_look and reported is none
+      }
+
+      if is_trace_gone { log_gone(name) }
       :no_file
     }
     // It changed as it was read, so the close that was seen no longer counts.

@@ -1204,13 +1204,14 @@ fn successors() -> List<Successor> {
 }
 
 test "a trace that loses its name before its turn is logged once, whatever takes the name" {
+  run_as_written()
   had_report = each(true, false)
   coming = each(Coming.all)
   going = each([none] + Going.all.map(how => some(how)))
   successor = each(successors())
   is_heard_first = each(true, false)
 
-  // Known limits 3 and 4.
+  // Known limits 3 and 4, and the hard link in NOTES.md's open question.
   is_listed = coming is :in_new_folder | :in_folder_moved_in
   if is_listed and is_heard_first { return }
   if going is none and successor is :trace(next) {
@@ -1241,6 +1242,7 @@ fn replace_second(going: Going?, successor: Successor) {
 }
 
 test "a trace that had its report isn't logged, whatever takes its name" {
+  run_as_written()
   coming = each(Coming.all)
   going = each([none] + Going.all.map(how => some(how)))
   successor = each(successors())
