@@ -1361,3 +1361,26 @@ fn expect_each_trace_is_reported_or_logged(turns: [Turn]) {
 test "whatever rigs do with one name, each trace gets its own report or a warning" (turns: Turns) {
   expect_each_trace_is_reported_or_logged(turns)
 }
+
+fn set_mode(path: Str, mode: Int) {
+  must(() => file_details.set_metadata(io.Folder.open_to_edit("in"), path, mode: mode))
+}
+
+test "a subfolder that's made while its parent is unreadable is watched once that's put right" {
+  make_folder("rig")
+  watch_while(() => {
+    while_busy(() => {
+      make_folder("rig/run")
+      land("rig/run/a", edges(1))
+      set_mode("rig", 0)
+    })
+
+    pause(1s)
+    set_mode("rig", 0o755)
+    pause(1s)
+    land("rig/run/b", edges(2))
+    land("rig/c", edges(3))
+  })
+
+  expect reports() == "busy=0 rig/run/a=1 rig/run/b=2 rig/c=3"
+}
