@@ -1384,3 +1384,68 @@ test "a subfolder that's made while its parent is unreadable is watched once tha
 
   expect reports() == "busy=0 rig/run/a=1 rig/run/b=2 rig/c=3"
 }
+
+table Level | path: Str {
+  outer     | "rig"
+  middle    | "rig/run"
+  inner     | "rig/run/part"
+}
+
+type ModeStep = lock(Level) | unlock(Level) | make_again(Level) | leave_and_return(Level) | overflow
+
+type ModeSteps = List<ModeStep> where it.size <= 6
+
+fn take_step(step: ModeStep, number: Int) {
+  match step {
+    :lock(level) => set_mode(level.path, 0)
+    :unlock(level) => set_mode(level.path, 0o755)
+    :make_again(level) => {
+      archive(level.path, "archived{number}")
+      make_folder(Level.inner.path)
+    }
+    :leave_and_return(level) => {
+      archive(level.path, "in/away")
+      archive("away", "in/{level.path}")
+    }
+    :overflow => Watch.emit(-1, :events_lost, false, 0, [])
+  }
+}
+
+test "whatever was unreadable and whenever, every subfolder is watched once all are readable" (
+  steps: ModeSteps,
+  is_outer_mended_first: Bool,
+) {
+  make_folder(Level.inner.path)
+  unlocks = Level.all.map(ModeStep.unlock)
+  watch_while(() => {
+    for number, step in steps + if is_outer_mended_first { unlocks } else { unlocks.reversed() } {
+      // The modes only apply to the watch, which is kept busy while they're ignored.
+      land_slow("slow{number}")
+      wait_until_busy_with("slow{number}")
+      Fs.ignores_modes = true
+      take_step(step, number)
+      if number + 1 == steps.size { land("{Level.inner.path}/early", edges(1)) }
+      Fs.ignores_modes = false
+      release("slow{number}")
+      pause(1s)
+    }
+
+    for level in Level.all { land("{level.path}/late", edges(1)) }
+    pause(2s)
+  })
+
+  found = reports().split(' ').list()
+  expect steps.is_empty() or found.has("rig/run/part/early=1")
+  expect Level.all.all(level => found.has("{level.path}/late=1"))
+}
+
+test "a change of mode that makes nothing readable doesn't bring a new listing" {
+  make_folder("rig")
+  watch_while(() => must(() => {
+    for name in ["locked", "mended"] { file_details.make_folder("in/rig/{name}", 0) }
+    pause(1s)
+    for path in ["rig/mended", "rig"] { set_mode(path, 0o700) }
+  }))
+
+  expect times_logged("can't read a subfolder") == 2 and times_logged("listing the folder") == 0
+}
