@@ -94,7 +94,9 @@ In each of these a trace is missed in silence. The owner has accepted all five.
   folder, or one that's cleared away after its traces were reported.
 - When a subfolder comes or goes, the changes behind it are read before the next replay. That takes
   about 5 ms, or up to about 0.35 s if a rig is writing without a pause.
-- A subfolder that can't be read is logged, and its traces are replayed once its mode allows that.
+- A subfolder that can't be read is logged, and its traces are replayed once its mode, and those of
+  the folders above it, allow that. If it was one above that was put right, the whole folder is listed
+  again, with the warning that some changes were dropped.
 - Symbolic links, pipes and devices in the folder are logged and ignored.
 - After SIGINT or SIGTERM, a report that's being printed has 10 s to finish. A whole report always
   ends with its `total` line.

@@ -1,4 +1,5 @@
-// Works out which new subfolders were taken away before the watch could look inside.
+// Works out which new subfolders were taken away before the watch could look inside, and remembers
+// those that it may not look inside.
 //
 // The watch looks inside a subfolder when it reads the news of its arrival. If its leaving was in
 // the queue by then, the watch found nothing under that name, or else a later subfolder. So a
@@ -30,7 +31,7 @@ pub fn NewSubfolders.note(edit self, path: Str, change: Change) {
     :created | :moved_here => _ = @in_doubt.add(path)
     :removed => @removed.append(outermost(@take_tree(path)))
     :moved_away => {
-      endings = @take_tree(path).map(below => copy below[path.size..])
+      endings = @take_tree(path).map(inner => copy inner[path.size..])
       @moved_away[change.move_id] = Move { from: path, endings }
     }
     else => {}
@@ -49,11 +50,33 @@ pub fn NewSubfolders.gone(self, may_be_there: fn(Str) -> Bool) -> List<Text> {
 }
 
 fn NewSubfolders.take_tree(edit self, top: Str) -> List<Text> {
-  // In sorted order, '0' comes right after '/'.
-  var paths = @in_doubt.iter().at_least("{top}/").less_than("{top}0").map(path => copy path)
+  var paths = below(@in_doubt, top)
   if @in_doubt.has(top) { paths.push(top) }
   for path in paths { _ = @in_doubt.remove(path) }
   paths
+}
+
+// A TreeWatch tries one of these again when its own mode changes, but not when that of a folder
+// above it does.
+pub type Unreadable { paths: SortedSet<Text> = SortedSet.new() }
+
+pub fn Unreadable.new() -> Unreadable { Unreadable {} }
+
+pub fn Unreadable.add(edit self, path: Str) { _ = @paths.add(path) }
+
+// Takes a change to the subfolder at that path, and returns those that it may have made readable
+// without the TreeWatch's knowing.
+pub fn Unreadable.note(edit self, path: Str, change: Change) -> List<Text> {
+  // After any other change, the TreeWatch says so again if it still can't read the subfolder.
+  if change.kind is :unreadable { @add(path) } else { _ = @paths.remove(path) }
+  if change.kind is :metadata_changed { below(@paths, path) } else { [] }
+}
+
+fn below(paths: SortedSet<Text>, top: Str) -> List<Text> {
+  if top.is_empty() { return paths.keys() }
+
+  // In sorted order, '0' comes right after '/'.
+  paths.iter().at_least("{top}/").less_than("{top}0").map(path => copy path)
 }
 
 // Of subfolders that went together, leaves out those that were inside another.

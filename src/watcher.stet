@@ -11,7 +11,7 @@ import ./debts { News }
 import ./inbox { Arrival, Inbox, Outcome, Version }
 import ./landing { Look }
 import ./output
-import ./subfolders { NewSubfolders }
+import ./subfolders { NewSubfolders, Unreadable }
 import ./traces
 
 // An unfinished file is polled, because Linux announces a close just before it stops counting the
@@ -43,17 +43,23 @@ fn follow_changes(top: Path, options: ReportOptions) {
   // The watch begins before the first listing, so that no trace can land unseen between the two.
   var tree = file_watch.watch_tree_filtered(top, [], (path, _) => landing.is_temporary(path))
   var inbox = Inbox.new()
-  note_whole_folder(edit inbox, top)
+  var unreadable = note_whole_folder(edit inbox, top)
   logging.info("watching", [("folder", "{top.display()}")])
 
   // A subfolder that the listing found mustn't be heard of as new after its traces' reports.
-  note_changes(edit inbox, top, edit tree, reads_whole_queue: true)
+  note_changes(edit inbox, top, edit tree, edit unreadable, reads_whole_queue: true)
 
   while not tasks.is_canceled() {
     look_at_due_files(edit inbox, reopen(top, watched), options)
 
     // A close that's in doubt can only be trusted if no write is left in the queue behind it.
-    note_changes(edit inbox, top, edit tree, reads_whole_queue: inbox.has_doubtful_close())
+    note_changes(
+      edit inbox,
+      top,
+      edit tree,
+      edit unreadable,
+      reads_whole_queue: inbox.has_doubtful_close(),
+    )
   }
 }
 
@@ -62,6 +68,7 @@ fn note_changes(
   edit inbox: Inbox,
   top: Path,
   edit tree: file_watch.TreeWatch,
+  edit unreadable: Unreadable,
   reads_whole_queue: Bool,
 ) {
   var patience = folder_check_interval
@@ -79,6 +86,12 @@ fn note_changes(
     new_paths = Map.of(arrived, change => (change.move_id, system.decode_file_name(change.name)))
     for change in changes {
       note_change(edit inbox, edit new_subfolders, top, change, new_paths)
+      if change.kind is :events_lost { unreadable = note_whole_folder(edit inbox, top) }
+      if not change.is_folder { continue }
+
+      // Only a rescan can make the TreeWatch try again. It reports that as lost changes.
+      mended = unreadable.note(system.decode_file_name(change.name), change)
+      if mended.any(path => may_be_readable(top, path)) { tree.rescan() }
     }
 
     // What became of a subfolder, or of one that a listing found, may be further back in the queue.
@@ -111,11 +124,23 @@ fn may_be_there(top: Path, subfolder: Str) -> Bool {
   stat?.kind is some(:folder)
 }
 
-fn note_whole_folder(edit inbox: Inbox, top: Path) {
-  entries = io.Folder.open_to_read(top).walk(
-    enter: path => not landing.is_temporary(path),
-    on_failure: (path, _) => log_unreadable_folder(path),
-  )
+fn may_be_readable(top: Path, subfolder: Str) -> Bool {
+  _ = io.Folder.open_to_read(top).list_names(subfolder) catch e {
+    return e.reason is not :denied | :missing
+  }
+
+  true
+}
+
+// Returns the subfolders that had to be left out.
+fn note_whole_folder(edit inbox: Inbox, top: Path) -> Unreadable {
+  var unreadable = Unreadable.new()
+  entries = io.Folder.open_to_read(top)
+    .walk(enter: path => not landing.is_temporary(path), on_failure: (path, _) => {
+      log_unreadable_folder(path)
+      unreadable.add(path)
+    })
+
   now = Clock.monotonic()
   for entry in entries {
     if entry.stat.kind is :folder or landing.is_temporary(entry.name) { continue }
@@ -125,6 +150,7 @@ fn note_whole_folder(edit inbox: Inbox, top: Path) {
   }
 
   inbox.doubt("", now)
+  unreadable
 }
 
 fn log_unreadable_folder(path: Str) {
@@ -172,10 +198,7 @@ fn note_change(
 
   match change.kind {
     :watch_ended => fail io.error(top, :missing)
-    :events_lost => {
-      logging.warn("the system dropped some changes, so listing the folder again")
-      note_whole_folder(edit inbox, top)
-    }
+    :events_lost => logging.warn("the system dropped some changes, so listing the folder again")
     :unreadable => log_unreadable_folder(name)
     :metadata_changed => {}
     :removed | :moved_away if change.is_folder => {
