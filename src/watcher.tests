@@ -1449,3 +1449,46 @@ test "a change of mode that makes nothing readable doesn't bring a new listing" 
 
   expect times_logged("can't read a subfolder") == 2 and times_logged("listing the folder") == 0
 }
+
+// What rigs can keep up for hours.
+type Flood = drafts | captures | subfolders | modes | overflows
+
+fn listings() -> Int { times_logged("listing the folder") }
+
+fn keep_up(flood: Flood) {
+  var overflows = 0
+  while tasks.sleep(1ms) is :woke {
+    match flood {
+      :drafts => Watch.emit(1, :written, false, 0, "rig.part".bytes)
+      :captures => Watch.emit(1, :written, false, 0, "open".bytes)
+      :subfolders => Watch.emit(1, :created, true, 0, "0".bytes)
+      :modes => Watch.emit(1, :metadata_changed, true, 0, "0".bytes)
+      // The queue is full again before each listing is done.
+      :overflows => if overflows == listings() {
+        overflows += 1
+        Watch.emit(-1, :events_lost, false, 0, [])
+      }
+    }
+  }
+}
+
+test "whatever changes keep coming, a trace waits for under a second and a few listings" {
+  run_as_written()
+  sim.set_max_delay(0ms)  // So that the times are the watch's own.
+  flood = each(Flood.all)
+  for run in 0..5 { Fs.files["in/{run}/t"] = edges(1).bytes }
+  _open = io.open_to_write("in/open")
+  watch_while(
+    () => tasks.cancel_when(
+      () => keep_up(flood),
+      () => for name in ["a", "b", "c"] {
+        pause(70ms)
+        start = Clock.monotonic()
+        before = listings()
+        land(name, edges(1))
+        while not reports().ends_with("{name}=1") { pause(1ms) }
+        expect Clock.monotonic() - start < 1s and listings() - before <= 3
+      },
+    )
+  )
+}
