@@ -94,6 +94,9 @@ In each of these a trace is missed in silence. The owner has accepted all five.
   folder, or one that's cleared away after its traces were reported.
 - When a subfolder comes or goes, the changes behind it are read before the next replay. That takes
   about 5 ms, or up to about 0.35 s if a rig is writing without a pause.
+- When Linux drops changes, that's logged and the whole folder is listed again. That one warning
+  stands for any trace that came and went among them. However often it happens, the traces that are
+  due are replayed after two listings at most.
 - A subfolder that can't be read is logged, and its traces are replayed once its mode, and those of
   the folders above it, allow that. If it was one above that was put right, the whole folder is listed
   again, with the warning that some changes were dropped.

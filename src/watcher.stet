@@ -37,47 +37,39 @@ pub fn watch(top: Path, options: ReportOptions = ReportOptions {}) {
   }
 }
 
+// The news of changes to the folder, and what's known of the gaps in it.
+type Feed { tree: file_watch.TreeWatch, unreadable: Unreadable, keeps_overflowing: Bool = false }
+
 fn follow_changes(top: Path, options: ReportOptions) {
   watched = io.Folder.open_to_read(top).stat() else fail io.error(top, :missing)
 
   // The watch begins before the first listing, so that no trace can land unseen between the two.
-  var tree = file_watch.watch_tree_filtered(top, [], (path, _) => landing.is_temporary(path))
+  tree = file_watch.watch_tree_filtered(top, [], (path, _) => landing.is_temporary(path))
   var inbox = Inbox.new()
-  var unreadable = note_whole_folder(edit inbox, top)
+  var feed = Feed { tree, unreadable: note_whole_folder(edit inbox, top) }
   logging.info("watching", [("folder", "{top.display()}")])
 
   // A subfolder that the listing found mustn't be heard of as new after its traces' reports.
-  note_changes(edit inbox, top, edit tree, edit unreadable, reads_whole_queue: true)
+  note_changes(edit inbox, top, edit feed, reads_whole_queue: true)
 
   while not tasks.is_canceled() {
     look_at_due_files(edit inbox, reopen(top, watched), options)
 
     // A close that's in doubt can only be trusted if no write is left in the queue behind it.
-    note_changes(
-      edit inbox,
-      top,
-      edit tree,
-      edit unreadable,
-      reads_whole_queue: inbox.has_doubtful_close(),
-    )
+    note_changes(edit inbox, top, edit feed, reads_whole_queue: inbox.has_doubtful_close())
   }
 }
 
 // Waits for a change or for the next look, and notes the changes that have come.
-fn note_changes(
-  edit inbox: Inbox,
-  top: Path,
-  edit tree: file_watch.TreeWatch,
-  edit unreadable: Unreadable,
-  reads_whole_queue: Bool,
-) {
+fn note_changes(edit inbox: Inbox, top: Path, edit feed: Feed, reads_whole_queue: Bool) {
   var patience = folder_check_interval
   if inbox.next_look() is some(at) { patience = min(patience, at - Clock.monotonic()) }
   if inbox.has_unconfirmed_look() { patience = 0s }
 
   var new_subfolders = NewSubfolders.new(), reads_on = reads_whole_queue
+  var has_overflowed = replace(edit feed.keeps_overflowing, false)
   for _ in 0..reads_in_full_queue {
-    changes = read_changes(edit tree, max(patience, time_to_read_changes)) else {
+    changes = read_changes(edit feed.tree, max(patience, time_to_read_changes)) else {
       inbox.note_empty_queue()
       break
     }
@@ -86,16 +78,20 @@ fn note_changes(
     new_paths = Map.of(arrived, change => (change.move_id, system.decode_file_name(change.name)))
     for change in changes {
       note_change(edit inbox, edit new_subfolders, top, change, new_paths)
-      if change.kind is :events_lost { unreadable = note_whole_folder(edit inbox, top) }
-      if not change.is_folder { continue }
+      if change.kind is :events_lost { feed.unreadable = note_whole_folder(edit inbox, top) }
+      if change.is_folder { retry_unreadable(edit feed, top, change) }
+    }
 
-      // Only a rescan can make the TreeWatch try again. It reports that as lost changes.
-      mended = unreadable.note(system.decode_file_name(change.name), change)
-      if mended.any(path => may_be_readable(top, path)) { tree.rescan() }
+    // Busy rigs can fill the queue again in the time that a large folder takes to list. Then it's
+    // never empty, so each listing is followed by its replays.
+    were_some_lost = changes.any(change => change.kind is :events_lost)
+    if were_some_lost and replace(edit has_overflowed, true) {
+      feed.keeps_overflowing = true
+      break
     }
 
     // What became of a subfolder, or of one that a listing found, may be further back in the queue.
-    if changes.any(change => change.is_folder or change.kind is :events_lost) { reads_on = true }
+    if were_some_lost or changes.any(change => change.is_folder) { reads_on = true }
     if not reads_on { break }
     patience = 0s
   }
@@ -122,6 +118,12 @@ fn read_changes(edit tree: file_watch.TreeWatch, patience: Duration) -> List<uni
 fn may_be_there(top: Path, subfolder: Str) -> Bool {
   stat = io.Folder.open_to_read(top).stat(subfolder) catch _ { return true }
   stat?.kind is some(:folder)
+}
+
+// Only a rescan makes a TreeWatch try a subfolder again. It reports that as lost changes.
+fn retry_unreadable(edit feed: Feed, top: Path, change: unix.Change) {
+  affected = feed.unreadable.note(system.decode_file_name(change.name), change)
+  if affected.any(path => may_be_readable(top, path)) { feed.tree.rescan() }
 }
 
 fn may_be_readable(top: Path, subfolder: Str) -> Bool {
