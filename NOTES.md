@@ -2,8 +2,7 @@
 
 ## Open questions about the spec
 1. **May these two cases join the known limits of rule 6?** In each, Linux announces two traces
-   exactly as it would announce one, so the first is missed in silence. A warning would have to be
-   given for every ordinary trace too.
+   exactly as it would announce one, so the first is missed in silence.
    - A trace comes by a hard link, and is rewritten in place before its turn. That looks like a new
      file that's written and closed.
    - Two traces are moved to the same name from outside the folder, before the auditor has heard of
@@ -44,8 +43,9 @@
 
 ### Known limits of rule 6
 In each of these a trace is missed in silence. The owner has accepted all five.
-1. A hard link in the folder is rewritten through its name outside the folder.
-2. A trace lands below a subfolder whose path has more than 4,096 bytes.
+1. A hard link in the folder is rewritten through another of its names that's outside the folder, or
+   is temporary.
+2. A trace lands below a subfolder whose path has more than about 4,090 bytes.
 3. A trace that was only found by a listing, as at the start, is overwritten before its turn.
 4. Linux announces nothing inside a subfolder that's new or renamed until the auditor has looked
    there. A trace or a folder that comes and goes inside it before then is missed, unless the
@@ -91,7 +91,9 @@ In each of these a trace is missed in silence. The owner has accepted all five.
   inside is logged, even if it was empty, or another has taken its name. One that's gone within a
   moment of that look may be too. One warning covers the subfolders that went with it.
 - That warning isn't given for a subfolder with a temporary name, one that's only renamed inside the
-  folder, or one that's cleared away after its traces were reported.
+  folder, or one that's cleared away after its traces were reported. **A known bug:** it can be given
+  if that one is made again, or swapped with another, before the auditor has heard of its removal,
+  though no trace was missed.
 - When a subfolder comes or goes, the changes behind it are read before the next replay. That takes
   about 5 ms, or up to about 0.35 s if a rig is writing without a pause.
 - When Linux drops changes, that's logged and the whole folder is listed again. That one warning

@@ -1,7 +1,7 @@
 # Interrupt trace edge auditor
 
 Replays interrupt traces as they land in a capture folder, and reports each edge that was lost: on
-which line, at what time and why. It runs on Linux, and only ever reads the folder.
+which line, at what time and why. It runs on Linux, and changes nothing in the folder.
 
     stet release -o out/edge-auditor      # builds it
     out/edge-auditor watch captures       # replays what's in the folder, then each new trace
@@ -44,13 +44,16 @@ logs only the errors.
 `replay` exits with 0 if no edge was lost, 1 if any was, and 2 if it couldn't tell, as when the file
 changed while it was read. `watch` runs until SIGINT or SIGTERM. It exits with 2 if a report can't be
 written, or if the folder goes away or its path comes to lead to another, as when a link on the way
-is pointed elsewhere.
+is pointed elsewhere. It also does if the folder itself is unreadable for a moment, or if Linux has no
+watch left for a subfolder. That's logged as `too many files are open`, but the limit to raise is
+`fs.inotify.max_user_watches`.
 
 If Linux says that the file is still open for writing, `replay` prints nothing, logs an error and
 exits with 2 at once, even if the file is empty or is named through a symbolic link. **Linux only
 says that of a file on a local disk that's your own, or anyone's if you're root.** Any other file is
 replayed as far as it goes, so a running capture can pass. So is a pipe, and a file that's given by
-a descriptor, as in `replay /dev/stdin < uart.trace`.
+a descriptor, as in `replay /dev/stdin < uart.trace`. Such a replay can exit with 0, and the log
+doesn't say that Linux couldn't be asked.
 
 ## The worst masked spans
 With `--worst N`, before or after the file or folder, a report has no `lost edge` rows, and each
@@ -127,13 +130,28 @@ the auditor on the machine that holds the folder, since Linux doesn't announce w
 write to a network mount. Run it as the rigs' user if you can, since Linux then says whether a trace
 is still being written.
 
-A trace or a new subfolder that's taken away before the auditor gets to it is logged as a warning.
-NOTES.md has the known limits, in which a trace is missed in silence, and the waits for another
-user's files, which can be taken too soon.
+A trace or a new subfolder that's taken away or replaced before the auditor gets to it is logged as a
+warning, whatever had its name before or takes it afterwards. NOTES.md has the cases in which a trace
+is missed in silence, and the waits for another user's files, which can be taken too soon.
 
 Measured: a trace of 50 million events (900 MB) with 10 million losses takes 4 s and 310 MB of
 memory, or 19 s with every loss logged. A file is read a second time before its report, to
 see that it hasn't changed, which adds about 0.2 s to that if the file is still in Linux's cache.
+
+## Other limits
+- Linux's queue of changes overflows if rigs write without a pause during a long replay. In a large
+  folder, they can fill it again during each listing, until they stop. Reports then take as long as
+  a listing or two: 1 to 3 s with 100,000 traces in 10,000 subfolders. Each overflow is logged, and a
+  trace that comes and goes between two listings may have no warning but that.
+- A copy that sets its time after its close, as Python's `shutil.copy2` does, can get `a trace changed
+  before it could be replayed`, though no byte changed and its report is right.
+- While the auditor asks Linux who has a trace open, a rig's open of it with `O_WRONLY | O_NONBLOCK`
+  can fail with `EWOULDBLOCK`.
+- Another program's write lease on a trace, as a file server may hold, holds up `replay` or the whole
+  watch until it's given up, with nothing in the log.
+- Names that differ only in bytes that aren't UTF-8 print as the same heading. The log tells them
+  apart.
+- The watch can give a partial report of another user's open trace, after a `touch` or a rename.
 
 ## What's proved
 The proofs say that an answer is right, and not that there will be one. It's only tested that a good
@@ -160,8 +178,8 @@ the edges that are counted or listed are those at T or later.
 - For any N, a line's listed and unlisted losses add up to its `lost`. Each span that lost an edge is
   either listed or counted as not listed, and N are listed if there are that many.
 - The spans are listed worst first, and none that's left out is worse than one that's listed.
-- A latch of the depth needed would have lost no edge that the report covers, and any smaller one
-  would have lost one. So the depth is above 1 exactly if the line lost an edge.
+- A latch of the depth needed would have lost no edge that the report covers, and any smaller one,
+  down to 1, would have lost one. So the depth is above 1 exactly if the line lost an edge.
 
 **For any file's bytes,** if they don't change while they're read (src/traces.stet, src/replayer.stet
 and src/rows.stet):
@@ -207,11 +225,14 @@ pipe that's given to `replay` is read only once.
 ## What's only tested
 - **That the watch finds every trace,** takes none that's half written, logs the traces and
   subfolders that it was too late for, and carries on past a bad one. It's tested on a fake disk,
-  with generated rigs, rewrites in the middle of a replay, unreadable files and folders, and a
-  failure of each disk call in turn. It's also tested against the real kernel, with several rigs at
-  once, a trace that's rewritten as it's read or moved while it's open, a subfolder that's taken
-  away behind thousands of other changes, and an overflow of the kernel's queue of changes. Other
-  users' files are tested on the fake disk alone.
+  with generated rigs, each way for a name to pass from one trace to the next, rewrites in the middle
+  of a replay, unreadable files and nested folders, and a failure of each disk call in turn. It's also
+  tested against the real kernel, with several rigs at once, runs that are archived under one name, a
+  trace that's rewritten as it's read or moved while it's open, a subfolder that's taken away behind
+  thousands of other changes, and an overflow of the kernel's queue of changes. Other users' files
+  and unreadable folders are tested on the fake disk alone.
+- **That reports stay prompt** while changes keep coming, on the fake disk and in a real folder of
+  100,000 traces.
 - **That the watch stops** when its folder is removed or replaced.
 - **The log,** whose losses are compared with a slow model's, as the report is. So it's only tested
   that it has no loss from before T.
