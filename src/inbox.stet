@@ -50,13 +50,16 @@ pub type Outcome =
   | look_again(at: MonotonicTime)
   | unreadable(retry_at: MonotonicTime)  // its refusal takes the place of any earlier report
 
+// A debt that a look has settled. A look goes by name, so the changes that were in the queue then
+// may yet show that it met a later trace.
+data Settled { debt: Debt, reads_before: Size, has_folder_left: Bool = false }
+
 pub type Inbox {
   waiting: SortedMap<Text, Arrival> = SortedMap.new(),
   turns_given: Size = 0,
   reported: SortedMap<Text, Version> = SortedMap.new(),
-  // The debts that looks have settled since the queue of changes was last found empty. A look goes
-  // by name, so the queue may yet show that it came too late.
-  just_settled: SortedMap<Text, Debt> = SortedMap.new(),
+  just_settled: SortedMap<Text, Settled> = SortedMap.new(),
+  reads: Size = 0,  // of the queue of changes
 }
 
 pub fn Inbox.new() -> Inbox { Inbox {} }
@@ -85,7 +88,7 @@ pub fn Inbox.note(edit self, name: Str, sign: Sign, now: MonotonicTime) {
 
 // Notes that a trace has that name. Returns true if it has displaced one that had no report.
 pub fn Inbox.note_trace(edit self, name: Str, news: News, now: MonotonicTime) -> Bool {
-  follows_a_look = @just_settled.get(name) is some(settled) and settled.is_displaced_by(news)
+  follows_a_look = @just_settled.get(name) is some(settled) and settled.debt.is_displaced_by(news)
   edit arrival = @arrival(name, :found, now)
   if follows_a_look { arrival.follows_a_look = true }
   earlier = replace(edit arrival.debt, debts.after(arrival.debt, news))
@@ -108,7 +111,7 @@ pub fn Inbox.note_leaving(edit self, name: Str, now: MonotonicTime) {
     debt.has_left = true
   }
 
-  if edit @just_settled.get(name) is some(settled) { settled.has_left = true }
+  if edit @just_settled.get(name) is some(settled) { settled.debt.has_left = true }
   @doubt_file(name, now)
 }
 
@@ -118,9 +121,14 @@ pub fn Inbox.note_folder_leaving(edit self, path: Str, to: Str?, now: MonotonicT
   var missed = List<Text>()
   for name in names_below(@just_settled, "{path}/") {
     edit settled = @just_settled.get(name) else panic("it was just listed")
+    settled.debt.has_left = true
 
-    // If its own folder had left before, the look may have been in this one.
-    if replace(edit settled.has_left, true) and to is not none { missed.push(name) }
+    // If its own folder had left before, the look may have been in this one. A rename of this one
+    // gets no other warning.
+    if replace(edit settled.has_folder_left, true) and to is not none {
+      _ = @just_settled.remove(name)
+      missed.push(name)
+    }
   }
 
   for name in names_below(@waiting, "{path}/") {
@@ -142,10 +150,20 @@ pub fn Inbox.note_folder_leaving(edit self, path: Str, to: Str?, now: MonotonicT
   missed
 }
 
-// Whether there's been a look at a trace since the queue of changes was last found empty.
+// Whether the queue may still have news from before a look at a trace.
 pub fn Inbox.has_unconfirmed_look(self) -> Bool { not @just_settled.is_empty() }
 
 pub fn Inbox.note_empty_queue(edit self) { @just_settled.clear() }
+
+// Busy rigs may never let the queue be found empty, so the looks are also confirmed by enough
+// reads.
+pub fn Inbox.note_read(edit self, reads_in_full_queue: Size) {
+  @reads += 1
+  if @reads % reads_in_full_queue != 0 { return }
+
+  confirmed = @reads - reads_in_full_queue
+  @just_settled.retain((_, settled) => settled.reads_before > confirmed)
+}
 
 fn names_below<V>(files: SortedMap<Text, V>, prefix: Str) -> List<Text> {
   sorted.with_prefix(files.iter(), prefix).map((name, _) => copy name)
@@ -200,6 +218,8 @@ pub fn Inbox.look_at_due<E>(
     }
 
     if outcome is :look_again(_) | :unreadable(_) { continue }
-    if @waiting.remove(name)?.debt is some(debt) { _ = @just_settled.put(name, debt) }
+    if @waiting.remove(name)?.debt is some(debt) {
+      _ = @just_settled.put(name, Settled { debt, reads_before: @reads })
+    }
   }
 }

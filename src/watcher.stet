@@ -82,6 +82,8 @@ fn note_changes(edit inbox: Inbox, top: Path, edit feed: Feed, reads_whole_queue
       if change.is_folder { retry_unreadable(edit feed, top, change) }
     }
 
+    inbox.note_read(reads_in_full_queue)
+
     // Busy rigs can fill the queue again in the time that a large folder takes to list. Then it's
     // never empty, so each listing is followed by its replays.
     were_some_lost = changes.any(change => change.kind is :events_lost)

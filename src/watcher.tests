@@ -1492,3 +1492,26 @@ test "whatever changes keep coming, a trace waits for under a second and a few l
     )
   )
 }
+
+test "an old report brings no warning when its subfolder moves, however busy the rigs are" {
+  sim.set_max_delay(0ms)
+  flood = each(Flood.captures, Flood.subfolders)
+  Fs.folders["in/0"] = true
+  _open = io.open_to_write("in/open")
+  watch_while(
+    () => tasks.cancel_when(
+      () => keep_up(flood),
+      () => {
+        come(:in_new_folder, 1)
+        pause(1s)
+        for number in 0..3 {
+          archive("run", "in/run{number}")
+          make_folder("run")
+          pause(1s)
+        }
+      },
+    )
+  )
+
+  expect reports() == "run/t=1 run0/t=1" and trace_warnings().is_empty()
+}
