@@ -1,48 +1,31 @@
 # Notes
 
-## Open questions about the spec
-1. **May these two cases join the known limits of rule 6?** In each, Linux announces two traces
-   exactly as it would announce one, so the first is missed in silence.
-   - A trace comes by a hard link, and is rewritten in place before its turn. That looks like a new
-     file that's written and closed.
-   - Two traces are moved to the same name from outside the folder, before the auditor has heard of
-     the first and with no other change between them. Linux merges the two announcements. Traces
-     that are renamed from a temporary name inside the folder aren't affected.
-
 ## Rules that must always hold
-1. Every edge is counted once: as delivered, as still pending at the end, or as lost. With
-   `--from T`, that's every edge at T or later, and no other.
-2. No line ever holds more than one pending edge. A second one is reported as lost, with its line
+1. Every edge is counted once: as delivered, as still pending at the end, or as lost.
+2. Every line starts unmasked, with a clear latch. An edge on an unmasked line is delivered at once,
+   with no service, and is never reported as lost.
+3. No line ever holds more than one pending edge. A second one is reported as lost, with its line
    and its time. With `--worst`, the log has those, and the report counts the loss in its span.
-3. An edge that arrives while its line is unmasked and its latch is clear is never reported as lost.
-4. Unmasking a line delivers its pending edge.
+4. Unmasking a line delivers its pending edge and clears the latch. So does servicing a masked line,
+   as a polling handler does. Any other service is only counted.
 5. Replaying the same trace twice gives the same report.
-6. Each trace that lands gets its own report or a warning, whatever had its name before or takes it
+6. A trace that doesn't have the format in README.md is refused whole, and never gets a report that
+   looks complete. That includes one that ends in the middle of a row, wherever the cut falls, but
+   not one that's cut between rows.
+7. No trace gets a report while it's known to be open for writing. Linux isn't asked about a file
+   that's given by a descriptor, since what the auditor may read mustn't be widened.
+8. Each trace that lands gets its own report or a warning, whatever had its name before or takes it
    afterwards, apart from the known limits below. A bad one doesn't stop the others.
-7. A damaged trace is refused whole. It never gets a report that looks complete. That includes one
-   that ends in the middle of a row, wherever the cut falls, but not one that's cut between rows.
-8. Servicing a masked line delivers its pending edge and clears the latch, as a polling handler does.
-   Any other service is only counted.
-9. An edge on an unmasked line is delivered at once, with no service.
-10. Every line starts unmasked, with a clear latch. A rig whose lines start masked has to begin its
-    trace with `mask` events.
-11. A trace has the format that README.md gives.
-12. No trace gets a report while it's known to be open for writing. Linux isn't asked about a file
-    that's given by a descriptor, since what the auditor may read mustn't be widened.
-13. Each lost edge is in exactly one span: for any `--worst N`, a line's listed and unlisted losses
-    add up to its `lost`.
-14. No span that's left out is worse than one that's listed for its line.
-15. Without `--worst`, the spans cost no time. With it, 50 million events take no more than about
-    twice as long, however large N is.
-16. With `--from T`, no loss from before T shows in the report, the log or the exit code. Counting
-    it in a later edge's latch depth isn't showing it.
-17. `--from T` changes no edge's fate: each loss at T or later is reported as it is without it.
-18. `--from 0` gives the same report as no `--from`, with the `from` row added.
-19. Without `--from`, the option costs no time.
-20. A latch of the reported depth would have lost no edge that the report covers.
+9. `--worst N` hides no loss. Each lost edge is in exactly one span, so a line's listed and unlisted
+   losses add up to its `lost`, and no span that's left out is worse than one that's listed.
+10. A latch of the reported depth would have lost no edge that the report covers.
+11. With `--worst`, 50 million events take no more than about twice as long, however large N is.
+12. `--from T` leaves out the edges before T and no others, and changes no edge's fate. No earlier
+    loss shows in the report, the log or the exit code, though it can count in a later edge's latch
+    depth. Each later loss is reported as it is without the option, so `--from 0` only adds its row.
 
-### Known limits of rule 6
-In each of these a trace is missed in silence. The owner has accepted all five.
+### Known limits of rule 8
+In each of these a trace is missed in silence. The owner has accepted all seven.
 1. A hard link in the folder is rewritten through another of its names that's outside the folder, or
    is temporary.
 2. A trace lands below a subfolder whose path has more than about 4,090 bytes.
@@ -52,6 +35,11 @@ In each of these a trace is missed in silence. The owner has accepted all five.
    subfolder is new and is taken away too.
 5. A new subfolder is replaced by another of the same name before the auditor has looked, while
    changes keep coming faster than it can read them.
+6. A trace comes by a hard link, and is rewritten in place before its turn. Linux announces that as
+   it would one new file that's written and closed.
+7. Two traces are moved to the same name from outside the folder, before the auditor has heard of the
+   first and with no other change between them. Linux merges the two announcements. Traces that are
+   renamed from a temporary name inside the folder aren't affected.
 
 ## Other rules
 - Events that have the same time happen in the file's order.
@@ -91,7 +79,7 @@ In each of these a trace is missed in silence. The owner has accepted all five.
   inside is logged, even if it was empty, or another has taken its name. One that's gone within a
   moment of that look may be too. One warning covers the subfolders that went with it.
 - That warning isn't given for a subfolder with a temporary name, one that's only renamed inside the
-  folder, or one that's cleared away after its traces were reported. **A known bug:** it can be given
+  folder, or one that's cleared away after its traces were reported. **A known limit:** it can be given
   if that one is made again, or swapped with another, before the auditor has heard of its removal,
   though no trace was missed.
 - When a subfolder comes or goes, the changes behind it are read before the next replay. That takes

@@ -1211,7 +1211,7 @@ test "a trace that loses its name before its turn is logged once, whatever takes
   successor = each(successors())
   is_heard_first = each(true, false)
 
-  // Known limits 3 and 4, and the hard link in NOTES.md's open question.
+  // Known limits 3, 4 and 6.
   is_listed = coming is :in_new_folder | :in_folder_moved_in
   if is_listed and is_heard_first { return }
   if going is none and successor is :trace(next) {
