@@ -166,7 +166,9 @@ test "a missing file or a wrong command exits with 2" with scenarios {
   with_tool(() => {
     missing = run_command("replay nowhere")
     expect missing.exit_code == 2 and missing.stderr.contains("no such file or folder")
-    expect run_command("watch nowhere").exit_code == 2
+    no_folder = run_command("watch nowhere")
+    expect no_folder.exit_code == 2 and no_folder.stdout == ""
+    expect no_folder.stderr.contains("nowhere")
     expect run_command("rewind t").exit_code == 2
   })
 }
@@ -198,6 +200,7 @@ const cut_short = "it doesn't end with a newline, so the trace may have been cut
 fn expect_refusal(trace: [u8], reason: Str) {
   refused = replay_text(trace)
   expect refused.exit_code == 2 and refused.stdout == "trace t\n  not replayed: {reason}\n"
+  expect refused.stderr.contains(`"level":"error"`)
 }
 
 test "a trace that's cut short is refused, and the whole one shows its loss" with scenarios {
@@ -898,4 +901,102 @@ test "watch applies the same T to each trace, as replay does" with scenarios {
     expect auditor.stdout() == expected.replace("trace in/", "trace ")
     expect auditor.stdout().count("  from 100\n") == 4 and auditor.stderr().count("edge lost") == 1
   })
+}
+
+test "losses at the same time are listed in the file's order, and a service empties the latch"
+    with scenarios {
+  trace = """
+    100 mask 10
+    101 mask 2
+    110 edge 10
+    111 edge 2
+    120 edge 10
+    120 edge 2
+    125 service 2
+    126 edge 2
+    127 edge 2
+    130 unmask 10
+    131 edge 10
+
+    """
+  expected = """
+    trace run/b.trace
+      lost edge on line 10 at 120: masked since 100, latch full since 110
+      lost edge on line 2 at 120: masked since 101, latch full since 111
+      lost edge on line 2 at 127: masked since 101, latch full since 126
+      line 2: edges 4, delivered 1, pending 1, lost 2; services 1, ends masked
+      line 10: edges 3, delivered 2, pending 0, lost 1; services 0, ends unmasked
+      total: edges 7, delivered 3, pending 1, lost 3
+
+    """
+  with_tool(() => {
+    write_file("run/b.trace", trace)
+    replayed = run_command("replay run/b.trace")
+    expect replayed.exit_code == 1 and replayed.stdout == expected
+    expect replayed.stderr.count("pending_since") == 3
+  })
+}
+
+test "a row may have tabs, leading zeros, a comment and a line of 64 bits" with scenarios {
+  trace = """
+    \u{feff}# rig 4\r
+    \r
+      007\tmask   03# the UART\r
+    8 edge 3 # held\r
+    9 unmask 3\r
+    9 edge 18446744073709551615\r
+
+    """
+  expected = """
+    trace a.trace
+      line 3: edges 1, delivered 1, pending 0, lost 0; services 0, ends unmasked
+      line 18446744073709551615: edges 1, delivered 1, pending 0, lost 0; services 0, ends unmasked
+      total: edges 2, delivered 2, pending 0, lost 0
+
+    """
+  expect_report("", trace, 0, expected)
+}
+
+test "a refusal gives the first of its row's faults" with scenarios {
+  with_tool(() => {
+    expect_refusal(
+      "1 mask 3\n2 edge 3\n3 edge 3\n# note\n4 edge 3 7\n",
+      "row 5: expected TIME EVENT LINE, as in `120 edge 3`",
+    )
+    expect_refusal(
+      "1 edge 3\n18446744073709551616 EDGE x\n",
+      "row 2: the time isn't a whole number from 0 to 2^64 - 1",
+    )
+    expect_refusal(
+      "5 edge 3\n4 edge 0x10\n",
+      "row 2: the line isn't a whole number from 0 to 2^64 - 1",
+    )
+  })
+}
+
+test "a wait that ends at T is in the details, and --from may stand between two --worst"
+    with scenarios {
+  trace = """
+    0 mask 3
+    5 mask 4
+    10 edge 3
+    20 edge 4
+    100 unmask 3
+    130 mask 3
+    131 edge 3
+    135 edge 3
+    140 unmask 3
+
+    """
+  expected = """
+    trace a.trace
+      from 100
+      line 3: edges 2, delivered 1, pending 0, lost 1; services 0, ends unmasked
+        spans 2, with losses 1; longest 100, from 0
+        latch depth needed 2; longest wait 90, from 10
+        masked 130 to 140 (10): edges 2, lost 1, first lost at 135, last at 135
+      total: edges 2, delivered 1, pending 0, lost 1
+
+    """
+  expect_report("--worst 0 --from 100 --worst 2", trace, 1, expected)
 }

@@ -71,6 +71,13 @@ grep -q 'not replayed: row 1: it has a NUL' report
 echo '1 edge 1' | expect_exit 0 "$PROGRAM" replay /dev/stdin > report
 grep -q 'total: edges 1, delivered 1' report
 
+printf '1 mask 6\n2 service 6\n3 edge 6\n' | expect_exit 0 "$PROGRAM" replay /dev/stdin > report
+cmp report - <<END
+trace /dev/stdin
+  line 6: edges 1, delivered 0, pending 1, lost 0; services 1, ends masked
+  total: edges 1, delivered 0, pending 1, lost 0
+END
+
 expect_exit 1 "$PROGRAM" replay /dev/stdin < large > report
 [ "$(tail -n 1 report)" = "$(tail -n 1 first)" ]
 
