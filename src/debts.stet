@@ -1,12 +1,6 @@
 // A trace that lands is owed a report or a warning. Linux only tells of names, so this works out
 // from the order of its news when a name has passed from one trace to another.
-
-// How the watch learned of a trace.
-pub type News =
-  | announced           // it was created, linked or closed
-  | moved_in            // as that, but it may have replaced another with no word of its removal
-  | listed              // so the announcement of this same trace may be still to come
-  | listed_with_folder  // just now, so the news of a folder's leaving may be older than this
+import ./news { News }
 
 pub data Debt {
   news: News,
@@ -16,11 +10,11 @@ pub data Debt {
 
 // Whether this news under its name has to be of a later trace.
 pub fn Debt.is_displaced_by(self, news: News) -> Bool {
-  @has_left or (news is :moved_in and @news is :announced | :moved_in)
+  @has_left or (news is :moved_in and @news.is_announced())
 }
 
 // Returns the debt under a name after this news.
 pub fn after(earlier: Debt?, news: News) -> Debt {
   debt = earlier else return Debt { news }
-  if news is :announced | :moved_in or debt.has_left { Debt { news } } else { debt }
+  if news.is_announced() or debt.has_left { Debt { news } } else { debt }
 }

@@ -1,8 +1,9 @@
 // Remembers which files still need a look, and which version of each has had its report.
 import sorted { SortedMap }
 import system { FileTime, FsError, Stat }
-import ./debts { Debt, News }
+import ./debts { Debt }
 import ./landing { Sign }
+import ./news { News }
 import ./traces { Reading }
 
 // A rewrite within one tick of the disk's clock can leave the Stat as it was, so it takes the
@@ -35,6 +36,21 @@ pub data Arrival {
 
 pub data Sighting { stat: Stat, since: MonotonicTime }
 
+fn Arrival.note_sign(edit self, sign: Sign, now: MonotonicTime) {
+  match sign {
+    :finished => {
+      @sign = sign
+      @look_at = now
+      @last_seen = none
+      @last_failure = none
+      @was_wait_logged = false
+    }
+    :growing => @sign = sign  // A busy rig would otherwise cause a look at every write.
+    // It may be a new file under the old name, which an earlier close says nothing about.
+    :found => if @sign is :finished { @sign = sign }
+  }
+}
+
 // Notes how the file is now, and returns how long it has been that way.
 pub fn Arrival.observe(edit self, stat: Stat, now: MonotonicTime) -> Duration {
   if @last_seen is some(seen) and seen.stat == stat { return now - seen.since }
@@ -64,46 +80,32 @@ pub type Inbox {
 
 pub fn Inbox.new() -> Inbox { Inbox {} }
 
-fn Inbox.arrival(edit self, name: Str, sign: Sign, now: MonotonicTime) -> edit Arrival {
+// Returns the file's place in the line, and gives it one if it had none.
+fn Inbox.arrival(edit self, name: Str, now: MonotonicTime) -> edit Arrival {
   @turns_given += 1
-  @waiting.get_or_insert(name, Arrival { sign, look_at: now, turn: @turns_given })
+  @waiting.get_or_insert(name, Arrival { sign: :found, look_at: now, turn: @turns_given })
 }
 
-pub fn Inbox.note(edit self, name: Str, sign: Sign, now: MonotonicTime) {
-  edit arrival = @arrival(name, sign, now)
-  match sign {
-    :finished => arrival = Arrival {
-      ..arrival,
-      sign,
-      look_at: now,
-      last_seen: none,
-      last_failure: none,
-      was_wait_logged: false,
-    }
-    :growing => arrival.sign = sign  // A busy rig would otherwise cause a look at every write.
-    // It may be a new file under the old name, which an earlier close says nothing about.
-    :found => if arrival.sign is :finished { arrival.sign = sign }
-  }
+// Returns true if the news shows that a trace was missed.
+pub fn Inbox.note(edit self, name: Str, news: News, now: MonotonicTime) -> Bool {
+  was_displaced = news.is_trace and @note_trace(name, news, now)
+  edit arrival = @arrival(name, now)
+  was_overwritten = news.is_new_contents and arrival.sign is :finished
+  if news.is_new_contents { arrival.has_new_contents = true }
+  arrival.note_sign(news.sign, now)
+  was_displaced or was_overwritten
 }
 
 // Notes that a trace has that name. Returns true if it has displaced one that had no report.
-pub fn Inbox.note_trace(edit self, name: Str, news: News, now: MonotonicTime) -> Bool {
+fn Inbox.note_trace(edit self, name: Str, news: News, now: MonotonicTime) -> Bool {
   follows_a_look = @just_settled.get(name) is some(settled) and settled.debt.is_displaced_by(news)
-  edit arrival = @arrival(name, :found, now)
+  edit arrival = @arrival(name, now)
   if follows_a_look { arrival.follows_a_look = true }
   earlier = replace(edit arrival.debt, debts.after(arrival.debt, news))
   earlier is some(debt) and debt.is_displaced_by(news)
 }
 
 pub fn Inbox.was_reported(self, name: Str, stat: Stat) -> Bool { @reported.get(name)?.stat == stat }
-
-// Notes that a file was written, created or moved in. Returns true if a finished trace was still
-// waiting under that name.
-pub fn Inbox.note_new_contents(edit self, name: Str, now: MonotonicTime) -> Bool {
-  edit arrival = @arrival(name, :found, now)
-  arrival.has_new_contents = true
-  arrival.sign is :finished
-}
 
 // Notes that a file was removed or moved away.
 pub fn Inbox.note_leaving(edit self, name: Str, now: MonotonicTime) {
@@ -176,7 +178,7 @@ pub fn Inbox.doubt(edit self, prefix: Str, now: MonotonicTime) {
 
 // Asks for a look at a file that may be gone, if there's a report of it to forget.
 fn Inbox.doubt_file(edit self, name: Str, now: MonotonicTime) {
-  if @reported.has(name) and not @waiting.has(name) { @note(name, :found, now) }
+  if @reported.has(name) { _ = @arrival(name, now) }
 }
 
 // Whether a file was closed, and a look since then couldn't tell that it's finished.

@@ -7,9 +7,9 @@ import system
 import tasks
 import unix
 import ./audit { ReportOptions }
-import ./debts { News }
 import ./inbox { Arrival, Inbox, Outcome, Version }
 import ./landing { Look }
+import ./news { News }
 import ./output
 import ./subfolders { NewSubfolders, Unreadable }
 import ./traces
@@ -148,9 +148,8 @@ fn note_whole_folder(edit inbox: Inbox, top: Path) -> Unreadable {
   now = Clock.monotonic()
   for entry in entries {
     if entry.stat.kind is :folder or landing.is_temporary(entry.name) { continue }
-    inbox.note(entry.name, :found, now)
-    is_new = not inbox.was_reported(entry.name, entry.stat)
-    if is_new and inbox.note_trace(entry.name, :listed, now) { log_overwritten(entry.name) }
+    news: News = if inbox.was_reported(entry.name, entry.stat) { :listed_again } else { :listed }
+    if inbox.note(entry.name, news, now) { log_overwritten(entry.name) }
   }
 
   inbox.doubt("", now)
@@ -169,20 +168,6 @@ fn log_gone(name: Str) {
   logging.warn("a trace was gone before it could be replayed", [("trace", "{name}")])
 }
 
-// Returns none unless the change says that a trace has its name.
-fn news_in(change: unix.Change) -> News? {
-  match change.kind {
-    _ if change.is_folder => none
-    :created | :closed_after_write => if change.was_listed {
-      :listed_with_folder
-    } else {
-      :announced
-    }
-    :moved_here => :moved_in
-    else => none
-  }
-}
-
 // `new_paths` has where subfolders were moved to, by the id of each move.
 fn note_change(
   edit inbox: Inbox,
@@ -195,27 +180,18 @@ fn note_change(
   if change.is_folder { new_subfolders.note(name, change) }
 
   now = Clock.monotonic()
-  is_new_contents = change.kind is :written | :created | :moved_here and not change.is_folder
-  was_overwritten = is_new_contents and not change.was_listed and inbox.note_new_contents(name, now)
-  was_displaced = news_in(change) is some(news) and inbox.note_trace(name, news, now)
-  if was_overwritten or was_displaced { log_overwritten(name) }
+  if News.of_change(change) is some(news) and inbox.note(name, news, now) { log_overwritten(name) }
 
   match change.kind {
     :watch_ended => fail io.error(top, :missing)
     :events_lost => logging.warn("the system dropped some changes, so listing the folder again")
     :unreadable => log_unreadable_folder(name)
-    :metadata_changed => {}
     :removed | :moved_away if change.is_folder => {
       to = if change.kind is :moved_away { new_paths.get(change.move_id) } else { none }
       for missed in inbox.note_folder_leaving(name, to, now) { log_overwritten(missed) }
     }
     :removed | :moved_away => inbox.note_leaving(name, now)
-    _ if change.is_folder => {}
-    // The watch makes up a write and a close for each file in a new subfolder, finished or not.
-    _ if change.was_listed => inbox.note(name, :found, now)
-    :closed_after_write | :moved_here => inbox.note(name, :finished, now)
-    :written => inbox.note(name, :growing, now)
-    :created => inbox.note(name, :found, now)
+    :created | :written | :closed_after_write | :moved_here | :metadata_changed => {}
   }
 }
 
