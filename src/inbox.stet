@@ -2,6 +2,7 @@
 import sorted { SortedMap }
 import system { FileTime, FsError, Stat }
 import ./debts { Debt }
+import ./folders
 import ./landing { Sign }
 import ./news { News }
 import ./traces { Reading }
@@ -121,7 +122,7 @@ pub fn Inbox.note_leaving(edit self, name: Str, now: MonotonicTime) {
 // names of the traces that this shows were missed.
 pub fn Inbox.note_folder_leaving(edit self, path: Str, to: Str?, now: MonotonicTime) -> List<Text> {
   var missed = List<Text>()
-  for name in names_below(@just_settled, "{path}/") {
+  for name in folders.below(@just_settled, path) {
     edit settled = @just_settled.get(name) else panic("it was just listed")
     settled.debt.has_left = true
 
@@ -133,7 +134,7 @@ pub fn Inbox.note_folder_leaving(edit self, path: Str, to: Str?, now: MonotonicT
     }
   }
 
-  for name in names_below(@waiting, "{path}/") {
+  for name in folders.below(@waiting, path) {
     edit arrival = @waiting.get(name) else panic("it was just listed")
     debt = arrival.debt else continue
 
@@ -148,7 +149,7 @@ pub fn Inbox.note_folder_leaving(edit self, path: Str, to: Str?, now: MonotonicT
     }
   }
 
-  @doubt("{path}/", now)
+  @doubt(path, now)
   missed
 }
 
@@ -167,13 +168,9 @@ pub fn Inbox.note_read(edit self, reads_in_full_queue: Size) {
   @just_settled.retain((_, settled) => settled.reads_before > confirmed)
 }
 
-fn names_below<V>(files: SortedMap<Text, V>, prefix: Str) -> List<Text> {
-  sorted.with_prefix(files.iter(), prefix).map((name, _) => copy name)
-}
-
-// Asks for a look at each reported file whose path begins so, to forget those that are gone.
-pub fn Inbox.doubt(edit self, prefix: Str, now: MonotonicTime) {
-  for name in names_below(@reported, prefix) { @doubt_file(name, now) }
+// Asks for a look at each reported file in the folder, to forget those that are gone.
+pub fn Inbox.doubt(edit self, folder: Str, now: MonotonicTime) {
+  for name in folders.below(@reported, folder) { @doubt_file(name, now) }
 }
 
 // Asks for a look at a file that may be gone, if there's a report of it to forget.

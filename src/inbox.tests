@@ -56,7 +56,7 @@ test "a file that's gone is forgotten" {
   for name in ["run/a", "run2/a"] { _ = inbox.note(name, :closed, now) }
   reading = Reading { digest: 0, reads: 1 }
   _ = inbox.settle(:reported(Version { stat: stat_of_size(1), reading, touched: none }))
-  inbox.doubt("run/", now)
+  inbox.doubt("run", now)
   expect inbox.settle(:no_file) == "run/a found"
   expect inbox.reported.keys() == ["run2/a"]
 }
@@ -77,7 +77,7 @@ test "clearing out many subfolders doesn't go through every trace for each" {
   for run in 0..runs { _ = inbox.note("{run}/a", :closed, now) }
   reading = Reading { digest: 0, reads: 1 }
   _ = inbox.settle(:reported(Version { stat: stat_of_size(1), reading, touched: none }))
-  for run in 1..runs { inbox.doubt("{run}/", now) }
+  for run in 1..runs { inbox.doubt("{run}", now) }
   _ = inbox.settle(:no_file)
   expect inbox.reported.keys() == ["0/a"]
 }

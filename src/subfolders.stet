@@ -4,20 +4,21 @@
 // The watch looks inside a subfolder when it reads the news of its arrival. If its leaving was in
 // the queue by then, the watch found nothing under that name, or else a later subfolder. So a
 // subfolder stays in doubt until the rest of the queue has been read.
-import sorted { SortedSet }
+import sorted { SortedMap }
 import unix { Change }
+import ./folders { below, parent_of }
 
 // A subfolder that was moved away, and the new ones at or below it, as endings for its path.
 data Move { from: Text, endings: List<Text> }
 
 pub type NewSubfolders {
-  in_doubt: SortedSet<Text>,
+  in_doubt: SortedMap<Text, ()>,
   removed: List<Text>,
   moved_away: Map<Int, Move>,  // by the move's id, until its other half comes
 }
 
 pub fn NewSubfolders.new() -> NewSubfolders {
-  NewSubfolders { in_doubt: SortedSet.new(), removed: [], moved_away: Map() }
+  NewSubfolders { in_doubt: SortedMap.new(), removed: [], moved_away: Map() }
 }
 
 // Takes a change to the subfolder at that path.
@@ -25,10 +26,10 @@ pub fn NewSubfolders.note(edit self, path: Str, change: Change) {
   match change.kind {
     // A renamed subfolder is only as new as it was before, and so is all that's listed in it.
     :moved_here if @moved_away.swap_remove(change.move_id) is some(move) => {
-      for ending in move.endings { _ = @in_doubt.add(path + ending) }
+      for ending in move.endings { _ = @in_doubt.put(path + ending, ()) }
     }
     :created if change.was_listed and not @in_doubt.has(parent_of(path)) => {}
-    :created | :moved_here => _ = @in_doubt.add(path)
+    :created | :moved_here => _ = @in_doubt.put(path, ())
     :removed => @removed.append(outermost(@take_tree(path)))
     :moved_away => {
       endings = @take_tree(path).map(inner => copy inner[path.size..])
@@ -58,11 +59,11 @@ fn NewSubfolders.take_tree(edit self, top: Str) -> List<Text> {
 
 // A TreeWatch tries one of these again when its own mode changes, but not when that of a folder
 // above it does.
-pub type Unreadable { paths: SortedSet<Text> = SortedSet.new() }
+pub type Unreadable { paths: SortedMap<Text, ()> = SortedMap.new() }
 
 pub fn Unreadable.new() -> Unreadable { Unreadable {} }
 
-pub fn Unreadable.add(edit self, path: Str) { _ = @paths.add(path) }
+pub fn Unreadable.add(edit self, path: Str) { _ = @paths.put(path, ()) }
 
 // Takes a change to the subfolder at that path, and returns those that it may have made readable
 // without the TreeWatch's knowing.
@@ -72,17 +73,8 @@ pub fn Unreadable.note(edit self, path: Str, change: Change) -> List<Text> {
   if change.kind is :metadata_changed { below(@paths, path) } else { [] }
 }
 
-fn below(paths: SortedSet<Text>, top: Str) -> List<Text> {
-  if top.is_empty() { return paths.keys() }
-
-  // In sorted order, '0' comes right after '/'.
-  paths.iter().at_least("{top}/").less_than("{top}0").map(path => copy path)
-}
-
 // Of subfolders that went together, leaves out those that were inside another.
 fn outermost(paths: [Text]) -> List<Text> {
   together = Set.of(paths)
   paths.filter(path => not together.has(parent_of(path)))
 }
-
-fn parent_of(path: Str) -> Str { path[..path.find_last('/') else 0] }
