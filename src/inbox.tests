@@ -1,3 +1,5 @@
+import ./traces { Reading }
+
 fn stat_of_size(size: Int) -> Stat {
   Stat { kind: :file, size, modified: system.FileTime.from_seconds(0), device: 1, inode: 1 }
 }
@@ -16,44 +18,41 @@ fn Inbox.settle(edit self, outcome: Outcome) -> Text {
 test "files are looked at once each, in the order that they came" {
   var inbox = Inbox.new()
   now = Clock.monotonic()
-  for name in ["c", "a", "b"] { _ = inbox.note(name, :written, now) }
-  _ = inbox.note("a", :closed, now)
-  _ = inbox.note("b", :listed, now)
+  for name in ["c", "a", "b"] { inbox.note(name, :written, now) }
+  inbox.note("a", :closed, now)
+  inbox.note("b", :listed, now)
   expect inbox.settle(:nothing_new) == "c growing, a finished, b growing"
   expect inbox.next_look() is none
 }
 
 test "a close doesn't count for a file that's found under that name later" {
   var inbox = Inbox.new()
-  for news in [News.closed, News.listed] { _ = inbox.note("a", news, Clock.monotonic()) }
+  for news in [News.closed, News.listed] { inbox.note("a", news, Clock.monotonic()) }
   expect inbox.settle(:nothing_new) == "a found"
 }
 
 test "a close brings the next look forward, and a write doesn't" {
   var inbox = Inbox.new()
   now = Clock.monotonic()
-  _ = inbox.note("a", :listed, now)
+  inbox.note("a", :listed, now)
   _ = inbox.settle(:look_again(now + 1h))
-  _ = inbox.note("a", :written, now)
+  inbox.note("a", :written, now)
   expect inbox.settle(:nothing_new) == "" and inbox.next_look() == now + 1h
-  _ = inbox.note("a", :closed, now)
+  inbox.note("a", :closed, now)
   expect inbox.settle(:nothing_new) == "a finished"
 }
 
 test "the next look is the earliest one" {
   var inbox = Inbox.new()
   now = Clock.monotonic()
-  for (name, wait) in [("a", 2s), ("b", 1s), ("c", 3s)] {
-    _ = inbox.note(name, :listed, now + wait)
-  }
-
+  for (name, wait) in [("a", 2s), ("b", 1s), ("c", 3s)] { inbox.note(name, :listed, now + wait) }
   expect inbox.next_look() == now + 1s
 }
 
 test "a file that's gone is forgotten" {
   var inbox = Inbox.new()
   now = Clock.monotonic()
-  for name in ["run/a", "run2/a"] { _ = inbox.note(name, :closed, now) }
+  for name in ["run/a", "run2/a"] { inbox.note(name, :closed, now) }
   reading = Reading { digest: 0, reads: 1 }
   _ = inbox.settle(:reported(Version { stat: stat_of_size(1), reading, touched: none }))
   inbox.doubt("run", now)
@@ -74,7 +73,7 @@ test "clearing out many subfolders doesn't go through every trace for each" {
   var inbox = Inbox.new()
   now = Clock.monotonic()
   runs = 100_000
-  for run in 0..runs { _ = inbox.note("{run}/a", :closed, now) }
+  for run in 0..runs { inbox.note("{run}/a", :closed, now) }
   reading = Reading { digest: 0, reads: 1 }
   _ = inbox.settle(:reported(Version { stat: stat_of_size(1), reading, touched: none }))
   for run in 1..runs { inbox.doubt("{run}", now) }

@@ -7,12 +7,13 @@ import system
 import tasks
 import unix
 import ./audit { ReportOptions }
-import ./inbox { Arrival, Inbox, Outcome, Version }
+import ./inbox { Arrival, Inbox, Outcome }
 import ./landing { Look }
 import ./news { News }
 import ./output
 import ./subfolders { NewSubfolders, Unreadable }
 import ./traces
+import ./versions { Version }
 
 // An unfinished file is polled, because Linux announces a close just before it stops counting the
 // file as open, and announces a hard link's close under the other name only.
@@ -149,7 +150,7 @@ fn note_whole_folder(edit inbox: Inbox, top: Path) -> Unreadable {
   for entry in entries {
     if entry.stat.kind is :folder or landing.is_temporary(entry.name) { continue }
     news: News = if inbox.was_reported(entry.name, entry.stat) { :listed_again } else { :listed }
-    if inbox.note(entry.name, news, now) { log_overwritten(entry.name) }
+    inbox.note(entry.name, news, now)
   }
 
   inbox.doubt("", now)
@@ -158,14 +159,6 @@ fn note_whole_folder(edit inbox: Inbox, top: Path) -> Unreadable {
 
 fn log_unreadable_folder(path: Str) {
   logging.error("can't read a subfolder", [("folder", "{path}")])
-}
-
-fn log_overwritten(name: Str) {
-  logging.warn("a trace changed before it could be replayed", [("trace", "{name}")])
-}
-
-fn log_gone(name: Str) {
-  logging.warn("a trace was gone before it could be replayed", [("trace", "{name}")])
 }
 
 // `new_paths` has where subfolders were moved to, by the id of each move.
@@ -180,7 +173,7 @@ fn note_change(
   if change.is_folder { new_subfolders.note(name, change) }
 
   now = Clock.monotonic()
-  if News.of_change(change) is some(news) and inbox.note(name, news, now) { log_overwritten(name) }
+  if News.of_change(change) is some(news) { inbox.note(name, news, now) }
 
   match change.kind {
     :watch_ended => fail io.error(top, :missing)
@@ -188,7 +181,7 @@ fn note_change(
     :unreadable => log_unreadable_folder(name)
     :removed | :moved_away if change.is_folder => {
       to = if change.kind is :moved_away { new_paths.get(change.move_id) } else { none }
-      for missed in inbox.note_folder_leaving(name, to, now) { log_overwritten(missed) }
+      inbox.note_folder_leaving(name, to, now)
     }
     :removed | :moved_away => inbox.note_leaving(name, now)
     :created | :written | :closed_after_write | :moved_here | :metadata_changed => {}
@@ -248,15 +241,7 @@ fn look_at(
   if stat.kind is not :file { fail folder.error(name, :not_file) }
 
   touched = file_details.metadata_in(folder, name)?.changed else fail folder.error(name, :missing)
-
-  // If the news is of a file or contents that the last replay already read, that replay was meant
-  // for an earlier trace.
-  follows_a_look = replace(edit arrival.follows_a_look, false)
-  has_new_contents = replace(edit arrival.has_new_contents, false)
-  if reported?.stat == stat
-      and (follows_a_look or (has_new_contents and reported?.taken_as_closed == touched)) {
-    log_overwritten(name)
-  }
+  arrival.debt.note_look(name, :file(stat, touched), reported)
 
   is_untouched = reported?.stat == stat and reported?.touched == touched
   if arrival.sign is not :finished and is_untouched { return :nothing_new }
@@ -304,25 +289,21 @@ fn handle_failure(
 ) -> Outcome {
   match failure.reason {
     :missing => {
-      if arrival.debt.take() is not none or reported is none { log_gone(name) }
+      arrival.debt.note_look(name, :nothing, reported)
       :no_file
     }
     :link | :not_file => {
       logging.warn("ignoring what isn't a regular file", [("name", "{name}")])
-
-      // A link on the way has taken its folder's place, or the last look met this and no trace.
-      is_trace_gone = if failure.reason is :link {
-        arrival.debt.take() is not none
-      } else {
-        arrival.follows_a_look and reported is none
-      }
-
-      if is_trace_gone { log_gone(name) }
+      arrival.debt.note_look(
+        name,
+        if failure.reason is :link { :link } else { :not_a_file },
+        reported,
+      )
       :no_file
     }
     // It changed as it was read, so the close that was seen no longer counts.
     :changed => {
-      log_overwritten(name)
+      arrival.debt.note_look(name, :file_changed_as_read, reported)
       arrival.sign = :found
       look_again(poll_interval)
     }
