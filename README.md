@@ -205,7 +205,7 @@ and src/rows.stet):
   renames, is only tested.
 
 **For `watch`,** the proofs cover only what it does with one file that it has already found
-(src/watcher.stet and src/landing.stet):
+(src/looks.stet and src/landing.stet):
 - It asks Linux whether that name is open for writing before it prints a replay's result, and prints
   none if the answer is yes.
 - It prints that result only after it has judged the trace finished, and read it a second time.

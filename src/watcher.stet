@@ -1,5 +1,4 @@
 // The loop that waits for the capture folder to change, and replays what lands there.
-import file_details
 import file_watch
 import io
 import logging
@@ -7,21 +6,13 @@ import system
 import tasks
 import unix
 import ./audit { ReportOptions }
-import ./inbox { Arrival, Inbox, Outcome }
-import ./landing { Look }
+import ./inbox { Inbox }
+import ./landing
+import ./looks
 import ./news { News }
-import ./output
 import ./subfolders { NewSubfolders, Unreadable }
-import ./traces
-import ./versions { Version }
 
-// An unfinished file is polled, because Linux announces a close just before it stops counting the
-// file as open, and announces a hard link's close under the other name only.
-const poll_interval = 100ms
-const retry_interval = 2s
 const folder_check_interval = 2s
-const log_wait_after = 5s
-const longest_disk_tick = 2s  // FAT's
 
 // A shorter limit could run out before the changes that are already there had been collected.
 const time_to_read_changes = 5ms
@@ -54,7 +45,7 @@ fn follow_changes(top: Path, options: ReportOptions) {
   note_changes(edit inbox, top, edit feed, reads_whole_queue: true)
 
   while not tasks.is_canceled() {
-    look_at_due_files(edit inbox, reopen(top, watched), options)
+    looks.look_at_due_files(edit inbox, reopen(top, watched), options)
 
     // A close that's in doubt can only be trusted if no write is left in the queue behind it.
     note_changes(edit inbox, top, edit feed, reads_whole_queue: inbox.has_doubtful_close())
@@ -195,127 +186,3 @@ fn reopen(top: Path, watched: system.Stat) -> io.Folder {
   if folder.stat() is some(stat) and stat.is_same_file(watched) { return folder }
   fail io.error(top, :missing)
 }
-
-fn look_at_due_files(edit inbox: Inbox, folder: io.Folder, options: ReportOptions) {
-  inbox.look_at_due(Clock.monotonic(), (name, edit arrival, reported) => {
-    if not tasks.yield_now() { fail folder.error(name, :canceled) }
-    look_at(folder, name, edit arrival, reported, options) catch io.Error(e) {
-      handle_failure(name, edit arrival, reported, e)
-    }
-  })
-}
-
-fn look_at(
-  folder: io.Folder,
-  name: Str,
-  edit arrival: Arrival,
-  reported: Version?,
-  options: ReportOptions,
-) -> Outcome {
-  // Only a replay's own verdict is published, and only once the file has landed and read the same.
-  claim before output.publish(published_name, verdict) {
-    published_name == name
-      and last landing.has_landed returned true
-      and last traces.read_again returned some(_)
-      and last traces.replay returned replayed
-      and identical(verdict, replayed.verdict)
-  }
-
-  // Nothing's published until Linux has been asked about that name, and hasn't said it's open.
-  claim before output.publish(_, _) {
-    last io.Folder.is_open_for_writing(_, asked) returned is_open
-      and asked == name
-      and is_open is not some(true)
-  }
-
-  // A version is only recorded as reported if it's just been published, or reads as one that was.
-  claim if succeeds and result is :reported(version) {
-    output.publish returned _
-      or (reported?.stat == version.stat
-        and reported?.reading == version.reading
-        and traces.read_again returned some(_))
-  }
-
-  stat = folder.stat(name) else fail folder.error(name, :missing)
-  if stat.kind is :folder { fail folder.error(name, :missing) }
-  if stat.kind is not :file { fail folder.error(name, :not_file) }
-
-  touched = file_details.metadata_in(folder, name)?.changed else fail folder.error(name, :missing)
-  arrival.debt.note_look(name, :file(stat, touched), reported)
-
-  is_untouched = reported?.stat == stat and reported?.touched == touched
-  if arrival.sign is not :finished and is_untouched { return :nothing_new }
-
-  file = folder.open(name)
-  unchanged_for = arrival.observe(stat, Clock.monotonic())
-  is_open_for_writing = folder.is_open_for_writing(name)
-
-  // That was asked by name, so the answer only counts if the name still leads to the same contents.
-  stat_now = folder.stat(name) else fail folder.error(name, :missing)
-  if stat_now != stat { return look_again(poll_interval) }
-
-  look = Look { is_open_for_writing, is_empty: stat.size == 0, unchanged_for }
-  if not landing.has_landed(arrival.sign, look) {
-    if unchanged_for >= log_wait_after and not replace(edit arrival.was_wait_logged, true) {
-      logging.info("waiting for a trace to be closed", [("trace", "{name}")])
-    }
-
-    return look_again(poll_interval)
-  }
-
-  // A rewrite within the ctime's own tick wouldn't move it.
-  is_tick_over = Clock.now() - touched.moment() > longest_disk_tick
-  settled = if is_tick_over { some(touched) } else { none }
-  if reported is some(known)
-      and known.stat == stat
-      and traces.read_again(file, known.reading) is not none {
-    return :reported(Version { ..known, touched: settled })
-  }
-
-  replayed = traces.replay(file, stat, options)
-
-  // A signal doesn't cut a report short.
-  tasks.uncanceled(forever, () => output.publish(name, replayed.verdict))
-  taken_as_closed = if arrival.sign is :finished { some(touched) } else { none }
-  :reported(Version { stat, reading: replayed.reading, touched: settled, taken_as_closed })
-}
-
-// One file's trouble never stops the watch.
-fn handle_failure(
-  name: Str,
-  edit arrival: Arrival,
-  reported: Version?,
-  failure: io.Error,
-) -> Outcome {
-  match failure.reason {
-    :missing => {
-      arrival.debt.note_look(name, :nothing, reported)
-      :no_file
-    }
-    :link | :not_file => {
-      logging.warn("ignoring what isn't a regular file", [("name", "{name}")])
-      arrival.debt.note_look(
-        name,
-        if failure.reason is :link { :link } else { :not_a_file },
-        reported,
-      )
-      :no_file
-    }
-    // It changed as it was read, so the close that was seen no longer counts.
-    :changed => {
-      arrival.debt.note_look(name, :file_changed_as_read, reported)
-      arrival.sign = :found
-      look_again(poll_interval)
-    }
-    :canceled => fail failure
-    reason => {
-      if replace(edit arrival.last_failure, reason) != reason {
-        output.publish(name, :refused("{reason}"))
-      }
-
-      :unreadable(Clock.monotonic() + retry_interval)
-    }
-  }
-}
-
-fn look_again(after: Duration) -> Outcome { :look_again(Clock.monotonic() + after) }
