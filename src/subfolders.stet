@@ -1,9 +1,10 @@
-// Works out which new subfolders were taken away before the watch could look inside, and remembers
-// those that it may not look inside.
+// Works out which new subfolders were taken away before the watch could look inside.
 //
 // The watch looks inside a subfolder when it reads the news of its arrival. If its leaving was in
 // the queue by then, the watch found nothing under that name, or else a later subfolder. So a
 // subfolder stays in doubt until the rest of the queue has been read.
+import io
+import logging
 import sorted { SortedMap }
 import unix { Change }
 import ./folders { below, parent_of }
@@ -39,38 +40,34 @@ pub fn NewSubfolders.note(edit self, path: Str, change: Change) {
   }
 }
 
-// Returns the paths of those that are gone.
-pub fn NewSubfolders.gone(self, may_be_there: fn(Str) -> Bool) -> List<Text> {
+// Call this once the queue has been read. `top` is the capture folder.
+pub fn NewSubfolders.warn_of_gone(self, top: Path) {
+  for path in @gone(top) {
+    logging.warn("a subfolder was gone before it could be read", [("folder", "{path}")])
+  }
+}
+
+fn NewSubfolders.gone(self, top: Path) -> List<Text> {
   var paths = copy @removed
   for _, move in @moved_away {
     paths.append(outermost(move.endings.map(ending => move.from + ending)))
   }
 
   // The news of its leaving may have been dropped, or still be on its way.
-  paths + outermost(@in_doubt.keys().filter(path => not may_be_there(path)))
+  paths + outermost(@in_doubt.keys().filter(path => not may_be_there(top, path)))
 }
 
-fn NewSubfolders.take_tree(edit self, top: Str) -> List<Text> {
-  var paths = below(@in_doubt, top)
-  if @in_doubt.has(top) { paths.push(top) }
+// A subfolder that can't be read is logged as that.
+fn may_be_there(top: Path, subfolder: Str) -> Bool {
+  stat = io.Folder.open_to_read(top).stat(subfolder) catch _ { return true }
+  stat?.kind is some(:folder)
+}
+
+fn NewSubfolders.take_tree(edit self, root: Str) -> List<Text> {
+  var paths = below(@in_doubt, root)
+  if @in_doubt.has(root) { paths.push(root) }
   for path in paths { _ = @in_doubt.remove(path) }
   paths
-}
-
-// A TreeWatch tries one of these again when its own mode changes, but not when that of a folder
-// above it does.
-pub type Unreadable { paths: SortedMap<Text, ()> = SortedMap.new() }
-
-pub fn Unreadable.new() -> Unreadable { Unreadable {} }
-
-pub fn Unreadable.add(edit self, path: Str) { _ = @paths.put(path, ()) }
-
-// Takes a change to the subfolder at that path, and returns those that it may have made readable
-// without the TreeWatch's knowing.
-pub fn Unreadable.note(edit self, path: Str, change: Change) -> List<Text> {
-  // After any other change, the TreeWatch says so again if it still can't read the subfolder.
-  if change.kind is :unreadable { @add(path) } else { _ = @paths.remove(path) }
-  if change.kind is :metadata_changed { below(@paths, path) } else { [] }
 }
 
 // Of subfolders that went together, leaves out those that were inside another.

@@ -8,9 +8,11 @@ import unix
 import ./audit { ReportOptions }
 import ./inbox { Inbox }
 import ./landing
+import ./listing
 import ./looks
 import ./news { News }
-import ./subfolders { NewSubfolders, Unreadable }
+import ./subfolders { NewSubfolders }
+import ./unreadable { Unreadable }
 
 const folder_check_interval = 2s
 
@@ -38,7 +40,7 @@ fn follow_changes(top: Path, options: ReportOptions) {
   // The watch begins before the first listing, so that no trace can land unseen between the two.
   tree = file_watch.watch_tree_filtered(top, [], (path, _) => landing.is_temporary(path))
   var inbox = Inbox.new()
-  var feed = Feed { tree, unreadable: note_whole_folder(edit inbox, top) }
+  var feed = Feed { tree, unreadable: listing.note_whole_folder(edit inbox, top) }
   logging.info("watching", [("folder", "{top.display()}")])
 
   // A subfolder that the listing found mustn't be heard of as new after its traces' reports.
@@ -70,7 +72,10 @@ fn note_changes(edit inbox: Inbox, top: Path, edit feed: Feed, reads_whole_queue
     new_paths = Map.of(arrived, change => (change.move_id, system.decode_file_name(change.name)))
     for change in changes {
       note_change(edit inbox, edit new_subfolders, top, change, new_paths)
-      if change.kind is :events_lost { feed.unreadable = note_whole_folder(edit inbox, top) }
+      if change.kind is :events_lost {
+        feed.unreadable = listing.note_whole_folder(edit inbox, top)
+      }
+
       if change.is_folder { retry_unreadable(edit feed, top, change) }
     }
 
@@ -90,9 +95,7 @@ fn note_changes(edit inbox: Inbox, top: Path, edit feed: Feed, reads_whole_queue
     patience = 0s
   }
 
-  for path in new_subfolders.gone(path => may_be_there(top, path)) {
-    logging.warn("a subfolder was gone before it could be read", [("folder", "{path}")])
-  }
+  new_subfolders.warn_of_gone(top)
 }
 
 // Returns none if the queue is empty.
@@ -108,48 +111,9 @@ fn read_changes(edit tree: file_watch.TreeWatch, patience: Duration) -> List<uni
   changes
 }
 
-// A subfolder that can't be read is logged as that.
-fn may_be_there(top: Path, subfolder: Str) -> Bool {
-  stat = io.Folder.open_to_read(top).stat(subfolder) catch _ { return true }
-  stat?.kind is some(:folder)
-}
-
 // Only a rescan makes a TreeWatch try a subfolder again. It reports that as lost changes.
 fn retry_unreadable(edit feed: Feed, top: Path, change: unix.Change) {
-  affected = feed.unreadable.note(system.decode_file_name(change.name), change)
-  if affected.any(path => may_be_readable(top, path)) { feed.tree.rescan() }
-}
-
-fn may_be_readable(top: Path, subfolder: Str) -> Bool {
-  _ = io.Folder.open_to_read(top).list_names(subfolder) catch e {
-    return e.reason is not :denied | :missing
-  }
-
-  true
-}
-
-// Returns the subfolders that had to be left out.
-fn note_whole_folder(edit inbox: Inbox, top: Path) -> Unreadable {
-  var unreadable = Unreadable.new()
-  entries = io.Folder.open_to_read(top)
-    .walk(enter: path => not landing.is_temporary(path), on_failure: (path, _) => {
-      log_unreadable_folder(path)
-      unreadable.add(path)
-    })
-
-  now = Clock.monotonic()
-  for entry in entries {
-    if entry.stat.kind is :folder or landing.is_temporary(entry.name) { continue }
-    news: News = if inbox.was_reported(entry.name, entry.stat) { :listed_again } else { :listed }
-    inbox.note(entry.name, news, now)
-  }
-
-  inbox.doubt("", now)
-  unreadable
-}
-
-fn log_unreadable_folder(path: Str) {
-  logging.error("can't read a subfolder", [("folder", "{path}")])
+  if feed.unreadable.note(top, system.decode_file_name(change.name), change) { feed.tree.rescan() }
 }
 
 // `new_paths` has where subfolders were moved to, by the id of each move.
@@ -169,13 +133,12 @@ fn note_change(
   match change.kind {
     :watch_ended => fail io.error(top, :missing)
     :events_lost => logging.warn("the system dropped some changes, so listing the folder again")
-    :unreadable => log_unreadable_folder(name)
     :removed | :moved_away if change.is_folder => {
       to = if change.kind is :moved_away { new_paths.get(change.move_id) } else { none }
       inbox.note_folder_leaving(name, to, now)
     }
     :removed | :moved_away => inbox.note_leaving(name, now)
-    :created | :written | :closed_after_write | :moved_here | :metadata_changed => {}
+    :created | :written | :closed_after_write | :moved_here | :metadata_changed | :unreadable => {}
   }
 }
 
