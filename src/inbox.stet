@@ -56,7 +56,6 @@ pub type Inbox {
   turns_given: Size = 0,
   reported: SortedMap<Text, Version> = SortedMap.new(),
   settled: Settled = Settled.new(),
-  reads: Size = 0,  // of the queue of changes
 }
 
 pub fn Inbox.new() -> Inbox { Inbox {} }
@@ -100,16 +99,9 @@ pub fn Inbox.note_folder_leaving(edit self, path: Str, to: Str?, now: MonotonicT
 // Whether the queue may still have news from before a look at a trace.
 pub fn Inbox.has_unconfirmed_look(self) -> Bool { not @settled.is_empty() }
 
-pub fn Inbox.note_empty_queue(edit self) { @settled.confirm(@reads) }
-
-// Busy rigs may never let the queue be found empty, so the looks are also confirmed by enough
-// reads.
-pub fn Inbox.note_read(edit self, reads_in_full_queue: Size) {
-  @reads += 1
-  if @reads % reads_in_full_queue != 0 { return }
-
-  @settled.confirm(@reads - reads_in_full_queue)
-}
+// Notes that the queue has no more news from before the looks that followed that many reads, or
+// fewer.
+pub fn Inbox.confirm_looks(edit self, reads: Size) { @settled.confirm(reads) }
 
 // Asks for a look at each reported file in the folder, to forget those that are gone.
 pub fn Inbox.doubt(edit self, folder: Str, now: MonotonicTime) {
@@ -132,9 +124,11 @@ pub fn Inbox.next_look(self) -> MonotonicTime? {
 }
 
 // Calls `look` for each file that's due, in the order that they came, with its reported version.
+// `reads` is how many times the queue of changes has been read.
 pub fn Inbox.look_at_due<E>(
   edit self,
   now: MonotonicTime,
+  reads: Size,
   look: fn(Str, edit Arrival, Version?) -> Outcome fails E,
 ) {
   var due = List<(Size, Text)>()
@@ -159,6 +153,6 @@ pub fn Inbox.look_at_due<E>(
     }
 
     if outcome is :look_again(_) | :unreadable(_) { continue }
-    if @waiting.remove(name) is some(done) { @settled.add(name, done.debt, @reads) }
+    if @waiting.remove(name) is some(done) { @settled.add(name, done.debt, reads) }
   }
 }

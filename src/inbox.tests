@@ -7,7 +7,7 @@ fn stat_of_size(size: Int) -> Stat {
 // Gives every file that's due the same outcome, and returns their names and signs.
 fn Inbox.settle(edit self, outcome: Outcome) -> Text {
   var seen = List<Text>()
-  @look_at_due(Clock.monotonic(), (name, edit arrival, _) => {
+  @look_at_due(Clock.monotonic(), 0, (name, edit arrival, _) => {
     seen.push("{name} {arrival.sign.name}")
     outcome
   })

@@ -19,8 +19,14 @@ const retry_interval = 2s
 const log_wait_after = 5s
 const longest_disk_tick = 2s  // FAT's
 
-pub fn look_at_due_files(edit inbox: Inbox, folder: io.Folder, options: ReportOptions) {
-  inbox.look_at_due(Clock.monotonic(), (name, edit arrival, reported) => {
+// `reads` is how many times the queue of changes has been read.
+pub fn look_at_due_files(
+  edit inbox: Inbox,
+  reads: Size,
+  folder: io.Folder,
+  options: ReportOptions,
+) {
+  inbox.look_at_due(Clock.monotonic(), reads, (name, edit arrival, reported) => {
     if not tasks.yield_now() { fail folder.error(name, :canceled) }
     look_at(folder, name, edit arrival, reported, options) catch io.Error(e) {
       handle_failure(name, edit arrival, reported, e)
