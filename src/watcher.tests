@@ -51,6 +51,14 @@ fn must<R>(step: fn() -> R fails io.Error) -> R {
   step() catch e { panic("a rig failed: {e}") }
 }
 
+// Says that Linux's queue of changes has overflowed.
+fn overflow() { Watch.emit(-1, :events_lost, false, 0, []) }
+
+// Announces a change to something at the top of the folder, without making it.
+fn announce(kind: unix.ChangeKind, name: Str, is_folder: Bool = false) {
+  Watch.emit(1, kind, is_folder, 0, name.bytes)
+}
+
 fn edges(count: Int) -> Text { "1 edge 1\n".repeat(count) }
 
 // Writes a trace in place, and closes it.
@@ -166,7 +174,7 @@ fn land_and_interrupt(name: Str) {
   land("long.part", edges(many))
   set_time("long.part", 5)
   before = reads()
-  must(() => io.rename("in/long.part", "in/{name}", durable: false))
+  rename("in/long.part", "in/{name}")
 
   // A read counts from when it begins, so it takes a second one to show that the first is done.
   while reads() < before + 2 { _ = tasks.yield_now() }
@@ -272,7 +280,7 @@ test "after the system drops changes, only the traces that were missed are repla
     land("seen", edges(1))
     pause(1s)
     Fs.files["in/missed"] = edges(2).bytes  // No change is announced for this.
-    Watch.emit(-1, :events_lost, false, 0, [])
+    overflow()
   })
 
   expect reports() == "seen=1 missed=2"
@@ -283,11 +291,11 @@ test "a rewrite that keeps the size and the time is replayed even if its close i
     land("a", edges(1))
     set_time("a", 5)
     pause(3s)
-    Watch.emit(-1, :events_lost, false, 0, [])
+    overflow()
     pause(1s)
     Fs.files["in/a"] = "1 mask 1\n".bytes  // No change is announced for this.
     set_time("a", 5)
-    Watch.emit(-1, :events_lost, false, 0, [])
+    overflow()
   })
 
   expect reports() == "a=1 a=0"
@@ -299,10 +307,10 @@ test "a trace whose mode has changed isn't replayed again after the system drops
     pause(1s)
     file_details.chmod("in/a", 0o444)
     pause(3s)
-    Watch.emit(-1, :events_lost, false, 0, [])
+    overflow()
     pause(1s)
     before = reads()
-    Watch.emit(-1, :events_lost, false, 0, [])
+    overflow()
     pause(1s)
     expect reads() == before
   }))
@@ -399,7 +407,7 @@ test "removing a reported trace, a folder or a link isn't logged as a missed tra
     file_details.make_symlink("b", "in/soft")
     pause(1s)
     for name in ["run", "b", "soft"] { io.remove_tree("in/{name}") }
-    Watch.emit(1, :created, true, 0, "brief".bytes)
+    announce(:created, "brief", is_folder: true)
   }))
 
   expect reports() == "run/a=1 b=1" and times_logged("gone before it could be replayed") == 0
@@ -442,7 +450,7 @@ test "a trace that leaves and comes back is replayed again, even if its leaving 
     land("a", edges(1))
     pause(1s)
     land_and_interrupt("long")  // The watch reads no changes while it's busy with this.
-    if not is_announced { Watch.emit(-1, :events_lost, false, 0, []) }
+    if not is_announced { overflow() }
     io.rename("in/a", "elsewhere", durable: false)
     pause(1s)
     io.rename("elsewhere", "in/a")
@@ -594,7 +602,7 @@ fn expect_last_reports_are_right(steps: [RigStep]) {
           file_details.set_metadata(folder, place.path, mode: 0o644)
           pause(2s)
         }
-        :overflow => Watch.emit(-1, :events_lost, false, 0, [])
+        :overflow => overflow()
         :wait_briefly => pause(3ms)
         :wait => pause(1s)
       }
@@ -676,26 +684,26 @@ fn long_comment() -> Text { "#".repeat(2_000_000) + "\n" }
 fn land_slow(name: Str) {
   Fs.files["held/{name}"] = []
   land("{name}.part", "# slow\n")
-  must(() => io.rename("in/{name}.part", "in/{name}", durable: false))
+  rename("in/{name}.part", "in/{name}")
 }
 
 fn wait_until_busy_with(name: Str) {
   while not reports().ends_with("{name}=0") { pause(1ms) }
 }
 
-fn release(name: Str) { must(() => io.remove("held/{name}", durable: false)) }
+fn release(name: Str) { remove("held/{name}") }
 
-// When `later` runs, the watch has heard what `rigs` did, and is busy with a trace that came
-// before.
-fn behind_a_long_trace(rigs: fn(), later: fn()) {
-  land_slow("first")
-  wait_until_busy_with("first")
-  land_slow("second")
-  rigs()
-  release("first")
-  wait_until_busy_with("second")
+// When `later` runs, the watch has heard what `rigs` did, and is still busy with a trace that's
+// ahead of theirs.
+fn before_their_turn(rigs: fn(), later: fn()) {
+  while_busy(() => {
+    land_slow("ahead")
+    rigs()
+  })
+
+  wait_until_busy_with("ahead")
   later()
-  release("second")
+  release("ahead")
 }
 
 test "another user's trace that's begun again before its turn waits for the new close" {
@@ -703,7 +711,7 @@ test "another user's trace that's begun again before its turn waits for the new 
   watch_while(() => must(() => {
     pause(2s)
     var reopened: io.File? = none
-    behind_a_long_trace(
+    before_their_turn(
       () => land("a", edges(2)),
       () => must(() => {
         begun = io.Folder.open_to_edit("in").open_to_write("a")
@@ -719,7 +727,7 @@ test "another user's trace that's begun again before its turn waits for the new 
     file.close()
   }))
 
-  expect reports() == "a=0 first=0 second=0 a=3"
+  expect reports() == "a=0 busy=0 ahead=0 a=3"
 }
 
 table Gap | time: Duration {
@@ -755,7 +763,7 @@ fn capture_each(captures: [Capture]) {
 
     file = folder.open_to_write("a", durable: false)
     if file.size() > 0 { file.resize(0) }
-    if capture.is_overflow { Watch.emit(-1, :events_lost, false, 0, []) }
+    if capture.is_overflow { overflow() }
     pause(capture.while_empty.time)
     file.add(edges(1))
     pause(capture.while_half_written.time)
@@ -820,7 +828,7 @@ test "a trace that's overwritten before its turn is logged, however the later on
   is_moved_in = each(true, false)
   land("a.part", edges(2))
   watch_while(() => {
-    behind_a_long_trace(
+    before_their_turn(
       () => {
         land("a", edges(1))
         if is_heard_first { overwrite_a(is_moved_in) }
@@ -829,15 +837,11 @@ test "a trace that's overwritten before its turn is logged, however the later on
     )
   })
 
-  expect reports() == "first=0 second=0 a=2" and overwrites_logged() == 1
+  expect reports() == "busy=0 ahead=0 a=2" and overwrites_logged() == 1
 }
 
 fn overwrite_a(is_moved_in: Bool) {
-  if is_moved_in {
-    must(() => io.rename("in/a.part", "in/a", durable: false))
-  } else {
-    land("a", edges(2))
-  }
+  if is_moved_in { rename("in/a.part", "in/a") } else { land("a", edges(2)) }
 }
 
 test "a trace that's overwritten as it's read is logged" {
@@ -854,7 +858,7 @@ test "a trace that was reported and then unreadable is reported again once it ca
     land("a", edges(1))
     pause(1s)
     file_details.chmod("in/a", 0)
-    Watch.emit(-1, :events_lost, false, 0, [])
+    overflow()
     pause(5s)
     file_details.chmod("in/a", 0o644)
     pause(2s)
@@ -881,11 +885,12 @@ fn while_busy(rigs: fn()) {
   release("busy")
 }
 
-fn folder_warnings() -> List<Text> {
-  Log.lines
-    .filter(line => line.contains("a subfolder was gone before it could be read"))
-    .map(line => copy line.split('"').get(1) else "")
+// Returns the name in each line of the log that has that text.
+fn names_logged(text: Str) -> List<Text> {
+  Log.lines.filter(line => line.contains(text)).map(line => copy line.split('"').get(1) else "")
 }
+
+fn folder_warnings() -> List<Text> { names_logged("a subfolder was gone before it could be read") }
 
 test "a new subfolder that's moved out or removed while the watch is busy is logged" {
   is_moved = each(true, false)
@@ -949,8 +954,6 @@ fn end_run(here: io.Folder, run: Run, number: Int) {
   }
 }
 
-fn is_reported(number: Int) -> Bool { reports().contains("/trace{number}=1") }
-
 fn expect_each_run_is_reported_or_logged(runs: [Run]) {
   here = io.Folder.open_to_edit(".")
   here.make_folders("in/old")
@@ -963,7 +966,7 @@ fn expect_each_run_is_reported_or_logged(runs: [Run]) {
   })))
 
   for number, run in runs {
-    expect is_reported(number) == (run.ending is :renamed)
+    expect has_report("trace{number}", 1) == (run.ending is :renamed)
     if run.ending is :renamed { continue }
 
     // Linux says nothing of what happens in a folder that isn't watched yet.
@@ -993,7 +996,7 @@ test "a run isn't hidden by the warning for a later folder with its parent's nam
 }
 
 test "a new subfolder that's gone is logged even if the news of its leaving never comes" {
-  watch_while(() => Watch.emit(1, :created, true, 0, "brief".bytes))
+  watch_while(() => announce(:created, "brief", is_folder: true))
   expect folder_warnings() == ["brief"]
 }
 
@@ -1005,7 +1008,7 @@ test "a subfolder that's made as the watch starts isn't logged when it's cleared
     () => must(() => {
       // The listing finds the subfolder while the news of it is still in the queue.
       while Watch.add.calls.is_empty() { _ = tasks.yield_now() }
-      Watch.emit(1, :created, true, 0, "run".bytes)
+      announce(:created, "run", is_folder: true)
       while reports() != "run/a=1" { _ = tasks.yield_now() }
       io.remove_tree("in/run", durable: false)
       pause(1s)
@@ -1024,7 +1027,7 @@ test "no run is logged if it's cleared away after its report, however that's don
   watch_while(() => must(() => {
     begin_run(here, run, 0)
     pause(1s)
-    expect is_reported(0) == (run.place is not :temporary)
+    expect has_report("trace0", 1) == (run.place is not :temporary)
     if is_watch_busy {
       while_busy(() => must(() => end_run(here, run, 0)))
     } else {
@@ -1038,14 +1041,15 @@ test "no run is logged if it's cleared away after its report, however that's don
 }
 
 // Returns the name in each warning that a trace was gone or changed.
-fn trace_warnings() -> List<Text> {
-  Log.lines
-    .filter(line => line.contains("before it could be replayed"))
-    .map(line => copy line.split('"').get(1) else "")
+fn trace_warnings() -> List<Text> { names_logged("before it could be replayed") }
+
+// These two take whole paths, such as in/a, and don't wait for the disk to sync.
+fn rename(from: Str, to: Str) {
+  must(() => io.Folder.open_to_edit(".").rename(from, to, durable: false))
 }
 
-fn archive(path: Str, to: Str) {
-  must(() => io.Folder.open_to_edit(".").rename("in/{path}", to, durable: false))
+fn remove(path: Str) {
+  must(() => io.Folder.open_to_edit(".").remove(path, durable: false))
 }
 
 fn make_folder(path: Str) {
@@ -1067,17 +1071,17 @@ test "a new subfolder's trace that's taken away is logged, though its name had a
   watch_while(() => {
     land("current/t", edges(1))
     pause(1s)
-    behind_a_long_trace(
+    before_their_turn(
       () => {
-        archive("current", "run1")
+        rename("in/current", "run1")
         make_folder("current")
         land("current/t", edges(2))
       },
-      () => archive("current", "run2"),
+      () => rename("in/current", "run2"),
     )
   })
 
-  expect reports() == "current/t=1 first=0 second=0" and trace_warnings() == ["current/t"]
+  expect reports() == "current/t=1 busy=0 ahead=0" and trace_warnings() == ["current/t"]
 }
 
 test "a hard link that's removed before its turn is logged, though its name had a report" {
@@ -1098,7 +1102,7 @@ test "an archived run's trace is logged, though the next run has the same names"
   is_heard_first = each(true, false)
   make_folder("current")
   watch_while(
-    () => behind_a_long_trace(
+    () => before_their_turn(
       () => {
         land("current/t", edges(1))
         if is_heard_first { begin_next_run() }
@@ -1107,11 +1111,11 @@ test "an archived run's trace is logged, though the next run has the same names"
     )
   )
 
-  expect reports() == "first=0 second=0 current/t=2" and trace_warnings() == ["current/t"]
+  expect reports() == "busy=0 ahead=0 current/t=2" and trace_warnings() == ["current/t"]
 }
 
 fn begin_next_run() {
-  archive("current", "run1")
+  rename("in/current", "run1")
   make_folder("current")
   land("current/t", edges(2))
 }
@@ -1125,7 +1129,7 @@ fn come(how: Coming, number: Int) {
   must(() => {
     here = io.Folder.open_to_edit(".")
     if how is :in_new_folder | :in_folder_moved_in and here.exists("in/run") {
-      archive("run", "replaced{number}")
+      rename("in/run", "replaced{number}")
     }
 
     if how is not :in_folder_moved_in { make_folder("run") }
@@ -1150,15 +1154,18 @@ fn come(how: Coming, number: Int) {
 
 fn go(how: Going, number: Int) {
   match how {
-    :removed => must(() => io.remove("in/run/t", durable: false))
-    :moved_out => archive("run/t", "archived{number}")
+    :removed => remove("in/run/t")
+    :moved_out => rename("in/run/t", "archived{number}")
     :folder_removed => must(() => io.remove_tree("in/run", durable: false))
-    :folder_moved_out => archive("run", "archived{number}")
-    :folder_hidden => archive("run", "in/.archived{number}")
+    :folder_moved_out => rename("in/run", "archived{number}")
+    :folder_hidden => rename("in/run", "in/.archived{number}")
   }
 }
 
-fn has_report(number: Int) -> Bool { reports().split(' ').has("run/t={number}") }
+// Whether a trace of that name, in any subfolder, has a report with that many edges.
+fn has_report(name: Str, edge_count: Int) -> Bool {
+  reports().split(' ').any(report => "/{report}".ends_with("/{name}={edge_count}"))
+}
 
 test "a trace that goes before its turn is logged, however it came and whatever had its name" {
   had_report = each(true, false)
@@ -1168,10 +1175,10 @@ test "a trace that goes before its turn is logged, however it came and whatever 
   watch_while(() => {
     if had_report { come(:closed, 1) }
     pause(1s)
-    behind_a_long_trace(() => come(coming, 2), () => go(going, 2))
+    before_their_turn(() => come(coming, 2), () => go(going, 2))
   })
 
-  expect has_report(1) == had_report and not has_report(2)
+  expect has_report("run/t", 1) == had_report and not has_report("run/t", 2)
   expect trace_warnings() == ["run/t"]
 }
 
@@ -1223,7 +1230,7 @@ test "a trace that loses its name before its turn is logged once, whatever takes
   watch_while(() => {
     if had_report { come(:closed, 1) }
     pause(1s)
-    behind_a_long_trace(
+    before_their_turn(
       () => {
         come(coming, 2)
         if is_heard_first { replace_second(going, successor) }
@@ -1232,7 +1239,7 @@ test "a trace that loses its name before its turn is logged once, whatever takes
     )
   })
 
-  expect not has_report(2) and has_report(3) == (successor is :trace(_))
+  expect not has_report("run/t", 2) and has_report("run/t", 3) == (successor is :trace(_))
   expect trace_warnings() == ["run/t"]
 }
 
@@ -1262,12 +1269,12 @@ test "a trace that had its report isn't logged, whatever takes its name" {
     }
 
     wait_until_busy_with("later")
-    expect has_report(2)
+    expect has_report("run/t", 2)
     replace_second(going, successor)
     release("later")
   })
 
-  expect has_report(3) == (successor is :trace(_))
+  expect has_report("run/t", 3) == (successor is :trace(_))
   expect trace_warnings().is_empty()
 }
 
@@ -1277,8 +1284,8 @@ test "a subfolder that leaves and comes back after its trace's report isn't a mi
     come(:in_new_folder, 1)
     pause(1s)
     while_busy(() => {
-      archive("run", away)
-      must(() => io.Folder.open_to_edit(".").rename(away, "in/run", durable: false))
+      rename("in/run", away)
+      rename(away, "in/run")
     })
   })
 
@@ -1290,13 +1297,13 @@ test "a run that's archived inside the folder is reported there, or logged if it
   make_folder("current")
   watch_while(() => while_busy(() => {
     land("current/t", edges(1))
-    archive("current", "in/run")
+    rename("in/current", "in/run")
     make_folder("current")
     land("current/t", edges(2))
     if going is some(how) { go(how, 1) }
   }))
 
-  expect reports().contains("current/t=2") and has_report(1) == (going is none)
+  expect reports().contains("current/t=2") and has_report("run/t", 1) == (going is none)
   expect trace_warnings().size == if going is none { 0 } else { 1 }
 }
 
@@ -1352,7 +1359,7 @@ fn expect_each_trace_is_reported_or_logged(turns: [Turn]) {
 
   var missed = 0
   for number, turn in turns {
-    if turn is :come(_) and not has_report(number + 1) { missed += 1 }
+    if turn is :come(_) and not has_report("run/t", number + 1) { missed += 1 }
   }
 
   expect missed <= trace_warnings().size + folder_warnings().size
@@ -1400,14 +1407,14 @@ fn take_step(step: ModeStep, number: Int) {
     :lock(level) => set_mode(level.path, 0)
     :unlock(level) => set_mode(level.path, 0o755)
     :make_again(level) => {
-      archive(level.path, "archived{number}")
+      rename("in/{level.path}", "archived{number}")
       make_folder(Level.inner.path)
     }
     :leave_and_return(level) => {
-      archive(level.path, "in/away")
-      archive("away", "in/{level.path}")
+      rename("in/{level.path}", "in/away")
+      rename("in/away", "in/{level.path}")
     }
-    :overflow => Watch.emit(-1, :events_lost, false, 0, [])
+    :overflow => overflow()
   }
 }
 
@@ -1459,14 +1466,14 @@ fn keep_up(flood: Flood) {
   var overflows = 0
   while tasks.sleep(1ms) is :woke {
     match flood {
-      :drafts => Watch.emit(1, :written, false, 0, "rig.part".bytes)
-      :captures => Watch.emit(1, :written, false, 0, "open".bytes)
-      :subfolders => Watch.emit(1, :created, true, 0, "0".bytes)
-      :modes => Watch.emit(1, :metadata_changed, true, 0, "0".bytes)
+      :drafts => announce(:written, "rig.part")
+      :captures => announce(:written, "open")
+      :subfolders => announce(:created, "0", is_folder: true)
+      :modes => announce(:metadata_changed, "0", is_folder: true)
       // The queue is full again before each listing is done.
       :overflows => if overflows == listings() {
         overflows += 1
-        Watch.emit(-1, :events_lost, false, 0, [])
+        overflow()
       }
     }
   }
@@ -1505,7 +1512,7 @@ test "an old report brings no warning when its subfolder moves, however busy the
         come(:in_new_folder, 1)
         pause(1s)
         for number in 0..3 {
-          archive("run", "in/run{number}")
+          rename("in/run", "in/run{number}")
           make_folder("run")
           pause(1s)
         }
