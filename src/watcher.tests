@@ -3,6 +3,7 @@ import file_details
 import sim
 import system { Disks, FakeDisk, FakeLog, FakeStdout }
 import unix { FakeWatch }
+import ./folders
 
 fn disk_with_folder() -> FakeDisk {
   var disk = FakeDisk.new()
@@ -62,9 +63,11 @@ fn announce(kind: unix.ChangeKind, name: Str, is_folder: Bool = false) {
 fn edges(count: Int) -> Text { "1 edge 1\n".repeat(count) }
 
 // Writes a trace in place, and closes it.
-fn land(name: Str, trace: Str) {
+fn land(name: Str, trace: Str) { write("in/{name}", trace) }
+
+fn write(path: Str, trace: Str) {
   must(() => {
-    file = io.Folder.open_to_edit("in").open_to_write(name)
+    file = io.Folder.open_to_edit(".").open_to_write(path)
     file.resize(0)
     file.add(trace)
   })
@@ -913,68 +916,42 @@ table RunPlace  | path: Str {
   temporary     | "run.part"
 }
 
-type RunArrival = made | moved_in | renamed_from_temporary
-
-type RunEnding = removed | moved_out | hidden | renamed | renamed_and_removed | parent_moved_out
-
 // A subfolder that has one trace. Later runs may use the same name.
-data Run { place: RunPlace, arrival: RunArrival, is_nested: Bool, ending: RunEnding }
+data Run { place: RunPlace, coming: ComingInFolder, is_nested: Bool, going: GoingWithFolder }
 
 type Runs = List<Run> where 1 <= it.size <= 4
 
-fn begin_run(here: io.Folder, run: Run, number: Int) {
-  path = "in/{run.place.path}"
-  draft = match run.arrival {
-    :made => copy path
-    :moved_in => "staged"
-    :renamed_from_temporary => "in/staged.tmp"
-  }
-
-  inner = if run.is_nested { "{draft}/inner" } else { copy draft }
-  here.make_folders(inner, durable: false)
-  here.save("{inner}/trace{number}", edges(1), durable: false)
-  if draft != path { here.rename(draft, path, durable: false) }
+fn Run.begin(self, number: Int) {
+  bring_folder(@coming, @place.path, draft => must(() => {
+    here = io.Folder.open_to_edit(".")
+    inner = if @is_nested { "{draft}/inner" } else { copy draft }
+    here.make_folders(inner, durable: false)
+    here.save("{inner}/trace{number}", edges(1), durable: false)
+  }))
 }
 
-fn end_run(here: io.Folder, run: Run, number: Int) {
-  path = "in/{run.place.path}"
-  match run.ending {
-    :removed => here.remove_tree(path, durable: false)
-    :parent_moved_out if run.place is :in_old_folder => {
-      here.rename("in/old", "archived{number}", durable: false)
-      here.make_folders("in/old", durable: false)
-    }
-    :moved_out | :parent_moved_out => here.rename(path, "archived{number}", durable: false)
-    :hidden => here.rename(path, "in/.archived{number}", durable: false)
-    :renamed => here.rename(path, "in/done{number}", durable: false)
-    :renamed_and_removed => {
-      here.rename(path, "in/done{number}", durable: false)
-      here.remove_tree("in/done{number}", durable: false)
-    }
-  }
-}
+fn Run.end(self, number: Int) { go(@going, number, @place.path) }
 
 fn expect_each_run_is_reported_or_logged(runs: [Run]) {
-  here = io.Folder.open_to_edit(".")
-  here.make_folders("in/old")
+  make_folder("old")
   var expected = List<Text>(), is_parent_new = false
-  watch_while(() => while_busy(() => must(() => {
+  watch_while(() => while_busy(() => {
     for number, run in runs {
-      begin_run(here, run, number)
-      end_run(here, run, number)
+      run.begin(number)
+      run.end(number)
     }
-  })))
+  }))
 
   for number, run in runs {
-    expect has_report("trace{number}", 1) == (run.ending is :renamed)
-    if run.ending is :renamed { continue }
+    expect has_report("trace{number}", 1) == (run.going is :folder_renamed)
+    if run.going is :folder_renamed { continue }
 
     // Linux says nothing of what happens in a folder that isn't watched yet.
     is_unannounced = is_parent_new and run.place is :in_old_folder
-    if run.place is :in_old_folder and run.ending is :parent_moved_out {
+    if run.place is :in_old_folder and run.going is :parent_moved_out {
       expected.push(if is_parent_new { "old" } else { "old/run" })
       is_parent_new = true
-    } else if run.ending is :renamed_and_removed {
+    } else if run.going is :folder_renamed_and_removed {
       expected.push("done{number}")
     } else if run.place is not :temporary and not is_unannounced {
       expected.push(run.place.path)
@@ -991,7 +968,13 @@ test "each run that comes and goes while the watch is busy is either reported or
 }
 
 test "a run isn't hidden by the warning for a later folder with its parent's name" {
-  run = Run { place: :in_old_folder, arrival: :made, is_nested: false, ending: :parent_moved_out }
+  run = Run {
+    place: :in_old_folder,
+    coming: :in_new_folder,
+    is_nested: false,
+    going: :parent_moved_out,
+  }
+
   expect_each_run_is_reported_or_logged([run, run])
 }
 
@@ -1022,34 +1005,33 @@ test "no run is logged if it's cleared away after its report, however that's don
   run: Run,
   is_watch_busy: Bool,
 ) {
-  here = io.Folder.open_to_edit(".")
-  here.make_folders("in/old")
-  watch_while(() => must(() => {
-    begin_run(here, run, 0)
+  make_folder("old")
+  watch_while(() => {
+    run.begin(0)
     pause(1s)
     expect has_report("trace0", 1) == (run.place is not :temporary)
-    if is_watch_busy {
-      while_busy(() => must(() => end_run(here, run, 0)))
-    } else {
-      end_run(here, run, 0)
-    }
-  }))
+    if is_watch_busy { while_busy(() => run.end(0)) } else { run.end(0) }
+  })
 
   // Giving a temporary folder another name makes it a new run.
-  is_new = run.place is :temporary and run.ending is :renamed_and_removed
+  is_new = run.place is :temporary and run.going is :folder_renamed_and_removed
   expect is_new or folder_warnings().is_empty()
 }
 
 // Returns the name in each warning that a trace was gone or changed.
 fn trace_warnings() -> List<Text> { names_logged("before it could be replayed") }
 
-// These two take whole paths, such as in/a, and don't wait for the disk to sync.
+// These three take whole paths, such as in/a, and don't wait for the disk to sync.
 fn rename(from: Str, to: Str) {
   must(() => io.Folder.open_to_edit(".").rename(from, to, durable: false))
 }
 
 fn remove(path: Str) {
   must(() => io.Folder.open_to_edit(".").remove(path, durable: false))
+}
+
+fn remove_tree(path: Str) {
+  must(() => io.Folder.open_to_edit(".").remove_tree(path, durable: false))
 }
 
 fn make_folder(path: Str) {
@@ -1120,45 +1102,88 @@ fn begin_next_run() {
   land("current/t", edges(2))
 }
 
-// The ways in which a trace can come to be run/t, and stop being it.
-type Coming = closed | moved_in | linked | in_new_folder | in_folder_moved_in
-type Going = removed | moved_out | folder_removed | folder_moved_out | folder_hidden
+// The ways in which a trace can get its name.
+table Coming         | brings_folder: Bool {
+  closed             | false
+  moved_in           | false
+  linked             | false
+  in_new_folder      | true
+  in_folder_moved_in | true
+  in_renamed_draft   | true  // its folder had a temporary name
+}
 
-// Each trace is told from the others by its number of edges. A new folder replaces any old one.
+// The ways in which it can lose it. A plain one takes it, or its own folder, straight out of sight.
+table Going                  | takes_folder: Bool | is_plain: Bool {
+  removed                    | false              | true
+  moved_out                  | false              | true
+  folder_removed             | true               | true
+  folder_moved_out           | true               | true
+  folder_hidden              | true               | true
+  folder_renamed             | true               | false
+  folder_renamed_and_removed | true               | false
+  parent_moved_out           | true               | false
+}
+
+type ComingInFolder = Coming where it.brings_folder
+type GoingWithFolder = Going where it.takes_folder
+type PlainGoing = Going where it.is_plain
+
+fn plain_goings() -> List<Going> { Going.all.filter(going => going.is_plain) }
+
+// Lands run/t, with `number` edges to tell it from the others. A new folder replaces any old one.
 fn come(how: Coming, number: Int) {
   must(() => {
-    here = io.Folder.open_to_edit(".")
-    if how is :in_new_folder | :in_folder_moved_in and here.exists("in/run") {
-      rename("in/run", "replaced{number}")
-    }
-
-    if how is not :in_folder_moved_in { make_folder("run") }
+    if how.brings_folder and io.exists("in/run") { rename("in/run", "replaced{number}") }
+    if not how.brings_folder { make_folder("run") }
     match how {
-      :closed | :in_new_folder => land("run/t", edges(number))
+      :closed => land("run/t", edges(number))
       :moved_in => {
-        here.save("staged", edges(number), durable: false)
-        here.rename("staged", "in/run/t", durable: false)
+        io.save("staged", edges(number), durable: false)
+        rename("staged", "in/run/t")
       }
       :linked => {
-        here.remove("in/run/t", durable: false)
+        remove("in/run/t")
         link("run/t", edges(number))
       }
-      :in_folder_moved_in => {
-        here.make_folders("staged", durable: false)
-        here.save("staged/t", edges(number), durable: false)
-        here.rename("staged", "in/run", durable: false)
-      }
+      :in_new_folder | :in_folder_moved_in | :in_renamed_draft =>
+        bring_folder(how, "run", draft => write("{draft}/t", edges(number)))
     }
   })
 }
 
-fn go(how: Going, number: Int) {
+// `fill` gets the whole path that the subfolder has at first.
+fn bring_folder(how: ComingInFolder, folder: Str, fill: fn(Str)) {
+  path = "in/{folder}"
+  draft = match how {
+    :in_folder_moved_in => "staged"
+    :in_renamed_draft => "in/staged.tmp"
+    else => copy path
+  }
+
+  must(() => io.Folder.open_to_edit(".").make_folders(draft, durable: false))
+  fill(draft)
+  if draft != path { rename(draft, path) }
+}
+
+// Takes away the trace t in that subfolder, or the whole subfolder. `number` goes in any new name.
+fn go(how: Going, number: Int, folder: Str = "run") {
+  path = "in/{folder}"
+  parent = folders.parent_of(folder)
   match how {
-    :removed => remove("in/run/t")
-    :moved_out => rename("in/run/t", "archived{number}")
-    :folder_removed => must(() => io.remove_tree("in/run", durable: false))
-    :folder_moved_out => rename("in/run", "archived{number}")
-    :folder_hidden => rename("in/run", "in/.archived{number}")
+    :removed => remove("{path}/t")
+    :moved_out => rename("{path}/t", "archived{number}")
+    :folder_removed => remove_tree(path)
+    :parent_moved_out if not parent.is_empty() => {
+      rename("in/{parent}", "archived{number}")
+      make_folder(parent)
+    }
+    :folder_moved_out | :parent_moved_out => rename(path, "archived{number}")
+    :folder_hidden => rename(path, "in/.archived{number}")
+    :folder_renamed => rename(path, "in/done{number}")
+    :folder_renamed_and_removed => {
+      rename(path, "in/done{number}")
+      remove_tree("in/done{number}")
+    }
   }
 }
 
@@ -1170,7 +1195,7 @@ fn has_report(name: Str, edge_count: Int) -> Bool {
 test "a trace that goes before its turn is logged, however it came and whatever had its name" {
   had_report = each(true, false)
   coming = each(Coming.all)
-  going = each(Going.all)
+  going = each(plain_goings())
   make_folder("run")
   watch_while(() => {
     if had_report { come(:closed, 1) }
@@ -1188,22 +1213,19 @@ type Stranger = folder | symlink | file_for_its_folder | symlink_for_its_folder
 type Successor = trace(Coming) | stranger(Stranger)
 
 fn succeed(successor: Successor, number: Int) {
-  must(() => {
-    here = io.Folder.open_to_edit(".")
-    kind = match successor {
-      :trace(coming) => return come(coming, number)
-      :stranger(stranger) => stranger
-    }
+  kind = match successor {
+    :trace(coming) => return come(coming, number)
+    :stranger(stranger) => stranger
+  }
 
-    make_folder("run")
-    here.remove_tree(if kind is :folder | :symlink { "in/run/t" } else { "in/run" }, durable: false)
-    match kind {
-      :folder => make_folder("run/t")
-      :symlink => file_details.make_symlink("elsewhere", "in/run/t")
-      :file_for_its_folder => land("run", "")
-      :symlink_for_its_folder => file_details.make_symlink("elsewhere", "in/run")
-    }
-  })
+  make_folder("run")
+  remove_tree(if kind is :folder | :symlink { "in/run/t" } else { "in/run" })
+  match kind {
+    :folder => make_folder("run/t")
+    :symlink => must(() => file_details.make_symlink("elsewhere", "in/run/t"))
+    :file_for_its_folder => land("run", "")
+    :symlink_for_its_folder => must(() => file_details.make_symlink("elsewhere", "in/run"))
+  }
 }
 
 fn successors() -> List<Successor> {
@@ -1214,12 +1236,12 @@ test "a trace that loses its name before its turn is logged once, whatever takes
   run_as_written()
   had_report = each(true, false)
   coming = each(Coming.all)
-  going = each([none] + Going.all.map(how => some(how)))
+  going = each([none] + plain_goings().map(how => some(how)))
   successor = each(successors())
   is_heard_first = each(true, false)
 
   // Known limits 3, 4 and 6.
-  is_listed = coming is :in_new_folder | :in_folder_moved_in
+  is_listed = coming.brings_folder
   if is_listed and is_heard_first { return }
   if going is none and successor is :trace(next) {
     if is_listed and next is :closed | :moved_in { return }
@@ -1251,7 +1273,7 @@ fn replace_second(going: Going?, successor: Successor) {
 test "a trace that had its report isn't logged, whatever takes its name" {
   run_as_written()
   coming = each(Coming.all)
-  going = each([none] + Going.all.map(how => some(how)))
+  going = each([none] + plain_goings().map(how => some(how)))
   successor = each(successors())
 
   // The watch may not have read the changes since that report.
@@ -1309,7 +1331,7 @@ test "a run that's archived inside the folder is reported there, or logged if it
 
 type Turn =
   | come(Coming)
-  | go(Going)
+  | go(PlainGoing)
   | get_busy  // the watch hears of what's been done, and then of nothing more for now
   | get_free
   | wait_briefly
@@ -1317,9 +1339,10 @@ type Turn =
 type Turns = List<Turn> where it.size <= 10
 
 fn could_meet_a_known_limit(turn: Turn, since_rest: [Turn]) -> Bool {
-  is_folder_new = since_rest.any(earlier => {
-    earlier is :come(:in_new_folder | :in_folder_moved_in)
-      | :go(:folder_removed | :folder_moved_out | :folder_hidden)
+  is_folder_new = since_rest.any(earlier => match earlier {
+    :come(how) => how.brings_folder
+    :go(how) => how.takes_folder
+    else => false
   })
 
   match turn {
