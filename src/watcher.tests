@@ -1,99 +1,23 @@
 // These tests run the watch on a fake disk, while other tasks play the rigs.
 import file_details
 import sim
-import system { Disks, FakeDisk, FakeLog, FakeStdout }
+import system { Disks, FakeLog, FakeStdout }
 import unix { FakeWatch }
-import ./folders
-
-fn disk_with_folder() -> FakeDisk {
-  var disk = FakeDisk.new()
-  disk.folders["in"] = true
-  disk
+import ./moves {
+  Coming, ComingInFolder, Going, GoingWithFolder, PlainGoing, bring_folder, come, go, plain_goings,
+}
+import ./rigs {
+  announce, before_their_turn, disk_with_folder, edges, folder_warnings, give_to_another_user,
+  has_report, land, land_and_interrupt, land_slow, link, listings, long_comment, make_folder, many,
+  must, overflow, overwrites_logged, pause, reads, release, remove, remove_tree, rename, reports,
+  set_mode, set_time, times_logged, trace_warnings, wait_until_busy_with, watch_while, while_busy,
+  write,
 }
 
 with Fs, Disk, Disks, FileInfo, FileControl = disk_with_folder(),
   Watch = FakeWatch.new(),
   Stdout = FakeStdout.new(),
   Log = FakeLog.new()
-
-fn pause(time: Duration) { _ = tasks.sleep(time) }
-
-// Keeps the watch busy with a trace's report, for as long as held/ has a file of that name.
-type SlowReader {}
-
-SlowReader is Stdout {
-  fn write(self, data: [u8]) { Stdout.write(data) }
-
-  fn flush(self) -> Stdout.flush { Stdout.flush() }
-
-  fn write_unbuffered(self, data: [u8], more_ms: Int) -> Stdout.write_unbuffered {
-    written = Stdout.write_unbuffered(data, more_ms)
-    heading = data.cut('\n').0.utf8_lossy()
-    while Fs.files.has(heading.replace("trace ", "held/")) { pause(1ms) }
-    written
-  }
-}
-
-// Watches until the rigs are done.
-fn watch_while(rigs: concurrent fn()) {
-  tasks.cancel_when(
-    () => {
-      with Stdout = SlowReader {} { watch("in") }
-    },
-    () => {
-      pause(1s)
-      rigs()
-      pause(1s)
-    },
-  )
-}
-
-fn must<R>(step: fn() -> R fails io.Error) -> R {
-  step() catch e { panic("a rig failed: {e}") }
-}
-
-// Says that Linux's queue of changes has overflowed.
-fn overflow() { Watch.emit(-1, :events_lost, false, 0, []) }
-
-// Announces a change to something at the top of the folder, without making it.
-fn announce(kind: unix.ChangeKind, name: Str, is_folder: Bool = false) {
-  Watch.emit(1, kind, is_folder, 0, name.bytes)
-}
-
-fn edges(count: Int) -> Text { "1 edge 1\n".repeat(count) }
-
-// Writes a trace in place, and closes it.
-fn land(name: Str, trace: Str) { write("in/{name}", trace) }
-
-fn write(path: Str, trace: Str) {
-  must(() => {
-    file = io.Folder.open_to_edit(".").open_to_write(path)
-    file.resize(0)
-    file.add(trace)
-  })
-}
-
-// Sets a trace's modification time, which a rig's clock or `cp -p` can leave as it was.
-fn set_time(name: Str, seconds: Int) {
-  time = system.FileTime.from_seconds(seconds)
-  must(() => file_details.set_metadata(io.Folder.open_to_edit("in"), name, modified: time))
-}
-
-// Returns each report's name, and its number of edges or why it has none.
-fn reports() -> Text {
-  var found = List<Text>(), name = ""
-  for line in Stdout.out.utf8_lossy().lines() {
-    if line.strip_prefix("trace ") is some(rest) { name = copy rest }
-    if line.strip_prefix("  total: edges ") is some(rest) { found.push("{name}={rest.cut(',').0}") }
-    if line.strip_prefix("  not replayed: ") is some(why) { found.push("{name}={why.cut(':').0}") }
-  }
-
-  found.join(" ")
-}
-
-fn times_logged(text: Str) -> Int { Log.lines.count(line => line.contains(text)) }
-
-fn overwrites_logged() -> Int { times_logged("changed before it could be replayed") }
 
 test "the traces that are there at the start come first, and a new one is replayed at once" {
   sim.set_max_delay(0ms)  // So that the 10 ms below are the watch's own, and not the fake disk's.
@@ -142,9 +66,6 @@ test "a rewritten trace is replayed again, even if its size and time are the sam
   expect reports() == "a=1 a=0" and overwrites_logged() == 0
 }
 
-// Enough rows to take several reads.
-const many = 20_000
-
 test "a long trace is replayed again if a rewrite changes only one row, wherever that is" {
   row = each(0, many / 2, many - 1)
   watch_while(() => {
@@ -168,19 +89,6 @@ test "a long bad trace is refused again if a rewrite changes only its end, and n
   })
 
   expect reports() == "a=row 1 a=row 1"
-}
-
-fn reads() -> Int { Disk.read_at.calls.size + Disk.read_at_yielding.calls.size }
-
-// Lands a long trace, and returns when the watch has read its start and not its end.
-fn land_and_interrupt(name: Str) {
-  land("long.part", edges(many))
-  set_time("long.part", 5)
-  before = reads()
-  rename("in/long.part", "in/{name}")
-
-  // A read counts from when it begins, so it takes a second one to show that the first is done.
-  while reads() < before + 2 { _ = tasks.yield_now() }
 }
 
 test "a trace that's rewritten to the same length as it's read gets no report made of both" {
@@ -669,46 +577,6 @@ test "the watch fails soon if its path stops leading to its folder, whichever pa
   ) fails io.Error { reason: :missing, .. }
 }
 
-// Makes files that the rigs may rewrite. Linux won't say who has them open.
-fn give_to_another_user(paths: [Str], contents: Str) {
-  for path in paths {
-    Fs.files[path] = contents.bytes
-    file_details.chmod(system.any_path(path), 0o666)
-    file_details.chown(system.any_path(path), 1000, none)
-  }
-
-  Fs.user = 1001
-}
-
-// Takes many reads, and has no edges.
-fn long_comment() -> Text { "#".repeat(2_000_000) + "\n" }
-
-// Lands a trace with no edges, whose report the watch can't finish until `release`.
-fn land_slow(name: Str) {
-  Fs.files["held/{name}"] = []
-  land("{name}.part", "# slow\n")
-  rename("in/{name}.part", "in/{name}")
-}
-
-fn wait_until_busy_with(name: Str) {
-  while not reports().ends_with("{name}=0") { pause(1ms) }
-}
-
-fn release(name: Str) { remove("held/{name}") }
-
-// When `later` runs, the watch has heard what `rigs` did, and is still busy with a trace that's
-// ahead of theirs.
-fn before_their_turn(rigs: fn(), later: fn()) {
-  while_busy(() => {
-    land_slow("ahead")
-    rigs()
-  })
-
-  wait_until_busy_with("ahead")
-  later()
-  release("ahead")
-}
-
 test "another user's trace that's begun again before its turn waits for the new close" {
   give_to_another_user(["in/a"], "# old\n")
   watch_while(() => must(() => {
@@ -880,21 +748,6 @@ test "a trace that's cut short is refused, and gets its report once it's whole" 
   expect reports() == "a=row 2 a=2"
 }
 
-// The watch reads no changes until the rigs are done.
-fn while_busy(rigs: fn()) {
-  land_slow("busy")
-  wait_until_busy_with("busy")
-  rigs()
-  release("busy")
-}
-
-// Returns the name in each line of the log that has that text.
-fn names_logged(text: Str) -> List<Text> {
-  Log.lines.filter(line => line.contains(text)).map(line => copy line.split('"').get(1) else "")
-}
-
-fn folder_warnings() -> List<Text> { names_logged("a subfolder was gone before it could be read") }
-
 test "a new subfolder that's moved out or removed while the watch is busy is logged" {
   is_moved = each(true, false)
   watch_while(() => while_busy(() => must(() => {
@@ -1018,36 +871,6 @@ test "no run is logged if it's cleared away after its report, however that's don
   expect is_new or folder_warnings().is_empty()
 }
 
-// Returns the name in each warning that a trace was gone or changed.
-fn trace_warnings() -> List<Text> { names_logged("before it could be replayed") }
-
-// These three take whole paths, such as in/a, and don't wait for the disk to sync.
-fn rename(from: Str, to: Str) {
-  must(() => io.Folder.open_to_edit(".").rename(from, to, durable: false))
-}
-
-fn remove(path: Str) {
-  must(() => io.Folder.open_to_edit(".").remove(path, durable: false))
-}
-
-fn remove_tree(path: Str) {
-  must(() => io.Folder.open_to_edit(".").remove_tree(path, durable: false))
-}
-
-fn make_folder(path: Str) {
-  must(() => io.Folder.open_to_edit("in").make_folders(path, durable: false))
-}
-
-fn link(name: Str, trace: Str) {
-  must(() => {
-    io.save("spare", trace, durable: false)
-    file_details.make_hard_link_in(io.Folder.open_to_edit("."), "spare", "in/{name}")
-
-    // The fake disk announces a write under only one of a file's names.
-    io.remove("spare", durable: false)
-  })
-}
-
 test "a new subfolder's trace that's taken away is logged, though its name had a report" {
   make_folder("current")
   watch_while(() => {
@@ -1100,96 +923,6 @@ fn begin_next_run() {
   rename("in/current", "run1")
   make_folder("current")
   land("current/t", edges(2))
-}
-
-// The ways in which a trace can get its name.
-table Coming         | brings_folder: Bool {
-  closed             | false
-  moved_in           | false
-  linked             | false
-  in_new_folder      | true
-  in_folder_moved_in | true
-  in_renamed_draft   | true  // its folder had a temporary name
-}
-
-// The ways in which it can lose it. A plain one takes it, or its own folder, straight out of sight.
-table Going                  | takes_folder: Bool | is_plain: Bool {
-  removed                    | false              | true
-  moved_out                  | false              | true
-  folder_removed             | true               | true
-  folder_moved_out           | true               | true
-  folder_hidden              | true               | true
-  folder_renamed             | true               | false
-  folder_renamed_and_removed | true               | false
-  parent_moved_out           | true               | false
-}
-
-type ComingInFolder = Coming where it.brings_folder
-type GoingWithFolder = Going where it.takes_folder
-type PlainGoing = Going where it.is_plain
-
-fn plain_goings() -> List<Going> { Going.all.filter(going => going.is_plain) }
-
-// Lands run/t, with `number` edges to tell it from the others. A new folder replaces any old one.
-fn come(how: Coming, number: Int) {
-  must(() => {
-    if how.brings_folder and io.exists("in/run") { rename("in/run", "replaced{number}") }
-    if not how.brings_folder { make_folder("run") }
-    match how {
-      :closed => land("run/t", edges(number))
-      :moved_in => {
-        io.save("staged", edges(number), durable: false)
-        rename("staged", "in/run/t")
-      }
-      :linked => {
-        remove("in/run/t")
-        link("run/t", edges(number))
-      }
-      :in_new_folder | :in_folder_moved_in | :in_renamed_draft =>
-        bring_folder(how, "run", draft => write("{draft}/t", edges(number)))
-    }
-  })
-}
-
-// `fill` gets the whole path that the subfolder has at first.
-fn bring_folder(how: ComingInFolder, folder: Str, fill: fn(Str)) {
-  path = "in/{folder}"
-  draft = match how {
-    :in_folder_moved_in => "staged"
-    :in_renamed_draft => "in/staged.tmp"
-    else => copy path
-  }
-
-  must(() => io.Folder.open_to_edit(".").make_folders(draft, durable: false))
-  fill(draft)
-  if draft != path { rename(draft, path) }
-}
-
-// Takes away the trace t in that subfolder, or the whole subfolder. `number` goes in any new name.
-fn go(how: Going, number: Int, folder: Str = "run") {
-  path = "in/{folder}"
-  parent = folders.parent_of(folder)
-  match how {
-    :removed => remove("{path}/t")
-    :moved_out => rename("{path}/t", "archived{number}")
-    :folder_removed => remove_tree(path)
-    :parent_moved_out if not parent.is_empty() => {
-      rename("in/{parent}", "archived{number}")
-      make_folder(parent)
-    }
-    :folder_moved_out | :parent_moved_out => rename(path, "archived{number}")
-    :folder_hidden => rename(path, "in/.archived{number}")
-    :folder_renamed => rename(path, "in/done{number}")
-    :folder_renamed_and_removed => {
-      rename(path, "in/done{number}")
-      remove_tree("in/done{number}")
-    }
-  }
-}
-
-// Whether a trace of that name, in any subfolder, has a report with that many edges.
-fn has_report(name: Str, edge_count: Int) -> Bool {
-  reports().split(' ').any(report => "/{report}".ends_with("/{name}={edge_count}"))
 }
 
 test "a trace that goes before its turn is logged, however it came and whatever had its name" {
@@ -1392,10 +1125,6 @@ test "whatever rigs do with one name, each trace gets its own report or a warnin
   expect_each_trace_is_reported_or_logged(turns)
 }
 
-fn set_mode(path: Str, mode: Int) {
-  must(() => file_details.set_metadata(io.Folder.open_to_edit("in"), path, mode: mode))
-}
-
 test "a subfolder that's made while its parent is unreadable is watched once that's put right" {
   make_folder("rig")
   watch_while(() => {
@@ -1482,8 +1211,6 @@ test "a change of mode that makes nothing readable doesn't bring a new listing" 
 
 // What rigs can keep up for hours.
 type Flood = drafts | captures | subfolders | modes | overflows
-
-fn listings() -> Int { times_logged("listing the folder") }
 
 fn keep_up(flood: Flood) {
   var overflows = 0
