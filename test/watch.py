@@ -1,42 +1,12 @@
 #!/usr/bin/env python3
 """Runs the built program's watch against the real kernel."""
-import collections, contextlib, json, os, random, re, shutil, signal, subprocess, threading, time
+import collections, json, os, random, re, shutil, signal, subprocess, threading, time
 
-EDGE = "1 edge 1\n"
-
-
-def wait_until(is_done, what):
-    deadline = time.monotonic() + 90
-    while not is_done():
-        assert time.monotonic() < deadline, f"gave up waiting for {what}"
-        time.sleep(0.02)
-
-
-def read(path):
-    with open(path, errors="replace") as file:
-        return file.read()
-
-
-def write(path, text):
-    with open(path, "w") as file:
-        file.write(text)
+from support import EDGE, read, stopped, wait_until, watching, write
 
 
 def bytes_read(process):
     return int(read(f"/proc/{process.pid}/io").split()[1])
-
-
-@contextlib.contextmanager
-def watching(folder):
-    os.mkdir(folder)
-    with open(f"{folder}.out", "w") as out, open(f"{folder}.log", "w") as log:
-        auditor = subprocess.Popen([os.environ["PROGRAM"], "watch", folder], stdout=out, stderr=log)
-    try:
-        wait_until(lambda: "watching" in read(f"{folder}.log"), "the watch to begin")
-        yield auditor
-    finally:
-        auditor.kill()
-        auditor.wait()
 
 
 def reports(folder):
@@ -53,6 +23,17 @@ def expect_reports(folder, expected, overwrites=0):
     assert "not replayed" not in read(f"{folder}.out")
     if overwrites is not None:
         assert read(f"{folder}.log").count("changed before it could be replayed") == overwrites
+
+
+def folder_warnings(folder):
+    entries = [json.loads(line) for line in read(f"{folder}.log").splitlines()]
+    warning = ("warn", "a subfolder was gone before it could be read")
+    return [entry["folder"] for entry in entries if (entry["level"], entry["msg"]) == warning]
+
+
+def accounts_for(folder, traces):
+    warnings = read(f"{folder}.log").count("before it could be")
+    return len(set(reports(folder))) + warnings >= traces
 
 
 def each_way_of_landing():
@@ -123,40 +104,22 @@ def open_trace_loses_its_name(folder, take_name):
 
 def kernel_queue_overflows():
     with watching("flood") as auditor:
-        auditor.send_signal(signal.SIGSTOP)
-        for number in range(8000):  # Each makes three changes, and the usual queue holds 16,384.
-            write(f"flood/{number}", EDGE)
-        auditor.send_signal(signal.SIGCONT)
+        with stopped(auditor):
+            for number in range(8000):  # Each makes three changes, and the usual queue holds 16,384.
+                write(f"flood/{number}", EDGE)
         expect_reports("flood", [(str(number), 1) for number in range(8000)])
 
 
 def overwrite_is_far_back_in_the_queue():
     """The changes are read a part at a time, so the close is acted on before the write is known."""
     with watching("backlog") as auditor:
-        auditor.send_signal(signal.SIGSTOP)
-        os.waitpid(auditor.pid, os.WUNTRACED)
-        write("backlog/a", EDGE)
-        for number in range(3000):
-            write(f"backlog/{number}", EDGE)
-        write("backlog/a", EDGE * 2)
-        auditor.send_signal(signal.SIGCONT)
+        with stopped(auditor):
+            write("backlog/a", EDGE)
+            for number in range(3000):
+                write(f"backlog/{number}", EDGE)
+            write("backlog/a", EDGE * 2)
         others = [(str(number), 1) for number in range(3000)]
         expect_reports("backlog", others + [("a", 2)], overwrites=1)
-
-
-@contextlib.contextmanager
-def stopped(auditor):
-    """Keeps the auditor from reading changes, as a long replay does."""
-    auditor.send_signal(signal.SIGSTOP)
-    os.waitpid(auditor.pid, os.WUNTRACED)
-    yield
-    auditor.send_signal(signal.SIGCONT)
-
-
-def folder_warnings(folder):
-    entries = [json.loads(line) for line in read(f"{folder}.log").splitlines()]
-    warning = ("warn", "a subfolder was gone before it could be read")
-    return [entry["folder"] for entry in entries if (entry["level"], entry["msg"]) == warning]
 
 
 def new_subfolder_is_taken_away(folder, take_away):
@@ -207,11 +170,6 @@ def runs_are_archived_under_one_name():
             wait_until(lambda: accounts_for("archiving", 2 * run), f"a word of run {run}")
 
 
-def accounts_for(folder, traces):
-    warnings = read(f"{folder}.log").count("before it could be")
-    return len(set(reports(folder))) + warnings >= traces
-
-
 def large_tree_arrives_while_polling():
     """Watching the tree takes longer than the time between two looks at the open file."""
     for number in range(3000):
@@ -234,13 +192,11 @@ def rewrite_during_a_replay(folder, rewritten):
         os.utime(f"{folder}/trace.part", (5, 5))
         os.rename(f"{folder}/trace.part", f"{folder}/trace")
         wait_until(lambda: bytes_read(auditor) > at_start + 1_000_000, "the replay to begin")
-        auditor.send_signal(signal.SIGSTOP)
-        os.waitpid(auditor.pid, os.WUNTRACED)
-        if bytes_read(auditor) > at_start + 30_000_000:
-            return False
-        write(f"{folder}/trace", rewritten)
-        os.utime(f"{folder}/trace", (5, 5))
-        auditor.send_signal(signal.SIGCONT)
+        with stopped(auditor):
+            if bytes_read(auditor) > at_start + 30_000_000:
+                return False
+            write(f"{folder}/trace", rewritten)
+            os.utime(f"{folder}/trace", (5, 5))
         expect_reports(folder, [("trace", rewritten.count("edge"))], overwrites=1)
         return True
 
@@ -255,13 +211,12 @@ def rewrite_during_the_replay_command():
     command = [os.environ["PROGRAM"], "replay", "rewritten"]
     with subprocess.Popen(command, stdout=subprocess.PIPE, stderr=subprocess.PIPE) as auditor:
         wait_until(lambda: bytes_read(auditor) > 1_000_000, "the replay to begin")
-        auditor.send_signal(signal.SIGSTOP)
-        if bytes_read(auditor) > 30_000_000:
-            auditor.kill()
-            return False
-        write("rewritten", "1 mask 2\n" * 3_999_998 + EDGE * 2)
-        os.utime("rewritten", (5, 5))
-        auditor.send_signal(signal.SIGCONT)
+        with stopped(auditor):
+            if bytes_read(auditor) > 30_000_000:
+                auditor.kill()
+                return False
+            write("rewritten", "1 mask 2\n" * 3_999_998 + EDGE * 2)
+            os.utime("rewritten", (5, 5))
         report, log = auditor.communicate()
     assert (auditor.returncode, report) == (2, b"") and b"changed" in log, (report, log)
     return True
