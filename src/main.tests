@@ -1,9 +1,10 @@
 // These tests run the real main on a simulated machine.
 import file_details
 import sim
-import server/scenarios { CommandResult, run_command, start_command, write_file }
-import ./events { Action, Event, LineNumber, Time }
+import server/scenarios { CommandResult, HostProcess, run_command, start_command, write_file }
+import ./events { Action, Event, Time }
 import ./model
+import ./model_report
 
 fn with_tool(scene: fn()) { scenarios.run(main, autostart: false, scene) }
 
@@ -66,53 +67,21 @@ test "LOG_LEVEL=warn still logs the losses, and LOG_LEVEL=error doesn't" with sc
   })
 }
 
-fn model_counts(fates: [model.Fate]) -> Text {
-  delivered = fates.count(fate => fate is :delivered)
-  pending = fates.count(fate => fate is :pending)
-  lost = fates.count(fate => fate is :lost(_, _))
-  "edges {fates.size}, delivered {delivered}, pending {pending}, lost {lost}"
+fn text_of(trace: [Event]) -> Text {
+  trace.map(event => "{event.time} {event.action.name} {event.line}\n").join("")
+}
+
+fn from_option(from: Time?) -> Text {
+  if from is some(time) { "--from {time}" } else { "" }
 }
 
 fn expect_matches_model(trace: [Event], from: Time?) {
-  start = from else 0
-  option = if from is none { "" } else { "--from {start}" }
-  var expected = if from is none { "trace t\n" } else { "trace t\n  from {start}\n" }
-  var all_fates = List<model.Fate>(), exit_code = 0
-  var expected_log = List<Text>()
-  for at, event in trace {
-    if event.time < start { continue }
-    if event.action is :edge and model.fate(trace, at) is :lost(masked, pending) {
-      expected += "  lost edge on line {event.line} at {event.time}: "
-      expected += "masked since {masked}, latch full since {pending}\n"
-      exit_code = 1
-      fields = [
-        `"level":"warn","msg":"edge lost","trace":"t"`,
-        "\"line\":\"{event.line}\",\"at\":\"{event.time}\"",
-        "\"masked_since\":\"{masked}\",\"pending_since\":\"{pending}\"",
-      ]
-      expected_log.push(fields.join(",") + "}")
-    }
-  }
-
-  for line in model.FewLines.all {
-    events = trace.filter(event => event.line == line.number)
-    actions = events.filter(event => event.time >= start).map(event => event.action)
-    if actions.is_empty() { continue }
-    fates = model.fates(trace, line.number, start)
-    services = actions.count(action => action is :service)
-    is_masked = events.last_where(event => event.action is :mask | :unmask)?.action is some(:mask)
-    expected += "  line {line.number}: {model_counts(fates)}; services {services}, "
-    expected += if is_masked { "ends masked\n" } else { "ends unmasked\n" }
-    all_fates.extend(fates)
-  }
-
-  expected += "  total: {model_counts(all_fates)}\n"
-  text = trace.map(event => "{event.time} {event.action.name} {event.line}\n").join("")
+  expected = model_report.replay(trace, from)
   with_tool(() => {
-    first = replay_text(text, option)
-    expect first.stdout == expected and first.exit_code == exit_code
-    expect log_entries(first.stderr) == expected_log
-    expect replay_text(text, option).stdout == first.stdout
+    first = replay_text(text_of(trace), from_option(from))
+    expect first.stdout == expected.report and first.exit_code == expected.exit_code
+    expect log_entries(first.stderr) == expected.log
+    expect replay_text(text_of(trace), from_option(from)).stdout == first.stdout
   })
 }
 
@@ -250,19 +219,19 @@ test "an empty trace, or a byte-order mark alone, gets a report of zeros" with s
   })
 }
 
+// Plays a rig on the tool's machine.
+fn as_rig(step: fn() fails io.Error) {
+  scenarios.main_host().run_function(() => step() catch e { panic("the rig failed: {e}") })
+}
+
 // Plays a rig that has written that much of run/t, and holds it open.
 fn while_capturing(trace: Str, scene: fn()) {
-  scenarios.main_host()
-    .run_function(
-      () => {
-        file = io.open_to_write("run/t")
-        file.add(trace)
-        scene()
-        file.close()
-      } catch e {
-        panic("the rig failed: {e}")
-      }
-    )
+  as_rig(() => {
+    file = io.open_to_write("run/t")
+    file.add(trace)
+    scene()
+    file.close()
+  })
 }
 
 test "replay gives no report of a capture that's still running" with scenarios {
@@ -287,17 +256,12 @@ table Name      | path: Str {
 
 // Gives run/t its other names.
 fn make_links() {
-  scenarios.main_host()
-    .run_function(
-      () => {
-        file_details.make_hard_link("run/t", "hard")
-        file_details.make_symlink("run/t", "latest")
-        file_details.make_symlink("latest", "newest")
-        file_details.make_symlink("run", "current")
-      } catch e {
-        panic("can't make a link: {e}")
-      }
-    )
+  as_rig(() => {
+    file_details.make_hard_link("run/t", "hard")
+    file_details.make_symlink("run/t", "latest")
+    file_details.make_symlink("latest", "newest")
+    file_details.make_symlink("run", "current")
+  })
 }
 
 test "under any name, a trace gets its report only once it's closed" with scenarios {
@@ -319,18 +283,11 @@ test "under any name, a trace gets its report only once it's closed" with scenar
 type NameLoss = removed | renamed | replaced
 
 fn take_name(loss: NameLoss) {
-  scenarios.main_host()
-    .run_function(
-      () => {
-        match loss {
-          :removed => io.remove("run/t")
-          :renamed => io.rename("run/t", "run/moved")
-          :replaced => io.rename("run/whole", "run/t")
-        }
-      } catch e {
-        panic("can't take the name: {e}")
-      }
-    )
+  as_rig(() => match loss {
+    :removed => io.remove("run/t")
+    :renamed => io.rename("run/t", "run/moved")
+    :replaced => io.rename("run/whole", "run/t")
+  })
 }
 
 test "an open trace gets no report, however and whenever it loses its name" with scenarios {
@@ -511,43 +468,6 @@ test "the last --worst counts" with scenarios {
   })
 }
 
-fn model_length(stretch: model.Stretch) -> Text {
-  if stretch.end is none { "at least {stretch.length}" } else { "{stretch.length}" }
-}
-
-fn model_details(trace: [Event], number: LineNumber, worst: u64, from: Time) -> Text {
-  all = model.spans(trace, number, from)
-  longest = model.longest(all.map(span => span.stretch)) else return ""
-  ranked = model.ranked(all)
-  var text = "    spans {all.size}, with losses {ranked.size}; "
-  text += "longest {model_length(longest)}, from {longest.start}\n"
-  if model.longest(model.waits(trace, number, from)) is some(wait) {
-    text += "    latch depth needed {model.depth_needed(trace, number, from)}; "
-    text += "longest wait {model_length(wait)}, from {wait.start}\n"
-  }
-
-  var unlisted = 0
-  var unlisted_lost = model.fates(trace, number, from).count(fate => fate is :lost(_, _))
-  for rank, span in ranked {
-    if u64(rank) >= worst {
-      unlisted += 1
-      continue
-    }
-
-    end = if span.stretch.end is some(time) { "{time}" } else { "the end" }
-    text += "    masked {span.stretch.start} to {end} ({model_length(span.stretch)}): "
-    text += "edges {span.edges}, lost {span.losses.size}, "
-    text += "first lost at {span.losses[0]}, last at {span.losses[span.losses.size - 1]}\n"
-    unlisted_lost -= span.losses.size
-  }
-
-  if unlisted > 0 {
-    text += "    not listed: spans {unlisted}, lost {unlisted_lost}\n"
-  }
-
-  text
-}
-
 // Several short runs of steps, each after a mask and two edges, so that many spans lose an edge.
 type Burst { line: model.FewLines, steps: FewSteps, is_unmasked: Bool }
 type FewSteps = List<model.Step> where it.size <= 4
@@ -569,17 +489,16 @@ fn steps_of(burst: Burst) -> List<model.Step> {
 }
 
 fn expect_worst_adds_details(trace: [Event], from: Time?) {
-  option = if from is some(time) { "--from {time}" } else { "" }
-  text = trace.map(event => "{event.time} {event.action.name} {event.line}\n").join("")
+  option = from_option(from)
   with_tool(() => {
-    plain = replay_text(text, option)
+    plain = replay_text(text_of(trace), option)
     for worst in [0, 1, 2, u64.max_value()] {
       var expected = ""
       for row in plain.stdout.lines() {
         if not row.starts_with("  lost edge") { expected += "{row}\n" }
         for line in model.FewLines.all {
           if row.starts_with("  line {line.number}:") {
-            expected += model_details(trace, line.number, worst, from else 0)
+            expected += model_report.details(trace, line.number, worst, from else 0)
           }
         }
       }
@@ -604,26 +523,36 @@ test "--worst adds the model's details from any time" (bursts: FewBursts, choice
   expect_worst_adds_details(trace, model.time_in(trace, choice))
 }
 
-test "watch gives each trace its own details, as replay does" with scenarios {
-  command = each("watch --worst 1 in", "watch in --worst 1")
-  with_tool(() => {
-    write_file("in/a", two_lines)
-    auditor = start_command(command)
+// The first trace is there at the start, and the others land one by one. Returns the running watch.
+fn expect_watch_reports_as_replay_does(
+  options: Str,
+  first: Str,
+  later: [(Str, Str)],
+) -> HostProcess {
+  write_file("in/a", first)
+  auditor = start_command(each("watch {options} in", "watch in {options}"))
+  scenarios.wait(1m)
+  var expected = run_command("replay {options} in/a").stdout
+  for (name, trace) in later {
+    write_file("in/{name}", trace)
     scenarios.wait(1m)
-    var expected = run_command("replay --worst 1 in/a").stdout
+    expected += run_command("replay {options} in/{name}").stdout
+  }
 
-    // The first trace left line 2 masked, with a loss and a full latch, and ended later than these.
-    for (name, trace) in [
+  expect auditor.stdout() == expected.replace("trace in/", "trace ")
+  auditor
+}
+
+test "watch gives each trace its own details, as replay does" with scenarios {
+  with_tool(() => {
+    // The first trace leaves line 2 masked, with a loss and a full latch, and ends after the
+    // others.
+    auditor = expect_watch_reports_as_replay_does("--worst 1", two_lines, [
       ("b", "1 edge 2\n2 mask 2\n3 edge 2\n"),
       ("run/c", "1 mask 2\n2 edge 2\n3 edge 2\n4 unmask"),
       ("a", "1 mask 2\n2 edge 2\n3 edge 2\n4 unmask 2\n"),
-    ] {
-      write_file("in/{name}", trace)
-      scenarios.wait(1m)
-      expected += run_command("replay --worst 1 in/{name}").stdout
-    }
+    ])
 
-    expect auditor.stdout() == expected.replace("trace in/", "trace ")
     expect auditor.stdout().count("    masked ") == 3 and auditor.stderr().count("edge lost") == 3
   })
 }
@@ -880,25 +809,15 @@ test "each line's latch depth counts its own edges from before T" with scenarios
 }
 
 test "watch applies the same T to each trace, as replay does" with scenarios {
-  command = each("watch --from 100 in", "watch in --from 100")
   with_tool(() => {
-    write_file("in/a", "{masked_across_100}170 mask 3\n180 edge 3\n")
-    auditor = start_command(command)
-    scenarios.wait(1m)
-    var expected = run_command("replay --from 100 in/a").stdout
-
     // The first two traces leave line 3 masked with a full latch, one after T and one before it.
-    for (name, trace) in [
+    first = "{masked_across_100}170 mask 3\n180 edge 3\n"
+    auditor = expect_watch_reports_as_replay_does("--from 100", first, [
       ("b", "0 mask 3\n10 edge 3\n20 edge 3\n"),
       ("run/c", "100 edge 3\n"),
       ("a", "{start_up}100 edge 3\n"),
-    ] {
-      write_file("in/{name}", trace)
-      scenarios.wait(1m)
-      expected += run_command("replay --from 100 in/{name}").stdout
-    }
+    ])
 
-    expect auditor.stdout() == expected.replace("trace in/", "trace ")
     expect auditor.stdout().count("  from 100\n") == 4 and auditor.stderr().count("edge lost") == 1
   })
 }
