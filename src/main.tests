@@ -331,9 +331,20 @@ fn expect_report(options: Str, trace: Str, exit_code: Int, expected: Str) {
 }
 
 test "with --worst, a line's details take the place of its lost edges" with scenarios {
-  trace = "100 mask 3\n110 edge 3\n120 edge 3\n125 edge 3\n130 unmask 3\n"
-    + "140 edge 3\n200 mask 3\n210 unmask 3\n"
-    + "300 mask 3\n310 edge 3\n390 edge 3\n"
+  trace = """
+    100 mask 3
+    110 edge 3
+    120 edge 3
+    125 edge 3
+    130 unmask 3
+    140 edge 3
+    200 mask 3
+    210 unmask 3
+    300 mask 3
+    310 edge 3
+    390 edge 3
+
+    """
   expected = """
     trace a.trace
       line 3: edges 6, delivered 2, pending 1, lost 3; services 0, ends masked
@@ -348,9 +359,21 @@ test "with --worst, a line's details take the place of its lost edges" with scen
 }
 
 test "a span goes on through a service and another mask" with scenarios {
-  trace = "10 mask 2\n11 edge 2\n12 edge 2\n15 service 2\n16 mask 2\n20 edge 2\n21 edge 2\n"
-    + "22 edge 2\n30 service 2\n31 edge 2\n40 unmask 2\n"
-    + "45 unmask 2\n"
+  trace = """
+    10 mask 2
+    11 edge 2
+    12 edge 2
+    15 service 2
+    16 mask 2
+    20 edge 2
+    21 edge 2
+    22 edge 2
+    30 service 2
+    31 edge 2
+    40 unmask 2
+    45 unmask 2
+
+    """
   expected = """
     trace a.trace
       line 2: edges 6, delivered 3, pending 0, lost 3; services 2, ends unmasked
@@ -364,11 +387,30 @@ test "a span goes on through a service and another mask" with scenarios {
 }
 
 test "the most losses come first, then the longer span, and then the earlier one" with scenarios {
-  trace = "0 mask 1\n1 edge 1\n2 edge 1\n10 unmask 1\n"
-    + "20 mask 1\n21 edge 1\n22 edge 1\n30 unmask 1\n"
-    + "40 mask 1\n41 edge 1\n42 edge 1\n55 unmask 1\n"
-    + "60 mask 1\n61 edge 1\n62 edge 1\n63 edge 1\n64 unmask 1\n"
-    + "70 mask 1\n71 edge 1\n72 edge 1\n82 edge 9\n"
+  trace = """
+    0 mask 1
+    1 edge 1
+    2 edge 1
+    10 unmask 1
+    20 mask 1
+    21 edge 1
+    22 edge 1
+    30 unmask 1
+    40 mask 1
+    41 edge 1
+    42 edge 1
+    55 unmask 1
+    60 mask 1
+    61 edge 1
+    62 edge 1
+    63 edge 1
+    64 unmask 1
+    70 mask 1
+    71 edge 1
+    72 edge 1
+    82 edge 9
+
+    """
   expected = """
     trace a.trace
       line 1: edges 11, delivered 4, pending 1, lost 6; services 0, ends masked
@@ -387,9 +429,21 @@ test "the most losses come first, then the longer span, and then the earlier one
 }
 
 test "spans that begin at the same time are separate" with scenarios {
-  trace = "5 mask 4\n5 edge 4\n5 edge 4\n5 unmask 4\n"
-    + "5 mask 4\n5 edge 4\n5 edge 4\n5 edge 4\n5 unmask 4\n"
-    + "5 mask 4\n5 edge 4\n5 edge 4\n"
+  trace = """
+    5 mask 4
+    5 edge 4
+    5 edge 4
+    5 unmask 4
+    5 mask 4
+    5 edge 4
+    5 edge 4
+    5 edge 4
+    5 unmask 4
+    5 mask 4
+    5 edge 4
+    5 edge 4
+
+    """
   expected = """
     trace a.trace
       line 4: edges 7, delivered 2, pending 1, lost 4; services 0, ends masked
@@ -405,10 +459,20 @@ test "spans that begin at the same time are separate" with scenarios {
 }
 
 test "a line has only the rows of details that apply to it" with scenarios {
-  trace = "1 edge 0\n2 unmask 0\n"
-    + "3 mask 10\n4 mask 7\n6 edge 7\n9 unmask 7\n"
-    + "12 mask 7\n14 edge 7\n17 service 7\n17 unmask 7\n"
-    + "20 service 0\n"
+  trace = """
+    1 edge 0
+    2 unmask 0
+    3 mask 10
+    4 mask 7
+    6 edge 7
+    9 unmask 7
+    12 mask 7
+    14 edge 7
+    17 service 7
+    17 unmask 7
+    20 service 0
+
+    """
   expected = """
     trace a.trace
       line 0: edges 1, delivered 1, pending 0, lost 0; services 1, ends unmasked
@@ -424,8 +488,16 @@ test "a line has only the rows of details that apply to it" with scenarios {
 }
 
 test "--worst 0 lists no span, and a length can take all 64 bits" with scenarios {
-  trace = "0 mask 6\n0 mask 8\n0 edge 6\n1 edge 8\n2 edge 8\n3 unmask 8\n"
-    + "18446744073709551615 edge 6\n"
+  trace = """
+    0 mask 6
+    0 mask 8
+    0 edge 6
+    1 edge 8
+    2 edge 8
+    3 unmask 8
+    18446744073709551615 edge 6
+
+    """
   expected = """
     trace a.trace
       line 6: edges 2, delivered 0, pending 1, lost 1; services 0, ends masked
@@ -443,7 +515,12 @@ test "--worst 0 lists no span, and a length can take all 64 bits" with scenarios
 }
 
 test "--worst doesn't change a refusal" with scenarios {
-  trace = "1 mask 3\n2 edge 3\n3 edge 3\n4 unmask 3"
+  trace = """
+    1 mask 3
+    2 edge 3
+    3 edge 3
+    4 unmask 3
+    """
   expect_report("--worst 2", trace, 2, "trace a.trace\n  not replayed: row 4: {cut_short}\n")
 }
 
@@ -565,11 +642,25 @@ test "watch refuses a bad N before it reports on anything" with scenarios {
   })
 }
 
-const start_up = "0 mask 3\n10 edge 3\n20 edge 3\n30 edge 3\n90 unmask 3\n95 service 3\n"
+const start_up = """
+  0 mask 3
+  10 edge 3
+  20 edge 3
+  30 edge 3
+  90 unmask 3
+  95 service 3
+
+  """
 
 test "--from leaves out the losses before T, and prints times as the trace gives them"
     with scenarios {
-  trace = "{start_up}300 mask 3\n310 edge 3\n320 edge 3\n330 unmask 3\n"
+  trace = start_up + """
+    300 mask 3
+    310 edge 3
+    320 edge 3
+    330 unmask 3
+
+    """
   expected = """
     trace a.trace
       from 200
@@ -582,7 +673,14 @@ test "--from leaves out the losses before T, and prints times as the trace gives
 }
 
 test "the events at T count, and a line with only earlier ones has no row" with scenarios {
-  trace = "{start_up}99 edge 7\n100 edge 3\n100 service 3\n140 mask 5\n150 edge 5\n"
+  trace = start_up + """
+    99 edge 7
+    100 edge 3
+    100 service 3
+    140 mask 5
+    150 edge 5
+
+    """
   expected = """
     trace a.trace
       from 100
@@ -595,9 +693,20 @@ test "the events at T count, and a line with only earlier ones has no row" with 
 }
 
 test "with --from, the details cover the same stretch as the counts" with scenarios {
-  trace = "{start_up}96 mask 4\n97 unmask 4\n"
-    + "100 mask 3\n102 edge 3\n104 edge 3\n110 unmask 3\n120 edge 4\n"
-    + "200 mask 3\n205 edge 3\n206 edge 3\n220 unmask 3\n"
+  trace = start_up + """
+    96 mask 4
+    97 unmask 4
+    100 mask 3
+    102 edge 3
+    104 edge 3
+    110 unmask 3
+    120 edge 4
+    200 mask 3
+    205 edge 3
+    206 edge 3
+    220 unmask 3
+
+    """
   expected = """
     trace a.trace
       from 100
@@ -614,7 +723,10 @@ test "with --from, the details cover the same stretch as the counts" with scenar
 }
 
 test "a T after the last event gives a total of zeros" with scenarios {
-  trace = "{start_up}18446744073709551614 edge 3\n"
+  trace = start_up + """
+    18446744073709551614 edge 3
+
+    """
   expected = """
     trace a.trace
       from 18446744073709551615
@@ -639,7 +751,11 @@ test "the last --from counts, and has its row even if it's 0" with scenarios {
 
 test "--from doesn't change a refusal, even of a row before T" with scenarios {
   reason = "row 8: the event isn't edge, mask, unmask or service"
-  trace = "{start_up}100 edge 3\n110 edg 3\n"
+  trace = start_up + """
+    100 edge 3
+    110 edg 3
+
+    """
   expect_report("--from {each(100, 200)}", trace, 2, "trace a.trace\n  not replayed: {reason}\n")
 }
 
@@ -654,7 +770,15 @@ test "a T that isn't an unsigned 64-bit number is a usage error" with scenarios 
   })
 }
 
-const masked_across_100 = "0 mask 3\n10 edge 3\n20 edge 3\n30 edge 3\n150 edge 3\n160 unmask 3\n"
+const masked_across_100 = """
+  0 mask 3
+  10 edge 3
+  20 edge 3
+  30 edge 3
+  150 edge 3
+  160 unmask 3
+
+  """
 
 test "a latch that was filled before T still loses an edge after it" with scenarios {
   expected = """
@@ -683,7 +807,15 @@ test "a span that's under way at T keeps its start, and none of its earlier loss
 }
 
 test "edges before T alone need a latch of only 1" with scenarios {
-  trace = "0 mask 3\n10 edge 3\n20 edge 3\n30 edge 3\n160 unmask 3\n170 edge 3\n"
+  trace = """
+    0 mask 3
+    10 edge 3
+    20 edge 3
+    30 edge 3
+    160 unmask 3
+    170 edge 3
+
+    """
   expected = """
     trace a.trace
       from 100
