@@ -17,10 +17,10 @@ pub fn Details.new(worst: u64) -> Details { Details { worst, lines: Map(), end: 
 
 // A span or a wait that's under way when a line's details begin keeps the time that it began.
 pub fn Details.carry_over(edit self, number: LineNumber, early: EarlyLine) {
-  @lines[number] = match early.state {
-    :unmasked => return
-    :masked(since) => LineDetails { spans: Spans.open_since(since) }
-    :holding(latch) | :holding_uncounted(latch) => LineDetails {
+  if early.state is :masked(since) {
+    @lines[number] = LineDetails { spans: Spans.open_since(since) }
+  } else if early.state is :holding_uncounted(latch) {
+    @lines[number] = LineDetails {
       spans: Spans.open_since(latch.masked_since),
       waits: Waits.open_since(latch.pending_since, early.held_back),
     }

@@ -1,6 +1,6 @@
 // The masks and latches that the events before `--from` leave behind.
 import ./events { Event, LineNumber }
-import ./lines { FullLatch, State }
+import ./lines { FullLatch, Line, State }
 
 pub data EarlyLine {
   state: State = :unmasked,
@@ -18,7 +18,18 @@ pub spec fn StartUp.line(self, number: LineNumber) -> EarlyLine {
   @lines.get(number) else EarlyLine {}
 }
 
+// The mask and the latch that `Line.apply` would leave, with no edge counted.
+spec fn state_after(state: State, event: Event) -> State {
+  var line = Line.in_state(state)
+  _ = line.apply(event.action, event.time)
+  Line.in_state(line.state).state
+}
+
+// This repeats the rules of `Line.apply` without its counts, since calling that, or sharing the
+// rules with it, makes a replay run up to 4% more instructions. The claim keeps the two in step.
 pub fn StartUp.note(edit self, event: Event) {
+  claim @line(event.line).state == state_after(old @line(event.line).state, event)
+
   edit line = @lines.get_or_insert(event.line, EarlyLine {})
   match (line.state, event.action) {
     (_, :unmask) => line = EarlyLine {}
