@@ -27,9 +27,9 @@ pub type Audit {
   pub readonly details: Details?,             // if they were asked for
   pub readonly history: ProofOnly<List<Event>>,
 }
-  // Each edge from the start on is counted as delivered, pending or lost, and as only one of them.
+  // Each edge at `from` or later is counted as delivered, pending or lost, and as only one of them.
   claim every number: LineNumber {
-    @history.count(event => is_on(event, :edge, number) and event.time >= @start())
+    @history.count(event => is_on(event, :edge, number) and event.time >= @from_time())
       == @line(number).delivered + @line(number).pending() + @line(number).lost
   }
 
@@ -49,28 +49,31 @@ pub type Audit {
     match @line(number).state {
       :unmasked => true
       :masked(since) => masked_since(@history, number) == since
-      :holding(latch) => full_latch(@history, number) == latch and latch.pending_since >= @start()
+      :holding(latch) =>
+        full_latch(@history, number) == latch and latch.pending_since >= @from_time()
       :holding_uncounted(latch) =>
-        full_latch(@history, number) == latch and latch.pending_since < @start()
+        full_latch(@history, number) == latch and latch.pending_since < @from_time()
     }
   }
 
-  // The list has each of the trace's losses from the start on, with its cause, once and in order.
-  claim @losses == losses_since(@history, @start())
+  // The list has each of the trace's losses at `from` or later, with its cause, once and in order.
+  claim @losses == losses_since(@history, @from_time())
 
-  // The lines are the ones that the trace names from the start on, and each has its edges and
+  // The lines are the ones that the trace names at `from` or later, and each has its edges and
   // services since then.
   claim every number: LineNumber {
-    @lines.has(number) == @history.any(event => event.line == number and event.time >= @start())
+    @lines.has(number) == @history.any(event => event.line == number and event.time >= @from_time())
       and @line(number).edges
-        == @history.count(event => is_on(event, :edge, number) and event.time >= @start())
+        == @history.count(event => is_on(event, :edge, number) and event.time >= @from_time())
       and @line(number).services
-        == @history.count(event => is_on(event, :service, number) and event.time >= @start())
+        == @history.count(event => is_on(event, :service, number) and event.time >= @from_time())
   }
 
   // No line is in both places, and none is counted until the start-up is over.
   claim every number: LineNumber {
-    if @lines.has(number) { not @start_up.lines.has(number) and @latest() >= @start() }
+    if @lines.has(number) {
+      not @start_up.lines.has(number) and @latest() >= @from_time()
+    }
   }
 
   // Until then, the start-up knows how many edges each line is holding back.
@@ -82,24 +85,24 @@ pub type Audit {
 
   // Between them, the lines have all of those edges and all of the listed losses.
   claim @lines.values().sum(line => line.edges)
-    == @history.count(event => event.action is :edge and event.time >= @start())
+    == @history.count(event => event.action is :edge and event.time >= @from_time())
   claim @lines.values().sum(line => line.lost) == @losses.size
 
-  // The details are the trace's, and a line has some exactly if it has a span since the start.
+  // The details are the trace's, and a line has some exactly if it has a span that reaches `from`.
   claim if @details is some(details) {
-    details.end == if @latest() >= @start() { @latest() } else { 0 }
+    details.end == if @latest() >= @from_time() { @latest() } else { 0 }
   }
 
   claim if @details is some(details) {
     every number: LineNumber {
-      details.lines.has(number) == has_span(@history, number, @start())
+      details.lines.has(number) == has_span(@history, number, @from_time())
     }
   }
 
   claim if @details is some(details) {
     every number: LineNumber {
       if @lines.has(number) {
-        are_details_of(details.line(number), @history, number, @start())
+        are_details_of(details.line(number), @history, number, @from_time())
       } else {
         not details.lines.has(number)
       }
@@ -231,13 +234,13 @@ pub proof fn listing_hides_nothing(audit: Audit, details: Details, number: LineN
 // `--from` hides the earlier losses and no others, and never changes how a line ends.
 pub proof fn from_hides_only_early_losses(whole: Audit, later: Audit, number: LineNumber) {
   require whole.history == later.history and whole.from is none
-  claim later.losses == whole.losses.filter(loss => loss.time >= later.start())
+  claim later.losses == whole.losses.filter(loss => loss.time >= later.from_time())
   claim later.line(number).is_masked() == whole.line(number).is_masked()
 
   // Nor does an earlier loss show in a span.
   claim if later.details is some(details) {
     every span in details.line(number).spans.lossy(details.end) {
-      span.losses.first >= later.start() and span.losses.last >= later.start()
+      span.losses.first >= later.from_time() and span.losses.last >= later.from_time()
     }
   }
 }
@@ -251,10 +254,10 @@ pub proof fn depth_needed_is_the_least_that_loses_nothing(
 ) {
   require audit.details is some(kept) and identical(kept, details)
   require audit.lines.has(number) and depth >= 1
-  claim would_lose_an_edge(audit.history, number, audit.start(), depth)
+  claim would_lose_an_edge(audit.history, number, audit.from_time(), depth)
     == (depth < details.line(number).waits.depth_needed)
 
-  only_a_shallower_latch_loses(audit.history, number, audit.start(), depth)
+  only_a_shallower_latch_loses(audit.history, number, audit.from_time(), depth)
 }
 
 // Whether a latch that holds `depth` edges would lose one at `from` or later.
@@ -308,24 +311,24 @@ pub fn Audit.new(options: ReportOptions = ReportOptions {}) -> Audit {
   }
 }
 
-// The time of the first events that count.
-pub spec fn Audit.start(self) -> Time { @from else 0 }
+// `from`, or 0 if there is none: the time of the first events that count.
+pub spec fn Audit.from_time(self) -> Time { @from else 0 }
 
 pub spec fn Audit.latest(self) -> Time { @history.last()?.time else 0 }
 
-// A line with no event since the start is as the start-up left it.
+// A line with no event at `from` or later is as the start-up left it.
 pub spec fn Audit.line(self, number: LineNumber) -> Line {
   @lines.get(number) else Line.in_state(@start_up.line(number).state)
 }
 
 pub fn Audit.replay(edit self, event: Event) uses nothing {
   // Time never goes back into the start-up.
-  proved require event.time >= @start() or @latest() < @start()
+  proved require event.time >= @from_time() or @latest() < @from_time()
   claim @history == old @history + [event] and @options() == old @options()
 
-  // From the start on, an edge is listed as lost, with its line and its time, exactly when an
+  // At `from` or later, an edge is listed as lost, with its line and its time, exactly when an
   // earlier one is waiting.
-  claim if event.time >= @start()
+  claim if event.time >= @from_time()
       and event.action is :edge
       and edges_held_back(old @history, event.line) >= 1 {
     @losses.last() is some(loss)
@@ -340,7 +343,7 @@ pub fn Audit.replay(edit self, event: Event) uses nothing {
   claim if not is_masked_after(old @history, event.line) { @losses == old @losses }
 
   spec before = @history
-  spec start = @start()
+  spec from_time = @from_time()
   @history = proof_only(@history + [event])
 
   // An early event isn't reported on, but the mask or the latch that it leaves can lose an edge.
@@ -349,7 +352,7 @@ pub fn Audit.replay(edit self, event: Event) uses nothing {
     return
   }
 
-  proof nothing_before_first_event(before, event.line, start)
+  proof nothing_before_first_event(before, event.line, from_time)
   spec found = @line(event.line)
   edit line = @lines.get_or_insert(event.line, Line.new())
   if not @start_up.is_empty() and @start_up.hand_over(event.line) is some(early) {
@@ -363,12 +366,12 @@ pub fn Audit.replay(edit self, event: Event) uses nothing {
   prove (line.state is not :unmasked) == is_masked_after(before, event.line)
   prove line.state.full_latch() == full_latch(before, event.line)
   if edit @details is some(details) {
-    prove are_details_of(details.line(event.line), before, event.line, start)
+    prove are_details_of(details.line(event.line), before, event.line, from_time)
     details.note(event, line.state)
-    prove are_details_of(details.line(event.line), before + [event], event.line, start)
+    prove are_details_of(details.line(event.line), before + [event], event.line, from_time)
     prove every number: LineNumber {
-      if number != event.line and are_details_of(details.line(number), before, number, start) {
-        are_details_of(details.line(number), before + [event], number, start)
+      if number != event.line and are_details_of(details.line(number), before, number, from_time) {
+        are_details_of(details.line(number), before + [event], number, from_time)
       }
     }
   }
@@ -390,8 +393,9 @@ pub fn Audit.totals(self) -> Counts {
   claim result.pending == @lines.values().sum(line => line.pending())
   claim result.lost == @lines.values().sum(line => line.lost)
 
-  // The totals account for every edge from the start on once, and for every loss that's listed.
-  claim result.edges == @history.count(event => event.action is :edge and event.time >= @start())
+  // The totals account for every edge at `from` or later once, and for every loss that's listed.
+  claim result.edges
+    == @history.count(event => event.action is :edge and event.time >= @from_time())
   claim result.edges == result.delivered + result.pending + result.lost
   claim result.lost == @losses.size
 

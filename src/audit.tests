@@ -3,11 +3,11 @@ import ./periods { Period }
 import ./spans { Losses, LossySpan }
 
 fn expect_agrees_with_model(trace: [Event], from: Time? = none) {
-  start = from else 0
+  from_time = from else 0
   var audit = Audit.new(ReportOptions { from }), losses = List<Loss>()
   for at, event in trace {
     audit.replay(event)
-    if event.time < start { continue }
+    if event.time < from_time { continue }
     if event.action is :edge and model.fate(trace, at) is :lost(masked_since, pending_since) {
       cause = FullLatch { masked_since, pending_since }
       losses.push(Loss { line: event.line, time: event.time, cause })
@@ -15,10 +15,10 @@ fn expect_agrees_with_model(trace: [Event], from: Time? = none) {
   }
 
   expect audit.losses == losses
-  covered = trace.filter(event => event.time >= start)
+  covered = trace.filter(event => event.time >= from_time)
   expect Set.of(audit.lines.keys()) == Set.of(covered.map(event => event.line))
   for number, line in audit.lines {
-    fates = model.fates(trace, number, start)
+    fates = model.fates(trace, number, from_time)
     expect line.edges == fates.size
     expect line.delivered == fates.count(fate => fate is :delivered)
     expect line.pending() == fates.count(fate => fate is :pending)
@@ -56,7 +56,7 @@ fn lossy_span_of(span: model.Span) -> LossySpan {
 }
 
 fn expect_details_agree_with_model(trace: [Event], from: Time? = none) {
-  start = from else 0
+  from_time = from else 0
   var audit = Audit.new(ReportOptions { from, worst: 0 }), plain = Audit.new(ReportOptions { from })
   for event in trace {
     audit.replay(event)
@@ -66,16 +66,16 @@ fn expect_details_agree_with_model(trace: [Event], from: Time? = none) {
   expect audit.lines == plain.lines and audit.losses == plain.losses and plain.details is none
   details = audit.details else panic("they were asked for")
   for number, _ in audit.lines {
-    all = model.spans(trace, number, start)
+    all = model.spans(trace, number, from_time)
     expect details.lines.has(number) == (all.size > 0)
     line = details.lines.get(number) else continue
     expect line.spans.count == all.size
     expect line.spans.longest(details.end)
       == model.longest(all.map(span => span.stretch)).map(period_of)
     expect line.spans.ranked(details.end) == model.ranked(all).map(lossy_span_of)
-    expect line.waits.depth_needed == model.depth_needed(trace, number, start)
+    expect line.waits.depth_needed == model.depth_needed(trace, number, from_time)
     expect line.waits.longest(details.end)
-      == model.longest(model.waits(trace, number, start)).map(period_of)
+      == model.longest(model.waits(trace, number, from_time)).map(period_of)
   }
 }
 

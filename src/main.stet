@@ -14,21 +14,21 @@ import ./writers
 data Options { command: Command }
 
 type Command =
-  | watch(folder: cli.File, Listing)  // replay each trace that lands in a folder
-  | replay(file: cli.File, Listing)   // replay one trace, and exit with 1 if it lost an edge
+  | watch(folder: cli.File, ReportArguments)  // replay each trace that lands in a folder
+  | replay(file: cli.File, ReportArguments)  // replay one trace, and exit with 1 if it lost an edge
 
-data Listing {
+data ReportArguments {
   from: List<u64>,   // report only on the events at time T or later
   worst: List<u64>,  // list each line's N worst masked spans, in place of its lost edges
 }
 
 // Each use of an option is kept, so that a bad value is refused even if a good one follows it.
-fn Listing.options(self) -> ReportOptions {
+fn ReportArguments.options(self) -> ReportOptions {
   ReportOptions { from: @from.last(), worst: @worst.last() }
 }
 
 Options is cli.Cli { command as "COMMAND" }
-Listing is cli.Cli { from as "--from T", worst as "--worst N" }
+ReportArguments is cli.Cli { from as "--from T", worst as "--worst N" }
 
 const exit_clean: u8 = 0
 const exit_edges_lost: u8 = 1
@@ -87,8 +87,8 @@ fn replay(file: cli.File, options: ReportOptions) -> u8 {
 
 fn run(command: Command) -> u8 {
   match command {
-    :watch(folder, listing) => watch(folder, listing.options())
-    :replay(file, listing) => replay(file, listing.options())
+    :watch(folder, arguments) => watch(folder, arguments.options())
+    :replay(file, arguments) => replay(file, arguments.options())
   }
 }
 

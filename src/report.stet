@@ -103,7 +103,7 @@ spec fn counts_text(edges: Int, delivered: Int, pending: Int, lost: Int) -> [u8]
 
 pub proof fn same_events_give_the_same_report(name: Str, first: Audit, second: Audit) {
   require first.history == second.history and first.details?.worst == second.details?.worst
-  require first.start() == second.start()
+  require first.from_time() == second.from_time()
   claim if first.from == second.from { text_of(name, first) == text_of(name, second) }
 
   // `--from 0` only adds its row.

@@ -4,9 +4,10 @@ import ./events { Action, Time }
 import ./periods { Period }
 
 pub type Waits {
-  pub readonly held_back: Size = 0,     // the edges that a latch with no limit would hold now
-  pub readonly depth_needed: Size = 0,  // the most that it has held after an edge that's counted
-  pub readonly since: Time? = none,     // when the open wait began
+  pub readonly held_back: Size = 0,  // the edges that a latch with no limit would hold now
+  // The most that it has held after an edge that's counted, or 1 if only earlier edges have waited.
+  pub readonly depth_needed: Size = 0,
+  pub readonly since: Time? = none,  // when the open wait began
   pub readonly longest_finished: Period? = none,
 }
 
