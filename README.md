@@ -170,7 +170,7 @@ the edges that are counted or listed are those at T or later.
 - With `--from T`, the losses are exactly the whole trace's losses at T or later, with the same
   causes. A line has a row exactly if it has an event at T or later.
 
-**For any trace's details** (src/audit.stet, src/proofs/audit.stet and src/spans.stet):
+**For any trace's details** (src/audit.stet, src/proofs/audit/ and src/spans.stet):
 - Each line's spans, with their edges and losses, its longest span and wait, and its latch depth are
   the ones that the events give. A line has details exactly if it was ever masked.
 - With `--from T`, spans and waits that ended before T are left out, and no span has a loss from

@@ -21,6 +21,10 @@ pub fn Spans.new() -> Spans { Spans {} }
 pub fn Spans.open_since(start: Time) -> Spans { Spans { count: 1, open: OpenSpan { start } } }
 
 pub fn Spans.note(edit self, action: Action, time: Time, is_latch_full: Bool) {
+  // A span's losses are kept when it ends.
+  claim @lost()
+    == old @lost() + if action is :edge and is_latch_full and old @open is not none { 1 } else { 0 }
+
   match action {
     :mask => if @open is none {
       @open = OpenSpan { start: time }

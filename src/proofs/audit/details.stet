@@ -1,6 +1,5 @@
-// What a line's details should be, worked out from the trace alone, for the claims of
-// src/audit.stet. They leave out the edges before `from`, and the spans and waits that ended
-// before.
+// What a line's spans and waits should be, worked out from the trace alone. They leave out the
+// edges before `from`, and the spans and waits that ended before.
 part of audit
 
 // Whether these are the spans and the waits of that line.
@@ -15,22 +14,6 @@ spec fn are_details_of(line: LineDetails, trace: [Event], number: LineNumber, fr
     and line.waits.depth_needed == depth_needed(trace, number, from)
     and line.waits.since == full_latch(trace, number)?.pending_since
     and line.waits.longest_finished == longest_of(finished_waits(trace, number, from))
-}
-
-// Until its first event that counts, a line has no details but a span or a wait that's under way.
-proof fn nothing_before_first_event(trace: [Event], number: LineNumber, from: Time) {
-  claim if not trace.any(event => event.line == number and event.time >= from) {
-    edges_in_span(trace, number, from).is_empty()
-      and losses_in_span(trace, number, from).is_empty()
-      and finished_spans(trace, number, from).is_empty()
-      and finished_lossy_spans(trace, number, from).is_empty()
-      and finished_waits(trace, number, from).is_empty()
-      and most_held_back(trace, number, from) == 0
-  }
-
-  if trace.size > 0 {
-    nothing_before_first_event(trace[..trace.size - 1], number, from)
-  }
 }
 
 // Whether one of a line's events masked it, or found it masked.
@@ -125,30 +108,36 @@ spec fn longest_of(all: [Period]) -> Period? {
   periods.longer(longest_of(all[..all.size - 1]), last)
 }
 
-spec fn depth_needed(trace: [Event], number: LineNumber, from: Time) -> Int {
-  max(most_held_back(trace, number, from), min(edges_held_back(trace, number), 1))
-}
-
-// The most that any of a line's edges left it holding back, including those from before `from`. Any
-// other event that finds an edge waiting counts as 1.
-spec fn most_held_back(trace: [Event], number: LineNumber, from: Time) -> Int {
-  claim result >= 0
-
-  last = trace.last() else return 0
-  before = trace[..trace.size - 1]
-  earlier = most_held_back(before, number, from)
-  if last.line != number or last.time < from { return earlier }
-  if last.action is :edge { return max(earlier, edges_held_back(trace, number)) }
-  max(earlier, min(edges_held_back(before, number), 1))
-}
-
-proof fn only_a_shallower_latch_loses(trace: [Event], number: LineNumber, from: Time, depth: Int) {
-  require depth >= 1
-  claim edges_in_latch(trace, number, depth) == min(edges_held_back(trace, number), depth)
-  claim would_lose_an_edge(trace, number, from, depth)
-    == (depth < depth_needed(trace, number, from))
+// Until its first event that counts, a line has no details but a span or a wait that's under way.
+proof fn nothing_before_first_event(trace: [Event], number: LineNumber, from: Time) {
+  claim if not trace.any(event => event.line == number and event.time >= from) {
+    edges_in_span(trace, number, from).is_empty()
+      and losses_in_span(trace, number, from).is_empty()
+      and finished_spans(trace, number, from).is_empty()
+      and finished_lossy_spans(trace, number, from).is_empty()
+      and finished_waits(trace, number, from).is_empty()
+      and most_held_back(trace, number, from) == 0
+  }
 
   if trace.size > 0 {
-    only_a_shallower_latch_loses(trace[..trace.size - 1], number, from, depth)
+    nothing_before_first_event(trace[..trace.size - 1], number, from)
   }
+}
+
+// However few spans are listed, no loss is hidden or counted twice, and no worse span is left out.
+pub proof fn listing_hides_nothing(audit: Audit, details: Details, number: LineNumber) {
+  require audit.details is some(kept) and identical(kept, details)
+
+  spec lossy = details.line(number).spans.lossy(details.end)
+  spec listed = details.listed(number)
+  spec unlisted = details.unlisted(number)
+  claim spans.lost_in(listed) + spans.lost_in(unlisted) == audit.line(number).lost
+  claim is_permutation(listed + unlisted, lossy) and listed.size == min(lossy.size, details.worst)
+  claim if lossy.size <= Size.max_items() {
+    every left_out in unlisted {
+      every shown in listed { not spans.is_worse(left_out, shown) }
+    }
+  }
+
+  permutation_sum(listed + unlisted, lossy, span => span.losses.count)
 }
