@@ -9,13 +9,14 @@
 4. Unmasking a line delivers its pending edge and clears the latch. So does servicing a masked line,
    as a polling handler does. Any other service is only counted.
 5. Replaying the same trace twice gives the same report.
-6. A trace that doesn't have the format in README.md is refused whole, and never gets a report that
-   looks complete. That includes one that ends in the middle of a row, wherever the cut falls, but
-   not one that's cut between rows.
+6. A trace has the format that README.md gives. A damaged one is refused whole, and never gets a
+   report that looks complete. That includes one that ends in the middle of a row, wherever the cut
+   falls, but not one that's cut between rows.
 7. No trace gets a report while it's known to be open for writing. Linux isn't asked about a file
    that's given by a descriptor, since what the auditor may read mustn't be widened.
 8. Each trace that lands gets its own report or a warning, whatever had its name before or takes it
-   afterwards, apart from the known limits below. A bad one doesn't stop the others.
+   afterwards, apart from the known limits in README.md, which the owner has accepted. A bad one
+   doesn't stop the others.
 9. `--worst N` hides no loss. Each lost edge is in exactly one span, so a line's listed and unlisted
    losses add up to its `lost`, and no span that's left out is worse than one that's listed.
 10. A latch of the reported depth would have lost no edge that the report covers.
@@ -24,72 +25,45 @@
     loss shows in the report, the log or the exit code, though it can count in a later edge's latch
     depth. Each later loss is reported as it is without the option, so `--from 0` only adds its row.
 
-### Known limits of rule 8
-In each of these a trace is missed in silence. The owner has accepted all seven.
-1. A hard link in the folder is rewritten through another of its names that's outside the folder, or
-   is temporary.
-2. A trace lands below a subfolder whose path has more than about 4,090 bytes.
-3. A trace that was only found by a listing, as at the start, is overwritten before its turn.
-4. Linux announces nothing inside a subfolder that's new or renamed until the auditor has looked
-   there. A trace or a folder that comes and goes inside it before then is missed, unless the
-   subfolder is new and is taken away too.
-5. A new subfolder is replaced by another of the same name before the auditor has looked, while
-   changes keep coming faster than it can read them.
-6. A trace comes by a hard link, and is rewritten in place before its turn. Linux announces that as
-   it would one new file that's written and closed.
-7. Two traces are moved to the same name from outside the folder, before the auditor has heard of the
-   first and with no other change between them. Linux merges the two announcements. Traces that are
-   renamed from a temporary name inside the folder aren't affected.
-
 ## Other rules
+
+### Traces and reports
 - Events that have the same time happen in the file's order.
 - Masking a masked line changes nothing, and nor does unmasking an unmasked one. Masks don't nest.
 - The summary has each line that the trace names, in the order of their numbers.
-- `--worst` and `--from` come after `replay` or `watch`. N and T are written in decimal digits alone,
-  as a trace's numbers are. If one is given twice, both values are checked, and the last one counts.
-- With `--from T`, a bad row before T still refuses the trace.
-- A span or a wait that ends exactly at T is in the details, since the event that ends it is at T.
 - Spans that begin at the same time are still separate, and a span or a wait may have a length of 0.
 - An empty trace, or one with only a byte-order mark, gets a report of zeros.
-- A refusal names the first bad row. For a last row with no newline, the reason is that the trace may
-  have been cut short, whatever else is wrong with that row, unless it holds a NUL.
-- CR LF and a byte-order mark are accepted. A NUL or any other CR refuses the trace, even in a comment.
+- CR LF and a byte-order mark are accepted. A NUL or any other CR refuses the trace, even in a
+  comment.
+- A refusal names the first bad row, even one before `--from`'s T. For a last row with no newline, the
+  reason is that the trace may have been cut short, whatever else is wrong with that row, unless it
+  holds a NUL.
+
+### The commands
+- `--worst` and `--from` come after `replay` or `watch`. N and T are written in decimal digits alone,
+  as a trace's numbers are. If one is given twice, both values are checked, and the last one counts.
+- `replay` asks once, before it reads, whether its file is open for writing. It exits with 2, as for
+  a change, if the name has stopped leading to that file by the time of the answer.
+- After SIGINT or SIGTERM, a report that's being printed has 10 s to finish. A whole report always
+  ends with its `total` line.
+
+### The watch
 - Nothing is remembered between runs, so a restart replays the whole folder.
 - A trace that's renamed is replayed again, under its new name. One that's closed again with the same
   bytes and modification time isn't. Bytes after a NUL, which refuses the trace, may not be compared.
-- A trace that changes while it's read gets no report until it has landed again.
+- The watch logs that it's waiting for a trace to be closed once the file has been unchanged for 5 s.
 - A trace that's taken away before its turn, alone or with its subfolder, is logged as gone, or as
-  changed if something else has its name by then. So is one that's closed or moved in, and then
-  changed before its report, and only the later one is replayed.
-- The auditor warns when it can't be sure, so a trace that has a report may have a warning too. That
-  can happen if it's renamed before its turn, if a rig closes or renames it before it has finished, or
-  if it leaves and comes back before the auditor has caught up with the changes since its report.
-- `replay` asks once, before it reads, whether its file is open for writing. It exits with 2, as for
-  a change, if the name has stopped leading to that file by the time of the answer.
-- `watch` doesn't replay a file while Linux says that it's open for writing. It logs that it's
-  waiting once the file has been unchanged for 5 s.
-- Linux only says that of the user's own files, or to root. Any other file is replayed 0.1 s after
-  its close, or 2 s if it's empty, unless it's written again by then. If its close wasn't seen, it's
-  replayed once it's been unchanged for 2 s, or for a minute if it's empty or was seen being written.
-  So a capture that pauses for that long gets a partial report. If it changes after that, it's
-  replayed again.
+  changed if something else has its name by then. One that's closed or moved in, and then changed
+  before or during its replay, is logged as changed, and gets no report until it has landed again.
+- A new subfolder that's removed, moved out or given a temporary name before the auditor could look
+  inside is logged, even if it was empty, or another has taken its name. One warning covers the
+  subfolders that went with it. There's none for a subfolder with a temporary name, one that's only
+  renamed inside the folder, or one that's cleared away after its traces were reported.
+- When Linux drops changes, the whole folder is listed again. However often that happens, the traces
+  that are due are replayed after two listings at most.
 - A file that can't be read gets one `not replayed`, and is tried again every 2 s. It gets another
   each time that it's closed or moved in, and a report once it can be read, even if it had one before.
-- A new subfolder that's removed, moved out or given a temporary name before the auditor could look
-  inside is logged, even if it was empty, or another has taken its name. One that's gone within a
-  moment of that look may be too. One warning covers the subfolders that went with it.
-- That warning isn't given for a subfolder with a temporary name, one that's only renamed inside the
-  folder, or one that's cleared away after its traces were reported. **A known limit:** it can be given
-  if that one is made again, or swapped with another, before the auditor has heard of its removal,
-  though no trace was missed.
-- When a subfolder comes or goes, the changes behind it are read before the next replay. That takes
-  about 5 ms, or up to about 0.35 s if a rig is writing without a pause.
-- When Linux drops changes, that's logged and the whole folder is listed again. That one warning
-  stands for any trace that came and went among them. However often it happens, the traces that are
-  due are replayed after two listings at most.
 - A subfolder that can't be read is logged, and its traces are replayed once its mode, and those of
   the folders above it, allow that. If it was one above that was put right, the whole folder is listed
   again, with the warning that some changes were dropped.
 - Symbolic links, pipes and devices in the folder are logged and ignored.
-- After SIGINT or SIGTERM, a report that's being printed has 10 s to finish. A whole report always
-  ends with its `total` line.

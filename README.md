@@ -1,29 +1,35 @@
 # Interrupt trace edge auditor
 
-Replays interrupt traces as they land in a capture folder, and reports each edge that was lost: on
-which line, at what time and why. It runs on Linux, and changes nothing in the folder.
+This program is for engineers who capture traces from an interrupt controller on a test rig. While an
+interrupt line is masked, its pending latch holds only one edge, so a second edge is lost. The auditor
+watches a capture folder, replays each trace as it lands there, and reports every lost edge: on which
+line, at what time and why. It runs on Linux, and changes nothing in the folder.
 
-    stet release -o out/edge-auditor      # builds it
-    out/edge-auditor watch captures       # replays what's in the folder, then each new trace
-    out/edge-auditor replay uart.trace    # replays one trace
-    out/edge-auditor replay --worst 5 uart.trace   # shows the worst masked spans; watch takes it too
-    out/edge-auditor replay --from 200 uart.trace  # leaves out the start-up; so does watch
+It's [proved](#whats-proved) that a report's counts and losses are the right ones for its trace. It's
+[only tested](#whats-only-tested) that the watch finds every trace, and there are [limits](#limits).
 
-## Traces and reports
-A trace is text with one event to a row, as `TIME EVENT LINE`. The events are `edge`, `mask`,
-`unmask` and `service`. Times and lines are unsigned 64-bit decimal numbers, and time, in any unit,
-never goes back. `#` begins a comment. Every row ends with a newline, even the last. This is
-uart.trace:
+## Try it
+Run these commands from the top of this project. They build the auditor, start it on a new folder, and
+land a trace there as a rig would. The first takes a few minutes, since it also proves and tests.
 
-    100 mask 3
-    110 edge 3     # held in the latch
-    120 edge 3     # lost
-    130 unmask 3   # delivers the edge from 110
-    135 service 3
-    140 mask 7
-    150 edge 7     # still pending at the end
+```sh
+stet release -o out/edge-auditor
+mkdir -p tmp/captures
+out/edge-auditor watch tmp/captures 2> tmp/log &
+cat > tmp/captures/uart.trace <<END
+100 mask 3
+110 edge 3     # held in the latch
+120 edge 3     # lost
+130 unmask 3   # delivers the edge from 110
+135 service 3
+140 mask 7
+150 edge 7     # still pending at the end
+END
+sleep 1
+kill $!
+```
 
-Its report goes to standard output:
+The watch prints this report to standard output:
 
     trace uart.trace
       lost edge on line 3 at 120: masked since 100, latch full since 110
@@ -31,29 +37,45 @@ Its report goes to standard output:
       line 7: edges 1, delivered 0, pending 1, lost 0; services 0, ends masked
       total: edges 3, delivered 1, pending 1, lost 1
 
-Lines start unmasked, and an edge on an unmasked line is delivered at once. Servicing a masked line
-delivers its pending edge, as unmasking does.
+To replay just one trace, run `out/edge-auditor replay tmp/captures/uart.trace`. Both commands take
+[`--worst N`](#the-worst-masked-spans), which shows the worst masked spans, and
+[`--from T`](#leaving-out-a-rigs-start-up), which leaves out a rig's start-up.
 
-A trace with a bad row gets `not replayed: row N: …` in place of a report. So does one with
-anything after its last newline, since it may have been cut short. There's no end marker, so **a cut
-exactly between rows can't be told from a finished trace.**
+## Traces, the log and exit codes
+A trace is text with one event to a row, as `TIME EVENT LINE`. The events are `edge`, `mask`,
+`unmask` and `service`. Times and lines are unsigned 64-bit decimal numbers, and time, in any unit,
+never goes back. `#` begins a comment. Every row ends with a newline, even the last.
 
-Each loss and each problem is also logged to standard error, as a line of JSON. `LOG_LEVEL=error`
-logs only the errors.
+Lines start unmasked, so a rig whose lines start masked has to begin its trace with `mask` events. An
+edge on an unmasked line is delivered at once. Servicing a masked line delivers its pending edge, as
+unmasking does.
+
+A trace with a bad row gets `not replayed: row N: …` in place of a report. So does one with anything
+after its last newline, since it may have been cut short.
+
+Each loss and each problem is also logged to standard error, as a line of JSON. With
+`LOG_LEVEL=error`, only the errors are logged.
 
 `replay` exits with 0 if no edge was lost, 1 if any was, and 2 if it couldn't tell, as when the file
-changed while it was read. `watch` runs until SIGINT or SIGTERM. It exits with 2 if a report can't be
-written, or if the folder goes away or its path comes to lead to another, as when a link on the way
-is pointed elsewhere. It also does if the folder itself is unreadable for a moment, or if Linux has no
-watch left for a subfolder. That's logged as `too many files are open`, but the limit to raise is
-`fs.inotify.max_user_watches`.
+changed while it was read. If Linux says that the file is still open for writing, `replay` prints
+nothing, logs an error and exits with 2 at once, even if the file is empty or is named through a
+symbolic link.
 
-If Linux says that the file is still open for writing, `replay` prints nothing, logs an error and
-exits with 2 at once, even if the file is empty or is named through a symbolic link. **Linux only
-says that of a file on a local disk that's your own, or anyone's if you're root.** Any other file is
-replayed as far as it goes, so a running capture can pass. So is a pipe, and a file that's given by
-a descriptor, as in `replay /dev/stdin < uart.trace`. Such a replay can exit with 0, and the log
-doesn't say that Linux couldn't be asked.
+`watch` runs until SIGINT or SIGTERM. It exits with 2 if a report can't be written, or if the folder
+goes away or its path comes to lead to another, as when a link on the way is pointed elsewhere. Two
+of the [limits](#the-watch-can-stall-stop-or-disturb-a-rig) end it in the same way.
+
+## When a trace has landed
+`watch` begins with the traces that are already in the folder. After that, a file in the folder or a
+subfolder is replayed when its rig closes it or renames it into place, and again each time that it's
+rewritten. Names that begin with `.` or end in `~`, `.tmp` or `.part` are temporary, and are ignored.
+So a rig that closes a trace more than once should use one, and rename it at the end.
+
+A trace or a new subfolder that's taken away or replaced before the auditor gets to it is logged as a
+warning, whatever had its name before or takes it afterwards.
+
+Run the auditor on the machine that holds the folder, and as the rigs' user if you can. The
+[limits](#limits) say why, and NOTES.md has the finer rules.
 
 ## The worst masked spans
 With `--worst N`, before or after the file or folder, a report has no `lost edge` rows, and each
@@ -83,10 +105,6 @@ to the time of the trace's last event, on any line, and its length is given as `
 
 Any other tie goes to whichever began earlier in the file.
 
-Measured: on traces of 50 million events, listing every span takes 1.1 to 1.9 times as long as a plain
-replay. Every span that lost an edge is kept, whatever N is, so 10 million of them on 1,000 lines take
-1.1 GB of memory, and 12.5 million on one line take 2.5 GB.
-
 ## Leaving out a rig's start-up
 With `--from T`, before or after the file or folder, the report covers the events at T or later, and
 its second row is `from T`. T is an unsigned 64-bit number in the trace's own unit, and `watch`
@@ -110,55 +128,97 @@ gets this report:
       line 3: edges 1, delivered 0, pending 0, lost 1; services 0, ends unmasked
       total: edges 1, delivered 0, pending 0, lost 1
 
-With `--worst`, the spans and waits that ended before T are left out. One that's under way at T has
-its real start and its whole length, but only the edges and losses from T on, as in
-`masked 0 to 160 (160): edges 1, lost 1`. So the start-up can still be a line's longest span or
-wait, and hide a later one's length.
+With `--worst`, the spans and waits that ended before T are left out, and one that ends exactly at T
+is kept. One that's under way at T has its real start and its whole length, but only the edges and
+losses from T on, as in `masked 0 to 160 (160): edges 1, lost 1`.
 
 The latch depth is that of the smallest latch that would have lost no edge at T or later, and at least
 1. An edge from T on counts with all the edges since its latch was last cleared, even those before T,
 so the trace above needs 3.
 
-An edge from before T is in no count, so a line whose latch is full at the end can say `pending 0`.
-One that's stuck masked since the start-up, with no later event, doesn't show at all.
+## Limits
 
-## When a trace has landed
-A file in the folder or a subfolder is replayed when its rig closes it or renames it into place, and
-again each time that it's rewritten. Names that begin with `.` or end in `~`, `.tmp` or `.part` are
-ignored, so a rig that closes a trace more than once should use one, and rename it at the end. Run
-the auditor on the machine that holds the folder, since Linux doesn't announce what other machines
-write to a network mount. Run it as the rigs' user if you can, since Linux then says whether a trace
-is still being written.
+### The watch can miss a trace in silence
+Linux doesn't announce what other machines write to a network mount, so the watch has to run on the
+machine that holds the folder. Even there, a trace gets no report and no warning in these cases:
+1. A hard link in the folder is rewritten through another of its names that's outside the folder, or
+   is temporary.
+2. A trace lands below a subfolder whose path has about 4,090 bytes or more.
+3. A trace that was only found by a listing, as at the start, is overwritten before its turn.
+4. A trace or a folder comes and goes inside a subfolder that's new or renamed, before the auditor has
+   looked there. Linux announces nothing inside it until then. There is a warning if the subfolder is
+   new and is taken away too.
+5. A new subfolder is replaced by another of the same name before the auditor has looked, while
+   changes keep coming faster than it can read them.
+6. A trace comes by a hard link, and is rewritten in place before its turn. Linux announces that as
+   it would one new file that's written and closed.
+7. Two traces are moved to the same name from outside the folder, before the auditor has heard of the
+   first and with no other change between them. Linux merges the two announcements. Traces that are
+   renamed from a temporary name inside the folder aren't affected.
 
-A trace or a new subfolder that's taken away or replaced before the auditor gets to it is logged as a
-warning, whatever had its name before or takes it afterwards. NOTES.md has the cases in which a trace
-is missed in silence, and the waits for another user's files, which can be taken too soon.
+When Linux's queue of changes overflows, that's logged, but a trace that comes and goes between two
+listings of the folder may have no other warning.
 
-Measured: a trace of 50 million events (900 MB) with 10 million losses takes 4 s and 310 MB of
-memory, or 19 s with every loss logged. A file is read a second time before its report, to
-see that it hasn't changed, which adds about 0.2 s to that if the file is still in Linux's cache.
+### An unfinished trace can get a report
+- A trace has no end marker, so **a cut exactly between rows can't be told from a finished trace.**
+- **Linux only says whether a file is open for writing if it's on a local disk, and you own it or
+  are root.** `replay` takes any other file as far as it goes, so a running capture can pass. It does
+  the same with a pipe, and with a file that's given by a descriptor, as in `replay /dev/stdin <
+  uart.trace`. Such a replay can exit with 0, and the log doesn't say that Linux couldn't be asked.
+- Where Linux won't say, `watch` replays a file 0.1 s after its close, or 2 s if it's empty, unless
+  it's written again by then. If the close wasn't seen, it waits until the file has been unchanged for
+  2 s, or for a minute if it's empty or was seen being written. So a capture that pauses for that long
+  gets a partial report, and is replayed again if it changes afterwards. A `touch` or a rename of such
+  an open trace can bring a partial report too.
 
-## Other limits
-- Linux's queue of changes overflows if rigs write without a pause during a long replay. In a large
-  folder, they can fill it again during each listing, until they stop. Reports then take as long as
-  a listing or two: 1 to 3 s with 100,000 traces in 10,000 subfolders. Each overflow is logged, and a
-  trace that comes and goes between two listings may have no warning but that.
+### A warning can be false
+- The auditor warns when it can't be sure, so a trace that has a report may have a warning too. That
+  can happen if it's renamed before its turn, if a rig closes or renames it before it has finished, or
+  if it leaves and comes back before the auditor has caught up with the changes since its report.
 - A copy that sets its time after its close, as Python's `shutil.copy2` does, can get `a trace changed
   before it could be replayed`, though no byte changed and its report is right.
-- While the auditor asks Linux who has a trace open, a rig's open of it with `O_WRONLY | O_NONBLOCK`
-  can fail with `EWOULDBLOCK`.
-- Another program's write lease on a trace, as a file server may hold, holds up `replay` or the whole
-  watch until it's given up, with nothing in the log.
+- A subfolder whose traces all had their reports can get `a subfolder was gone before it could be
+  read`. That happens if it's cleared away and made again before the auditor has heard of its removal,
+  or is swapped with another. A new one that's gone within a moment of the auditor's first look inside
+  may get that warning too.
+
+### A report can leave something unclear
+- With `--from`, an edge from before T is in no count, so a line whose latch is full at the end can
+  say `pending 0`. A line that's stuck masked since the start-up, with no later event, doesn't show.
+- With `--from` and `--worst`, the start-up can still be a line's longest span or wait, and hide a
+  later one's length.
 - Names that differ only in bytes that aren't UTF-8 print as the same heading. The log tells them
   apart.
-- The watch can give a partial report of another user's open trace, after a `touch` or a rename.
+
+### The watch can stall, stop or disturb a rig
+- Linux's queue of changes overflows if rigs write without a pause during a long replay. In a large
+  folder, they can fill it again during each listing, until they stop. Reports then take as long as
+  a listing or two: 1 to 3 s with 100,000 traces in 10,000 subfolders.
+- When a subfolder comes or goes, the changes behind it are read before the next replay. That takes
+  about 5 ms, or up to about 0.35 s if a rig is writing without a pause.
+- Another program's write lease on a trace, as a file server may hold, holds up `replay` or the whole
+  watch until it's given up, with nothing in the log.
+- The watch exits with 2 if the folder itself is unreadable for a moment.
+- It also exits with 2 if Linux has no watch left for a subfolder. That's logged as `too many files
+  are open`, but the limit to raise is `fs.inotify.max_user_watches`.
+- While the auditor asks Linux who has a trace open, a rig's open of it with `O_WRONLY | O_NONBLOCK`
+  can fail with `EWOULDBLOCK`.
+
+### A large trace takes time and memory
+- A trace of 50 million events (900 MB) with 10 million losses was measured at 4 s and 310 MB of
+  memory, or 19 s with every loss logged. A file is read a second time before its report, to see that
+  it hasn't changed, which adds about 0.2 s to that if the file is still in Linux's cache.
+- On traces of that size, listing every span with `--worst` takes 1.1 to 1.9 times as long as a plain
+  replay. Every span that lost an edge is kept, whatever N is, so 10 million of them on 1,000 lines
+  take 1.1 GB of memory, and 12.5 million on one line take 2.5 GB.
 
 ## What's proved
 The proofs say that an answer is right, and not that there will be one. It's only tested that a good
 file doesn't crash the auditor, and isn't mistaken for one that changed or is still being written.
 
-**For any sequence of events in time's order** (src/audit.stet and src/lines.stet). With `--from T`,
-the edges that are counted or listed are those at T or later.
+**For any sequence of events in time's order,** the rules below hold (src/audit.stet,
+src/proofs/audit/ and src/lines.stet). With `--from T`, the edges that are counted or listed are those
+at T or later.
 - Each edge is counted as delivered, still pending or lost, and as only one of them.
 - No line holds more than one pending edge.
 - An edge is listed as lost, with its line and its time, exactly when its line is masked and already
@@ -223,20 +283,23 @@ digest of a second reading. The digest catches accidents, and not a trace that's
 pipe that's given to `replay` is read only once.
 
 ## What's only tested
-- **That the watch finds every trace,** takes none that's half written, logs the traces and
-  subfolders that it was too late for, and carries on past a bad one. It's tested on a fake disk,
-  with generated rigs, each way for a name to pass from one trace to the next, rewrites in the middle
-  of a replay, unreadable files and nested folders, and a failure of each disk call in turn. It's also
-  tested against the real kernel, with several rigs at once, runs that are archived under one name, a
-  trace that's rewritten as it's read or moved while it's open, a subfolder that's taken away behind
-  thousands of other changes, and an overflow of the kernel's queue of changes. Other users' files
-  and unreadable folders are tested on the fake disk alone.
-- **That reports stay prompt** while changes keep coming, on the fake disk and in a real folder of
-  100,000 traces.
-- **That the watch stops** when its folder is removed or replaced.
-- **The log,** whose losses are compared with a slow model's, as the report is. So it's only tested
-  that it has no loss from before T.
-- **That the watch gives `--worst` and `--from` to each trace,** and carries nothing over from one to
-  the next.
-- **The command line, the signals,** and the exit code when a file can't be read or a report can't be
-  written.
+- **The watch finds every trace,** takes none that's half written, logs the traces and subfolders
+  that it was too late for, and carries on past a bad one.
+  - That's tested on a fake disk, with generated rigs, each way for a name to pass from one trace to
+    the next, rewrites in the middle of a replay, unreadable files and nested folders, and a failure
+    of each disk call in turn.
+  - It's also tested against the real kernel, with several rigs at once, runs that are archived under
+    one name, a trace that's rewritten as it's read or moved while it's open, a subfolder that's taken
+    away behind thousands of other changes, and an overflow of the kernel's queue of changes.
+  - Other users' files and unreadable folders are tested on the fake disk alone.
+- **Reports stay prompt** while changes keep coming, on the fake disk and in a real folder of 100,000
+  traces.
+- **The watch stops** when its folder is removed or replaced.
+- **The log has the right losses,** and none from before T. It's compared with a slow model's, as the
+  report is.
+- **The watch gives `--worst` and `--from` to each trace,** and carries nothing over from one to the
+  next.
+- **The command line and the signals work as described,** and so does the exit code when a file can't
+  be read or a report can't be written.
+
+To check all of this, run `stet prove --thorough`, and then `stet test --thorough --scripts`.

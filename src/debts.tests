@@ -202,7 +202,7 @@ test "a trace that loses its name before its turn is logged once, whatever takes
   successor = each(successors())
   is_heard_first = each(true, false)
 
-  // Known limits 3, 4 and 6.
+  // Silent misses 3, 4 and 6 of the limits in README.md.
   is_listed = coming.brings_folder
   if is_listed and is_heard_first { return }
   if going is none and successor is :trace(next) {
