@@ -10,7 +10,7 @@ It's [proved](#whats-proved) that a report's counts and losses are the right one
 
 ## Try it
 Run these commands from the top of this project. They build the auditor, start it on a new folder, and
-land a trace there as a rig would. The first takes a few minutes, since it also proves and tests.
+land a trace there as a rig would. The first can take a minute or two, since it also proves and tests.
 
 ```sh
 stet release -o out/edge-auditor
