@@ -28,7 +28,7 @@ pub type Finding =
   | file(stat: Stat, touched: FileTime)
   | file_changed_as_read
   | nothing
-  | link  // there or on the way, in a folder's place
+  | link  // a symbolic link on the way has taken a subfolder's place
   | not_a_file
 
 // Anything that may show that a trace was missed.
@@ -57,7 +57,7 @@ fn Debt.miss(self, clue: Clue) -> Miss? {
         and (@follows_a_look or (@has_new_contents and last.taken_as_closed == touched)) => :changed
     :look(:file_changed_as_read, _) => :changed
 
-    // A name that has neither a debt nor a report was written to, so it had a trace all the same.
+    // Only a name that's being checked on after its report may be empty with no warning.
     :look(:nothing, reported) if @owed_for is not none or reported is none => :gone
     :look(:link, _) if @owed_for is not none => :gone
 
